@@ -1,0 +1,3 @@
+// Schedules bursts from many terminals on a few shared satellite carriers.
+
+pub module
