@@ -1,3 +1,22 @@
 // Schedules bursts from many terminals on a few shared satellite carriers.
 
 pub module
+
+import ./src/network
+import ./src/plan
+
+pub type SlotCount = network.SlotCount
+
+pub type TerminalCount = network.TerminalCount
+
+pub type SlotBytes = network.SlotBytes
+
+pub type CarrierCount = network.CarrierCount
+
+pub type Network = network.Network
+pub type Frame = network.Frame
+pub type TerminalId = network.TerminalId
+
+pub type Plan = plan.Plan
+pub type Burst = plan.Burst
+pub type Grant = plan.Grant

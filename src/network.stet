@@ -1,0 +1,33 @@
+// The settings that a gateway and all of its terminals have to agree on.
+
+// Each slot begins with a header of this many bytes, which framing.stet describes.
+pub const slot_header_size = 2
+
+// Frames are numbered in 48 bits, which last for 8,900 years at a frame each millisecond.
+pub const max_frame = (1 << 48) - 1
+
+pub type Frame = Int where 0 <= it <= max_frame
+pub type TerminalId = u16
+
+pub type CarrierCount = Int where 1 <= it <= 255
+pub type SlotCount = Int where 1 <= it <= 65_535
+pub type SlotBytes = Int where slot_header_size < it <= 65_535
+pub type TerminalCount = Int where 1 <= it <= 65_536
+
+// Time is divided into frames, and each frame into the same slots on every carrier.
+pub data Network {
+  carriers: CarrierCount,
+  slots_per_frame: SlotCount,
+
+  // What the modem carries in one slot, apart from its own guard time, preamble and coding.
+  slot_bytes: SlotBytes,
+
+  // The terminals' ids run from 0 up to, but not including, this number.
+  terminals: TerminalCount,
+}
+
+// Returns how many slots a frame has, on all the carriers together.
+pub fn Network.total_slots(self) -> Int { @carriers * @slots_per_frame }
+
+// Returns how many bytes of a terminal's backlog fit in one slot.
+pub fn Network.payload_bytes(self) -> Int { @slot_bytes - slot_header_size }
