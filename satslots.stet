@@ -5,6 +5,8 @@ pub module
 import ./src/network
 import ./src/plan
 
+pub type PlanBytes = network.PlanBytes
+
 pub type SlotCount = network.SlotCount
 
 pub type TerminalCount = network.TerminalCount
@@ -20,3 +22,4 @@ pub type TerminalId = network.TerminalId
 pub type Plan = plan.Plan
 pub type Burst = plan.Burst
 pub type Grant = plan.Grant
+pub type PlanError = plan.PlanError

@@ -14,6 +14,9 @@ pub type SlotCount = Int where 1 <= it <= 65_535
 pub type SlotBytes = Int where slot_header_size < it <= 65_535
 pub type TerminalCount = Int where 1 <= it <= 65_536
 
+// The smallest budget holds a plan of two grants on the largest network.
+pub type PlanBytes = Int where it >= 24
+
 // Time is divided into frames, and each frame into the same slots on every carrier.
 pub data Network {
   carriers: CarrierCount,
@@ -24,6 +27,9 @@ pub data Network {
 
   // The terminals' ids run from 0 up to, but not including, this number.
   terminals: TerminalCount,
+
+  // No encoded plan is longer than this, which limits how many terminals are served in one frame.
+  max_plan_bytes: PlanBytes,
 }
 
 // Returns how many slots a frame has, on all the carriers together.

@@ -5,6 +5,8 @@
 // start of the next. It's at most a frame long, so its two bursts can't meet in time. No slot is
 // lost to packing, and the grants' sizes are all that has to be broadcast.
 
+part plan_format
+
 import ./network { Frame, Network, SlotCount, TerminalId }
 
 // How many slots a terminal has in one frame.
