@@ -4,6 +4,9 @@ pub module
 
 import ./src/network
 import ./src/plan
+import ./src/report
+
+pub type ReportAge = network.ReportAge
 
 pub type PlanBytes = network.PlanBytes
 
@@ -23,3 +26,6 @@ pub type Plan = plan.Plan
 pub type Burst = plan.Burst
 pub type Grant = plan.Grant
 pub type PlanError = plan.PlanError
+
+pub type Report = report.Report
+pub type DamagedReport = report.DamagedReport

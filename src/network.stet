@@ -16,6 +16,7 @@ pub type TerminalCount = Int where 1 <= it <= 65_536
 
 // The smallest budget holds a plan of two grants on the largest network.
 pub type PlanBytes = Int where it >= 24
+pub type ReportAge = Int where it >= 1
 
 // Time is divided into frames, and each frame into the same slots on every carrier.
 pub data Network {
@@ -30,6 +31,11 @@ pub data Network {
 
   // No encoded plan is longer than this, which limits how many terminals are served in one frame.
   max_plan_bytes: PlanBytes,
+
+  // A report counts for this many frames after its own, so a terminal that loses power stops being
+  // granted slots. It has to be longer than the round trip. For each of these frames, the gateway
+  // keeps eight bytes for each terminal.
+  max_report_age: ReportAge = 128,
 }
 
 // Returns how many slots a frame has, on all the carriers together.
@@ -37,3 +43,6 @@ pub fn Network.total_slots(self) -> Int { @carriers * @slots_per_frame }
 
 // Returns how many bytes of a terminal's backlog fit in one slot.
 pub fn Network.payload_bytes(self) -> Int { @slot_bytes - slot_header_size }
+
+// Returns how many slots it takes to carry a backlog.
+pub fn Network.slots_for(self, bytes: u32) -> Int { Int(bytes).ceil_div(@payload_bytes()) }

@@ -1,0 +1,108 @@
+import ./plan { Grant }
+
+// Each slot carries ten bytes.
+const small = Network {
+  carriers: 2,
+  slots_per_frame: 8,
+  slot_bytes: 12,
+  terminals: 2,
+  max_plan_bytes: 24,
+  max_report_age: 4,
+}
+
+// Plans the next frame, with this many slots for each terminal in turn.
+fn Ledger.grant(edit self, sizes: [Int]) {
+  var plan = Plan.empty(@network, @next_frame)
+  for terminal, slots in sizes {
+    if slots > 0 { plan.add(Grant { terminal: u16(terminal), slots }) }
+  }
+
+  @record_plan(plan)
+}
+
+fn Ledger.hear(edit self, frame: Frame, backlog: u32) -> Bool {
+  @record_report(Report { terminal: 0, frame, backlog })
+}
+
+test "grants that a report couldn't know of are taken off its backlog" {
+  var ledger = Ledger.new(small, 100)
+  for slots in [1, 2, 3] { ledger.grant([slots]) }
+  expect ledger.hear(100, 71)
+  expect ledger.uncovered_slots(0) == 8 - 2 - 3 and ledger.uncovered_slots(1) == 0
+
+  // The same bytes are reported again, less those that frame 101 carried.
+  ledger.grant([3])
+  expect ledger.hear(101, 51)
+  expect ledger.uncovered_slots(0) == 0
+}
+
+test "bytes whose plan was missed are granted again" {
+  var ledger = Ledger.new(small, 0)
+  ledger.grant([])
+  expect ledger.hear(0, 30)
+  ledger.grant([3])
+  ledger.grant([])
+  expect ledger.uncovered_slots(0) == 0
+  expect ledger.hear(2, 30) and ledger.uncovered_slots(0) == 3
+}
+
+test "a repeated or overtaken report changes nothing" {
+  var ledger = Ledger.new(small, 0)
+  for _ in 0..2 { ledger.grant([]) }
+  expect ledger.hear(1, 20) and ledger.hear(1, 30)
+  expect not ledger.hear(1, 30) and not ledger.hear(1, 20) and not ledger.hear(0, 90)
+  expect ledger.uncovered_slots(0) == 3
+}
+
+test "a report counts for max_report_age frames" {
+  var ledger = Ledger.new(small, 0)
+  for _ in 0..4 { ledger.grant([]) }
+  expect ledger.hear(0, 10) and ledger.uncovered_slots(0) == 1
+  ledger.grant([])
+  expect ledger.uncovered_slots(0) == 0
+  expect ledger.hear(0, 20) fails :too_old
+}
+
+test "a report is refused if its outstanding grants can't be known" {
+  var ledger = Ledger.new(small, 100)
+  ledger.grant([])
+  expect ledger.hear(99, 10) fails :too_old
+  expect ledger.hear(101, 10) fails :from_the_future
+  expect ledger.hear(0xffff_ffff_ffff, 10) fails :from_the_future
+  expect ledger.record_report(Report {
+    terminal: 2,
+    frame: 100,
+    backlog: 1,
+  }) fails :unknown_terminal
+}
+
+type Slots = Int where 0 <= it <= 8
+type Age = Int where 1 <= it <= 4
+type Step = plan(Slots, Slots) | report(Bool, Age, u8)
+
+test "it agrees with adding up every grant since the newest report" (steps: List<Step>) {
+  var ledger = Ledger.new(small, 0), plans = List<[Int; 2]>(), reports = List<Report>()
+  for step in steps {
+    match step {
+      :plan(first, second) => {
+        ledger.grant([first, second])
+        plans.push([first, second])
+      }
+      :report(is_second, age, backlog) => if age <= plans.size {
+        report = Report { terminal: u16(Int(is_second)), frame: plans.size - age, backlog }
+        _ = ledger.record_report(report)
+        reports.push(report)
+      }
+    }
+
+    for terminal in 0..2 {
+      live = reports.filter(r => r.terminal == terminal and plans.size - r.frame <= 4)
+      var bytes = 0
+      if live.max_by(r => (r.frame, r.backlog)) is some(newest) {
+        bytes = Int(newest.backlog) - 10 * plans[newest.frame + 1..].sum(plan => plan[terminal])
+      }
+
+      expect ledger.uncovered_slots(u16(terminal)) == (max(bytes, 0) + 9) / 10
+    }
+  }
+}
