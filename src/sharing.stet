@@ -1,0 +1,98 @@
+// Shares out what's left of a frame once the guarantees are met.
+//
+// Two things can run out: slots, and places in the broadcast plan. Terminals take turns at both,
+// and those that get a turn share the slots equally, up to what each wants (max-min fairness).
+
+import ./network { SlotCount, TerminalId }
+
+// `wanted` is the terminal's whole demand in this frame, of which `guaranteed` is already met.
+internal data Request { terminal: TerminalId, wanted: SlotCount, guaranteed: u16, extra: u16 = 0 }
+
+internal fn Request.granted(self) -> Int { Int(@guaranteed) + @extra }
+
+fn Request.extra_wanted(self) -> Int { @wanted - @guaranteed }
+
+// Sets each request's `extra`, and returns whose turn is first in the next frame. The requests are
+// in order of terminal. One with guaranteed slots has its place in the plan already.
+internal fn share_spare(
+  edit requests: [Request],
+  slots: Size,
+  places: Size,
+  first_turn: TerminalId,
+) -> TerminalId {
+  line = line_up(requests, first_turn)
+  sharers = choose_in_turn(requests, line, slots, places)
+  share_equally(edit requests, sharers, slots)
+
+  // The turn never passes a terminal that got nothing, which is why none waits for ever.
+  var next_turn = first_turn, least = Int.max_value()
+  for at in line {
+    request = requests[at]
+    if request.extra < request.extra_wanted() and request.extra < least {
+      (next_turn, least) = (request.terminal, request.extra)
+      if least == 0 { break }
+    }
+  }
+
+  next_turn
+}
+
+// Returns the positions of the requests that want more than their guarantees, in order of turn.
+fn line_up(requests: [Request], first_turn: TerminalId) -> List<Size> {
+  start = requests.partition_point(request => request.terminal < first_turn)
+  var line = List<Size>()
+  line.reserve(requests.size)
+  for at in start..requests.size {
+    if requests[at].extra_wanted() > 0 { line.push(at) }
+  }
+
+  for at in 0..start {
+    if requests[at].extra_wanted() > 0 { line.push(at) }
+  }
+
+  line
+}
+
+// Chooses from the front of the line, for as long as each can have a slot and a place.
+fn choose_in_turn(requests: [Request], line: [Size], slots: Size, places: Size) -> List<Size> {
+  var chosen = List<Size>(), places_left = places
+  for at in line {
+    if chosen.size == slots { break }
+    if requests[at].guaranteed == 0 {
+      if places_left == 0 { continue }
+      places_left -= 1
+    }
+
+    chosen.push(at)
+  }
+
+  chosen
+}
+
+// Slots that don't divide evenly go to the first sharers that can use them.
+fn share_equally(edit requests: [Request], sharers: [Size], slots: Size) {
+  demands = sharers.map(at => u16(requests[at].extra_wanted()))
+  level = fair_level(demands, slots)
+
+  var left = slots - slots_at_level(demands, level)
+  for i, at in sharers {
+    has_one_more = demands[i] > level and left > 0
+    left -= Int(has_one_more)
+    requests[at].extra = if has_one_more { level + 1 } else { min(demands[i], level) }
+  }
+}
+
+// Returns the highest limit on each demand at which they all fit, by binary search.
+fn fair_level(demands: [u16], slots: Size) -> u16 {
+  var low = u16(0), high = demands.max() else 0
+  while low < high {
+    middle = high - (high - low) / 2
+    if slots_at_level(demands, middle) <= slots { low = middle } else { high = middle - 1 }
+  }
+
+  low
+}
+
+fn slots_at_level(demands: [u16], level: u16) -> Int {
+  demands.sum(demand => Int(min(demand, level)))
+}

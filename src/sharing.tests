@@ -1,0 +1,72 @@
+// Each pair is what a terminal wants, and how much of that is guaranteed.
+fn requests_for(demands: [(Int, Int)]) -> List<Request> {
+  List.filled_by(demands.size, i => {
+    Request { terminal: u16(i), wanted: demands[i].0, guaranteed: u16(demands[i].1) }
+  })
+}
+
+fn shared_out(demands: [(Int, Int)], slots: Size, places: Size, turn: u16) -> (List<Int>, Int) {
+  var requests = requests_for(demands)
+  next_turn = share_spare(edit requests, slots, places, turn)
+  (requests.map(request => Int(request.extra)), next_turn)
+}
+
+test shared_out {
+  // There's enough for everyone.
+  [(3, 0), (5, 2), (1, 1)], 20, 9, 1 => ([3, 3, 0], 1)
+
+  // What a small demand leaves goes to the others, and the odd slot goes by turns.
+  [(9, 0), (1, 0), (9, 4)], 8, 9, 0  => ([4, 1, 3], 2)
+  [(9, 0), (1, 0), (9, 4)], 8, 9, 2  => ([3, 1, 4], 0)
+
+  // There are fewer slots than terminals.
+  [(9, 0), (9, 0), (9, 0)], 2, 9, 2  => ([1, 0, 1], 1)
+  [(9, 0), (9, 0), (9, 0)], 0, 9, 2  => ([0, 0, 0], 2)
+
+  // There's one place in the plan, which a terminal with guaranteed slots doesn't need.
+  [(9, 0), (9, 0), (9, 1)], 6, 1, 0  => ([3, 0, 3], 1)
+  [], 6, 1, 7                        => ([], 7)
+}
+
+type Few = Int where 0 <= it <= 9
+
+fn demands_of(pairs: [(Few, Few)]) -> List<(Int, Int)> {
+  pairs.map(((more, guaranteed)) => (max(more + guaranteed / 3, 1), guaranteed / 3))
+}
+
+test "with room in the plan, it agrees with dealing one slot at a time" (
+  pairs: [(Few, Few); 6],
+  slots: Few,
+  turn: Few,
+) {
+  demands = demands_of(pairs)
+  var dealt = List.filled(6, 0), left = 3 * slots
+  for step in 0..60 {
+    at = (turn % 6 + step) % 6
+    if left > 0 and demands[at].1 + dealt[at] < demands[at].0 {
+      dealt[at] += 1
+      left -= 1
+    }
+  }
+
+  expect shared_out(demands, 3 * slots, 6, u16(turn % 6)).0 == dealt
+}
+
+test "however tight the frame, a waiting terminal is served within one round" (
+  frames: [([(Few, Few); 6], Few, Few); 6],
+  waiting: Few,
+  first_turn: u16,
+) {
+  var turn = first_turn, served = 0
+  for (pairs, slots, places) in frames {
+    var demands = demands_of(pairs)
+    demands[waiting % 6] = (1, 0)
+    (extras, next_turn) = shared_out(demands, 1 + slots * slots, 1 + places / 3, turn)
+    expect extras.sum() <= 1 + slots * slots
+    expect [0, 1, 2, 3, 4, 5].count(i => demands[i].1 == 0 and extras[i] > 0) <= 1 + places / 3
+    served += extras[waiting % 6]
+    turn = u16(next_turn)
+  }
+
+  expect served > 0
+}
