@@ -2,9 +2,12 @@
 
 pub module
 
+import ./src/guarantees
+import ./src/ledger
 import ./src/network
 import ./src/plan
 import ./src/report
+import ./src/scheduler
 
 pub type ReportAge = network.ReportAge
 
@@ -29,3 +32,7 @@ pub type PlanError = plan.PlanError
 
 pub type Report = report.Report
 pub type DamagedReport = report.DamagedReport
+
+pub type Scheduler = scheduler.Scheduler
+pub type GuaranteeError = guarantees.GuaranteeError
+pub type ReportError = ledger.ReportError

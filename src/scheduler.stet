@@ -1,0 +1,93 @@
+// The gateway's scheduler: reports go in, and a plan comes out for each frame.
+
+import ./guarantees { GuaranteeError, Guarantees }
+import ./ledger { Ledger, ReportError }
+import ./network { Frame, Network, TerminalId, max_frame }
+import ./plan { Grant, Plan }
+import ./report { Report }
+import ./sharing { Request, share_spare }
+
+pub type Scheduler {
+  ledger: Ledger,
+  guarantees: Guarantees,
+  max_grants: Int,
+  first_turn: TerminalId = 0,
+}
+
+// Terminals refuse a frame that they've already seen. So after a restart, first_frame has to be
+// later than any that was planned before, as it is if frames are counted from a clock.
+pub fn Scheduler.new(network: Network, first_frame: Frame = 0) -> Scheduler {
+  Scheduler {
+    ledger: Ledger.new(network, first_frame),
+    guarantees: Guarantees.new(network),
+    max_grants: Plan.max_grants(network),
+  }
+}
+
+// Returns the frame that the next plan will be for.
+pub fn Scheduler.next_frame(self) -> Size { @ledger.next_frame }
+
+// Guarantees a terminal this many bytes of backlog for each frame, over any 64 frames in a row. It
+// replaces the terminal's earlier rate, which starts at 0. A failure changes nothing.
+pub fn Scheduler.set_guarantee(edit self, terminal: TerminalId, bytes_per_frame: u32)
+    fails GuaranteeError {
+  @guarantees.set(terminal, bytes_per_frame)
+}
+
+// Returns how many slots are the terminal's in that frame if it needs them.
+pub fn Scheduler.guaranteed_slots(self, terminal: TerminalId, frame: Size) -> Int {
+  require terminal < @ledger.network.terminals
+
+  @guarantees.slots_in(terminal, frame)
+}
+
+// Returns how many slots of the terminal's reported backlog no plan has granted yet.
+pub fn Scheduler.uncovered_slots(self, terminal: TerminalId) -> Int {
+  require terminal < @ledger.network.terminals
+
+  @ledger.uncovered_slots(terminal)
+}
+
+// Reports may come late, twice, out of order or not at all. This returns false for one that's no
+// newer than what's already known. A failure changes nothing.
+pub fn Scheduler.receive(edit self, report: Report) -> ignorable Bool fails ReportError {
+  @ledger.record_report(report)
+}
+
+// Plans the next frame. Its grants are outstanding from now on, so call this once for each frame.
+pub fn Scheduler.next_plan(edit self) -> Plan {
+  require @next_frame() <= max_frame
+
+  network = @ledger.network
+  var requests = @requests()
+  spare_slots = network.total_slots() - requests.sum(request => Int(request.guaranteed))
+  spare_places = @max_grants - requests.count(request => request.guaranteed > 0)
+  @first_turn = share_spare(edit requests, spare_slots, spare_places, @first_turn)
+
+  var plan = Plan.empty(network, @next_frame())
+  for request in requests {
+    if request.granted() > 0 {
+      plan.add(Grant { terminal: request.terminal, slots: request.granted() })
+    }
+  }
+
+  @ledger.record_plan(plan)
+  plan
+}
+
+// Returns what each terminal wants of the next frame, leaving out those that want nothing.
+fn Scheduler.requests(self) -> List<Request> {
+  var requests = List<Request>()
+  for id in 0..@ledger.network.terminals {
+    terminal = u16(id)
+
+    // A terminal has one transmitter, so it can't use more than one carrier's slots.
+    wanted = min(@ledger.uncovered_slots(terminal), @ledger.network.slots_per_frame)
+    if wanted > 0 {
+      guaranteed = min(wanted, @guarantees.slots_in(terminal, @next_frame()))
+      requests.push(Request { terminal, wanted, guaranteed: u16(guaranteed) })
+    }
+  }
+
+  requests
+}

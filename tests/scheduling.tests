@@ -1,0 +1,124 @@
+import satslots { Grant, Network, Plan, Report, Scheduler }
+
+// Each slot carries ten bytes.
+const small = Network {
+  carriers: 2,
+  slots_per_frame: 4,
+  slot_bytes: 12,
+  terminals: 6,
+  max_plan_bytes: 100,
+}
+
+// A plan of 24 bytes names only a few of so many terminals.
+const crowded = Network { ..small, carriers: 4, terminals: 4_000, max_plan_bytes: 24 }
+
+// Returns a scheduler that has planned frame 0, and heard these backlogs for it.
+fn with_backlogs(network: Network, backlogs: [Int]) -> Scheduler {
+  var scheduler = Scheduler.new(network)
+  _ = scheduler.next_plan()
+  for terminal, backlog in backlogs {
+    scheduler.receive(Report { terminal: u16(terminal), frame: 0, backlog: u32(backlog) })
+  }
+
+  scheduler
+}
+
+fn slots_of(plan: Plan, terminal: Int) -> Int {
+  plan.bursts.sum(burst => if burst.terminal == terminal { Int(burst.slots) } else { 0 })
+}
+
+test "a backlog that's reported in every frame of the round trip is granted once" {
+  var scheduler = Scheduler.new(small), granted = 0
+  for frame in 0..30 {
+    // Reports arrive ten frames late. Until the grant in frame 10, each has the same 25 bytes.
+    if frame >= 10 {
+      backlog: u32 = if frame < 20 { 25 } else { 0 }
+      expect scheduler.receive(Report { terminal: 0, frame: frame - 10, backlog })
+    }
+
+    granted += slots_of(scheduler.next_plan(), 0)
+  }
+
+  expect granted == 3
+}
+
+test "a guarantee is met before the rest is shared" {
+  var scheduler = with_backlogs(small, [900, 900, 900, 900, 900, 900])
+  scheduler.set_guarantee(5, 30)
+  expect scheduler.next_plan().grants() == [
+    Grant { terminal: 0, slots: 1 },
+    Grant { terminal: 1, slots: 1 },
+    Grant { terminal: 2, slots: 1 },
+    Grant { terminal: 3, slots: 1 },
+    Grant { terminal: 4, slots: 1 },
+    Grant { terminal: 5, slots: 3 },
+  ]
+}
+
+test "a guarantee that isn't needed goes to the others" {
+  var scheduler = with_backlogs(small, [900, 900, 0])
+  scheduler.set_guarantee(2, 40)
+  expect scheduler.next_plan().grants().map(grant => Int(grant.slots)) == [4, 4]
+}
+
+test "a rate of less than a slot is met over every 64 frames, in a crowd" {
+  var scheduler = with_backlogs(crowded, List.filled(300, 1_000_000))
+  for terminal in 295..300 { scheduler.set_guarantee(u16(terminal), 3) }
+  plans = List.filled_by(100, _ => scheduler.next_plan())
+  for start in 0..=36 {
+    for terminal in 295..300 {
+      expect 10 * plans[start..start + 64].sum(plan => slots_of(plan, terminal)) >= 3 * 64
+    }
+  }
+}
+
+test "the last frame can be planned and reported on" {
+  var scheduler = Scheduler.new(small, 0xffff_ffff_ffff)
+  expect scheduler.next_plan().frame == 0xffff_ffff_ffff
+  expect scheduler.receive(Report { terminal: 0, frame: 0xffff_ffff_ffff, backlog: 0xffff_ffff })
+}
+
+type Village = Int where 0 <= it < 6
+type Step = plan | report(Village, u8, u8) | guarantee(Village, u8)
+
+// The model keeps every plan and report, and works from the rules in NOTES.md.
+test "every plan keeps the rules" (is_crowded: Bool, backlogs: [u8; 6], steps: List<Step>) {
+  network = if is_crowded { crowded } else { small }
+  var scheduler = Scheduler.new(network), reports = List<Report>()
+  var plans: List<Plan> = [scheduler.next_plan()]
+  opening = List.filled_by(6, village => Step.report(village, 0, backlogs[village]))
+  for step in opening + steps + [Step.plan, Step.plan] {
+    match step {
+      :report(village, age, backlog) => {
+        frame = max(plans.size - 1 - age % 5, 0)
+        reports.push(Report { terminal: u16(village), frame, backlog })
+        scheduler.receive(reports[reports.size - 1])
+      }
+      :guarantee(village, rate) => scheduler.set_guarantee(u16(village), rate % 41) catch e {
+        expect e is :carriers_full | :plan_full
+      }
+      :plan => {
+        wanted = List.filled_by(6, village => min(slots_still_needed(village, reports, plans), 4))
+        plan = scheduler.next_plan()
+        for village in 0..6 {
+          guaranteed = min(wanted[village], scheduler.guaranteed_slots(u16(village), plan.frame))
+          expect guaranteed <= slots_of(plan, village) <= wanted[village]
+        }
+
+        // Slots are only left idle if nobody wants them or the plan has no room to name them.
+        expect plan.idle_slots() == max(network.total_slots() - wanted.sum(), 0)
+          or plan.grants().size == Plan.max_grants(network)
+
+        expect plan.frame == plans.size and plan.encode().size <= network.max_plan_bytes
+        plans.push(plan)
+      }
+    }
+  }
+}
+
+fn slots_still_needed(village: Int, reports: [Report], plans: [Plan]) -> Int {
+  own = reports.filter(report => report.terminal == village and plans.size - report.frame <= 128)
+  newest = own.max_by(report => (report.frame, report.backlog)) else return 0
+  outstanding = 10 * plans[newest.frame + 1..].sum(plan => slots_of(plan, village))
+  (max(Int(newest.backlog) - outstanding, 0) + 9) / 10
+}
