@@ -2,12 +2,16 @@
 
 pub module
 
+import ./src/framing
 import ./src/guarantees
 import ./src/ledger
 import ./src/network
 import ./src/plan
 import ./src/report
 import ./src/scheduler
+import ./src/terminal
+
+pub type PacketBytes = network.PacketBytes
 
 pub type ReportAge = network.ReportAge
 
@@ -36,3 +40,11 @@ pub type DamagedReport = report.DamagedReport
 pub type Scheduler = scheduler.Scheduler
 pub type GuaranteeError = guarantees.GuaranteeError
 pub type ReportError = ledger.ReportError
+
+pub type Terminal = terminal.Terminal
+pub type Transmission = terminal.Transmission
+pub type QueueError = terminal.QueueError
+pub type StalePlan = terminal.StalePlan
+
+// Returns how many bytes a packet adds to a backlog. Guaranteed rates are in these bytes too.
+pub fn framed_size(packet_size: Size) -> Int { framing.framed_size(packet_size) }

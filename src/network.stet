@@ -17,6 +17,7 @@ pub type TerminalCount = Int where 1 <= it <= 65_536
 // The smallest budget holds a plan of two grants on the largest network.
 pub type PlanBytes = Int where it >= 24
 pub type ReportAge = Int where it >= 1
+pub type PacketBytes = u32 where it >= 1
 
 // Time is divided into frames, and each frame into the same slots on every carrier.
 pub data Network {
@@ -36,6 +37,9 @@ pub data Network {
   // granted slots. It has to be longer than the round trip. For each of these frames, the gateway
   // keeps eight bytes for each terminal.
   max_report_age: ReportAge = 128,
+
+  // The gateway may hold an unfinished packet of this size for each terminal.
+  max_packet_bytes: PacketBytes = 65_535,
 }
 
 // Returns how many slots a frame has, on all the carriers together.

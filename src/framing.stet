@@ -1,0 +1,51 @@
+// How packets travel in slots.
+//
+// A terminal's packets form one stream of records:
+//
+//   1 to 5 bytes  the packet's size, in LEB128. No packet is empty, so the first byte isn't zero
+//   the packet
+//   4 bytes       a big-endian CRC-32C of the packet, starting from the terminal's id
+//
+// The stream is cut into slots wherever a slot ends, even inside a size or a checksum:
+//
+//   2 bytes       big-endian, how many of the bytes below continue a record from an earlier slot
+//   the rest      the stream, and then zeros if it ran out
+//
+// Fragments have no headers of their own, so a slot always takes the same number of bytes off a
+// backlog, and the gateway knows exactly what a grant covers. After a lost slot, the header shows
+// where the next record begins, and the checksum keeps parts of two packets from passing as one.
+
+import crc
+import leb128
+import ./network { TerminalId }
+
+const checksum_size = 4
+
+// Returns how many bytes a packet adds to a backlog.
+pub fn framed_size(packet_size: Size) -> Int {
+  max(u64(packet_size).bit_width().ceil_div(7), 1) + packet_size + checksum_size
+}
+
+internal fn put_record(edit stream: List<u8>, terminal: TerminalId, packet: [u8]) {
+  leb128.put(edit stream, u64(packet.size))
+  stream.extend(packet)
+  stream.put_be32(crc.crc32c(terminal, packet))
+}
+
+// Where a record's packet lies. The checksum follows it.
+internal data Extent { start: Size, end: Size }
+
+internal fn Extent.record_size(self) -> Int { @end + checksum_size }
+
+internal type RecordStart = found(Extent) | cut_short | impossible
+
+// Reads the size at the start of a record. The rest of the record needn't be there.
+internal fn read_record_start(bytes: [u8], max_packet_bytes: u32) -> RecordStart {
+  var start = 0
+  size = leb128.read(bytes, edit start) else {
+    return if bytes.size < leb128.max_size { :cut_short } else { :impossible }
+  }
+
+  if size == 0 or size > max_packet_bytes { return :impossible }
+  :found(Extent { start, end: start + Int(size) })
+}

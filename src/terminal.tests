@@ -1,0 +1,90 @@
+import crc
+import ./plan { Grant }
+
+// Each slot carries six bytes.
+const small = Network {
+  carriers: 2,
+  slots_per_frame: 4,
+  slot_bytes: 8,
+  terminals: 2,
+  max_plan_bytes: 24,
+  max_packet_bytes: 300,
+}
+
+// Returns a plan in which terminal 0 has three slots, so that terminal 1's wrap to the next
+// carrier.
+fn broadcast(frame: Frame, slots: Int) -> List<u8> {
+  var plan = Plan.empty(small, frame)
+  plan.add(Grant { terminal: 0, slots: 3 })
+  if slots > 0 { plan.add(Grant { terminal: 1, slots }) }
+  plan.encode()
+}
+
+test "the format, worked by hand" {
+  var terminal = Terminal.new(small, 1)
+  terminal.enqueue("talofa")
+  terminal.enqueue("hi")
+  [early, late] = terminal.fill_bursts(broadcast(9, 4)) else { panic("there are two bursts") }
+
+  a = crc.crc32c(1, "talofa").be_bytes()
+  b = crc.crc32c(1, "hi").be_bytes()
+  expect early.burst == Burst { terminal: 1, carrier: 1, first_slot: 0, slots: 3 }
+  expect early.bytes[..8] == [0, 0, 6, 't', 'a', 'l', 'o', 'f']
+  expect early.bytes[8..16] == [0, 5, 'a', a[0], a[1], a[2], a[3], 2]
+  expect early.bytes[16..] == [0, 6, 'h', 'i', b[0], b[1], b[2], b[3]]
+  expect late == Transmission {
+    frame: 9,
+    burst: Burst { terminal: 1, carrier: 0, first_slot: 3, slots: 1 },
+    bytes: List.filled(8, u8(0)),
+  }
+}
+
+test framed_size {
+  1      => 6
+  127    => 132
+  128    => 134
+  16_384 => 16_391
+}
+
+test "a report names the newest plan, even one with no burst for this terminal" {
+  var terminal = Terminal.new(small, 1)
+  terminal.enqueue("talofa")
+  expect terminal.report() is none
+  expect terminal.fill_bursts(broadcast(5, 0)).is_empty()
+  expect terminal.report() == Report { terminal: 1, frame: 5, backlog: 11 }
+}
+
+test "a repeated, late or damaged plan isn't used" {
+  var terminal = Terminal.new(small, 1)
+  terminal.enqueue("talofa")
+  _ = terminal.fill_bursts(broadcast(5, 1))
+  expect terminal.fill_bursts(broadcast(5, 1)) fails StalePlan { frame: 5, newest_frame: 5 }
+  expect terminal.fill_bursts(broadcast(4, 1)) fails StalePlan { frame: 4, newest_frame: 5 }
+  expect terminal.fill_bursts(broadcast(6, 1)[1..]) fails PlanError.bad_checksum
+  expect terminal.report() == Report { terminal: 1, frame: 5, backlog: 5 }
+}
+
+test "a packet is refused if it's empty, too large or over the backlog's limit" {
+  var terminal = Terminal.new(small, 1, max_backlog: 312)
+  expect terminal.enqueue([]) fails :empty_packet
+  expect terminal.enqueue(List.filled(301, u8(1))) fails :packet_too_large
+  terminal.enqueue(List.filled(300, u8(1)))
+  expect terminal.enqueue("ab") fails :queue_full
+  terminal.enqueue("a")
+  expect terminal.backlog() == 312
+}
+
+type Slots = Int where 0 <= it <= 4
+
+test "each slot takes exactly its payload off the backlog" (steps: List<(u8, Slots)>) {
+  var terminal = Terminal.new(small, 1), backlog = 0
+  for frame, (size, slots) in steps {
+    terminal.enqueue(List.filled(1 + Int(size), size))
+    _ = terminal.fill_bursts(broadcast(frame, slots))
+    backlog = max(backlog + framed_size(1 + Int(size)) - 6 * slots, 0)
+    expect terminal.backlog() == backlog
+
+    // What was sent doesn't pile up.
+    expect terminal.stream.size <= 2 * backlog
+  }
+}
