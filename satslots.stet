@@ -7,6 +7,7 @@ import ./src/guarantees
 import ./src/ledger
 import ./src/network
 import ./src/plan
+import ./src/reassembler
 import ./src/report
 import ./src/scheduler
 import ./src/terminal
@@ -45,6 +46,9 @@ pub type Terminal = terminal.Terminal
 pub type Transmission = terminal.Transmission
 pub type QueueError = terminal.QueueError
 pub type StalePlan = terminal.StalePlan
+
+pub type Reassembler = reassembler.Reassembler
+pub type BurstError = reassembler.BurstError
 
 // Returns how many bytes a packet adds to a backlog. Guaranteed rates are in these bytes too.
 pub fn framed_size(packet_size: Size) -> Int { framing.framed_size(packet_size) }

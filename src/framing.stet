@@ -49,3 +49,9 @@ internal fn read_record_start(bytes: [u8], max_packet_bytes: u32) -> RecordStart
   if size == 0 or size > max_packet_bytes { return :impossible }
   :found(Extent { start, end: start + Int(size) })
 }
+
+// Returns a whole record's packet, or none if its checksum is wrong.
+internal fn checked_packet(record: [u8], extent: Extent, terminal: TerminalId) -> [u8]? {
+  packet = try record.slice(extent.start, extent.end)
+  if record.be32(extent.end) == crc.crc32c(terminal, packet) { packet } else { none }
+}

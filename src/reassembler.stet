@@ -1,0 +1,92 @@
+// Puts packets back together at the gateway, from the slots that it receives.
+
+import ./framing { checked_packet, read_record_start }
+import ./network { Network, TerminalId, slot_header_size }
+
+pub type Reassembler {
+  network: Network,
+
+  // For each terminal, the start of a record whose end hasn't come yet.
+  unfinished: List<List<u8>>,
+}
+
+pub type BurstError = unknown_terminal | not_whole_slots
+
+BurstError is Shown {
+  fn text(self) -> Text {
+    match self {
+      :unknown_terminal => "the burst's terminal isn't below Network.terminals"
+      :not_whole_slots => "the burst's size isn't a multiple of Network.slot_bytes"
+    }
+  }
+}
+
+pub fn Reassembler.new(network: Network) -> Reassembler {
+  Reassembler { network, unfinished: List.filled(network.terminals, List<u8>()) }
+}
+
+// Takes a burst, or any of its slots, and calls deliver with each packet that it completes. Pass a
+// terminal's slots once each, in order of time, and leave out those that were lost. A packet with a
+// lost or damaged part is dropped, as on any radio link. A failure changes nothing.
+pub fn Reassembler.receive(edit self, terminal: TerminalId, slots: [u8], deliver: fn([u8]))
+    fails BurstError {
+  if terminal >= @network.terminals { fail :unknown_terminal }
+  if slots.size % @network.slot_bytes != 0 { fail :not_whole_slots }
+
+  edit unfinished = @unfinished[terminal]
+  for slot in slots.chunks(@network.slot_bytes) {
+    read_slot(slot, edit unfinished, terminal, @network.max_packet_bytes, deliver)
+  }
+}
+
+fn read_slot(
+  slot: [u8],
+  edit unfinished: List<u8>,
+  terminal: TerminalId,
+  max_packet_bytes: u32,
+  deliver: fn([u8]),
+) {
+  continued = slot.load_be16(0)
+  payload = slot[slot_header_size..]
+  if continued > payload.size {
+    unfinished.clear()
+    return
+  }
+
+  // With nothing unfinished, the continued bytes belong to a record whose start was lost.
+  if not unfinished.is_empty() {
+    unfinished.extend(payload[..continued])
+    left = read_records(unfinished, terminal, max_packet_bytes, deliver)
+    if left.size < unfinished.size or continued < payload.size { unfinished.clear() }
+  }
+
+  unfinished.extend(read_records(payload[continued..], terminal, max_packet_bytes, deliver))
+}
+
+// Delivers the whole records at the start of the bytes, without copying them. Returns the start of
+// a record that's cut off by the end, if there is one.
+fn read_records(
+  bytes: [u8],
+  terminal: TerminalId,
+  max_packet_bytes: u32,
+  deliver: fn([u8]),
+) -> [u8] {
+  var rest = bytes
+  while not rest.is_empty() {
+    decreases rest.size
+
+    match read_record_start(rest, max_packet_bytes) {
+      :cut_short => break
+
+      // Padding ends up here too, since it reads as a size of zero.
+      :impossible => return rest[..0]
+      :found(extent) => {
+        if extent.record_size() > rest.size { break }
+        if checked_packet(rest, extent, terminal) is some(packet) { deliver(packet) }
+        rest = rest[extent.record_size()..]
+      }
+    }
+  }
+
+  rest
+}

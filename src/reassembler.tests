@@ -1,0 +1,129 @@
+import ./framing { framed_size }
+import ./plan { Grant, Plan }
+import ./terminal { Terminal }
+
+fn network_with(slot_bytes: Int) -> Network {
+  Network {
+    carriers: 1,
+    slots_per_frame: 1,
+    slot_bytes,
+    terminals: 2,
+    max_plan_bytes: 24,
+    max_packet_bytes: 300,
+  }
+}
+
+// Returns the slots in which terminal 1 sends these packets.
+fn slots_for(network: Network, packets: [List<u8>]) -> List<List<u8>> {
+  var terminal = Terminal.new(network, 1), slots = List<List<u8>>()
+  for packet in packets { terminal.enqueue(packet) }
+  while terminal.backlog() > 0 {
+    var plan = Plan.empty(network, slots.size)
+    plan.add(Grant { terminal: 1, slots: 1 })
+    slots.push(terminal.fill_bursts(plan.encode())[0].bytes)
+  }
+
+  slots
+}
+
+fn Reassembler.packets_in(edit self, slots: [u8], terminal: TerminalId = 1) -> List<List<u8>> {
+  var packets = List<List<u8>>()
+  @receive(terminal, slots, packet => packets.push(packet))
+  packets
+}
+
+// No two of these packets have the same bytes.
+fn packets_of(sizes: [Int]) -> List<List<u8>> {
+  List.filled_by(sizes.size, n => List.filled_by(sizes[n], i => u8.wrap(n + 7 * i)))
+}
+
+test "packets come back whole, wherever the slots cut them" {
+  packets = packets_of([1, 127, 128, 2, 300, 40])
+  for slot_bytes in 3..40 {
+    network = network_with(slot_bytes)
+    var reassembler = Reassembler.new(network)
+    expect reassembler.packets_in(slots_for(network, packets).join([])) == packets
+  }
+}
+
+type SlotSize = Int where 3 <= it <= 60
+
+test "exactly the packets whose slots all arrive are delivered" (
+  slot_bytes: SlotSize,
+  sizes: [u8; 6],
+  losses: List<u16>,
+) {
+  network = network_with(slot_bytes)
+  packets = packets_of(sizes.map(size => 1 + Int(size) % 150))
+  slots = slots_for(network, packets)
+  lost = losses.first_items(4).map(at => Int(at) % slots.size)
+
+  var expected = List<List<u8>>(), start = 0
+  for packet in packets {
+    end = start + framed_size(packet.size)
+    if not lost.any(at => start / (slot_bytes - 2) <= at <= (end - 1) / (slot_bytes - 2)) {
+      expected.push(packet)
+    }
+
+    start = end
+  }
+
+  var reassembler = Reassembler.new(network), delivered = List<List<u8>>()
+  for at, slot in slots {
+    if not lost.has(at) { delivered.append(reassembler.packets_in(slot)) }
+  }
+
+  expect delivered == expected
+}
+
+test "the start of one packet and the end of another don't pass as one" {
+  // Each packet takes exactly two slots, so the sizes give no sign of the loss.
+  network = network_with(12)
+  slots = slots_for(network, packets_of([15, 15]))
+  var reassembler = Reassembler.new(network)
+  expect reassembler.packets_in(slots[0] + slots[3]).is_empty()
+}
+
+test "a flipped bit loses only packets that touch its slot" {
+  network = network_with(12)
+  packets = packets_of([15, 3, 9, 3, 5])
+  sent = slots_for(network, packets).join([])
+
+  // The third and fourth slots have parts of just the three middle packets.
+  for bit in 8 * 24..8 * 48 {
+    var damaged = copy sent, reassembler = Reassembler.new(network)
+    damaged[bit / 8] ^= u8(1) << (bit % 8)
+    delivered = reassembler.packets_in(damaged)
+    expect delivered.all(packet => packets.has(packet))
+    expect delivered.first() == packets[0] and delivered.last() == packets[4]
+  }
+}
+
+test "a burst isn't taken for another terminal's" {
+  network = network_with(12)
+  sent = slots_for(network, packets_of([3])).join([])
+  var reassembler = Reassembler.new(network)
+  expect reassembler.packets_in(sent, 0).is_empty()
+  expect reassembler.packets_in(sent, 2) fails :unknown_terminal
+  expect reassembler.packets_in(sent[1..]) fails :not_whole_slots
+}
+
+test "noise takes bounded memory, and doesn't harm what follows" (noise: List<[u8; 6]>) {
+  network = network_with(8)
+  var reassembler = Reassembler.new(network)
+  for i, payload in noise {
+    _ = reassembler.packets_in(concat([[u8(0), u8(if i % 3 == 0 { i % 8 } else { 6 })], payload]))
+    expect reassembler.unfinished[1].size < 320
+  }
+
+  packets = packets_of([20, 1])
+  expect reassembler.packets_in(slots_for(network, packets).join([])) == packets
+}
+
+test "a record that never ends isn't kept" {
+  var reassembler = Reassembler.new(network_with(4))
+  start: List<u8> = each([0, 0, 0xff, 0xff], [0, 0, 0xac, 0x02])
+  expect reassembler.packets_in(start + List.filled(200, [u8(0), 2, 0xff, 0xff][..]).join([]))
+    .is_empty()
+  expect reassembler.unfinished[1].is_empty()
+}
