@@ -1,0 +1,146 @@
+// Runs a gateway and its terminals over a link that delays and loses things, with everything
+// passed as bytes, and looks for harm in what's really transmitted.
+
+import random
+import satslots { Network, Reassembler, Report, Scheduler, Terminal, Transmission }
+
+// Each slot carries 30 bytes, and a plan has no room to name all the villages.
+const network = Network {
+  carriers: 3,
+  slots_per_frame: 8,
+  slot_bytes: 32,
+  terminals: 1_000,
+  max_plan_bytes: 24,
+}
+
+const villages = 10
+
+// Each loss is a probability. A report takes up to `delay` frames, so some overtake others.
+data Weather { delay: Int, plan_loss: F64 = 0.0, report_loss: F64 = 0.0, burst_loss: F64 = 0.0 }
+
+type Village { terminal: Terminal, sent: List<List<u8>> = [], delivered: List<List<u8>> = [] }
+
+type Link {
+  weather: Weather,
+  rng: random.Rng,
+  scheduler: Scheduler = Scheduler.new(network),
+  reassembler: Reassembler = Reassembler.new(network),
+  villages: List<Village> =
+    List.filled_by(villages, id => Village { terminal: Terminal.new(network, u16(id)) }),
+  plans_on_the_way: Deque<List<u8>> = Deque(),
+
+  // Each report has the frame in which it will arrive.
+  reports_on_the_way: List<(Int, List<u8>)> = [],
+  refused_reports: Int = 0,
+}
+
+fn Link.run(edit self, frames: Int, packet_chance: F64) {
+  for _ in 0..frames {
+    for edit village in @villages {
+      if not @rng.chance(packet_chance) { continue }
+      size = 2 + @rng.below(200)
+      packet = concat([[u8(village.sent.size)], @rng.bytes(size)])
+      village.terminal.enqueue(packet)
+      village.sent.push(packet)
+    }
+
+    @run_gateway()
+    if @plans_on_the_way.size > @weather.delay and @plans_on_the_way.pop_front() is some(plan) {
+      @run_terminals(plan)
+    }
+  }
+}
+
+fn Link.run_gateway(edit self) {
+  now = @scheduler.next_frame()
+  for (arrival, report) in @reports_on_the_way {
+    if arrival > now { continue }
+    _ = @scheduler.receive(Report.decode(report)) catch :too_old { @refused_reports += 1 }
+  }
+
+  @reports_on_the_way.retain(((arrival, _)) => arrival > now)
+  broadcast = @scheduler.next_plan().encode()
+  expect broadcast.size <= 24
+  @plans_on_the_way.push_back(broadcast)
+}
+
+fn Link.run_terminals(edit self, broadcast: [u8]) {
+  var on_air = List<Transmission>()
+  for edit village in @villages {
+    if not @rng.chance(@weather.plan_loss) {
+      backlog = Int(village.terminal.backlog())
+      transmissions = village.terminal.fill_bursts(broadcast)
+
+      // If any bytes had been granted twice, a slot would have nothing to carry.
+      expect 30 * (transmissions.sum(sent => Int(sent.burst.slots)) - 1) < backlog
+      on_air.append(transmissions)
+    }
+
+    if village.terminal.report() is some(report) and not @rng.chance(@weather.report_loss) {
+      arrival = @scheduler.next_frame() + @rng.below(1 + @weather.delay)
+      @reports_on_the_way.push((arrival, report.encode()))
+    }
+  }
+
+  expect_no_collisions(on_air)
+  for sent in on_air {
+    if @rng.chance(@weather.burst_loss) { continue }
+    edit village = @villages[sent.burst.terminal]
+    @reassembler.receive(sent.burst.terminal, sent.bytes, packet => village.delivered.push(packet))
+  }
+}
+
+fn expect_no_collisions(on_air: [Transmission]) {
+  var taken = Set<(Int, Int)>(), busy = Set<(u16, Int)>()
+  for sent in on_air {
+    burst = sent.burst
+    for slot in burst.first_slot..burst.first_slot + sent.bytes.size / 32 {
+      expect burst.carrier < 3 and slot < 8
+      expect taken.add((burst.carrier, slot)) and busy.add((burst.terminal, slot))
+    }
+  }
+}
+
+type Delay = Int where 0 <= it <= 20
+
+test "every packet arrives and no slot is wasted, though plans and reports are lost" (
+  seed: u32,
+  delay: Delay,
+  is_stormy: Bool,
+) {
+  set_time_limit(120s)
+  loss = if is_stormy { 0.3 } else { 0.0 }
+  var link = Link {
+    weather: Weather { delay, plan_loss: loss, report_loss: loss },
+    rng: random.new(seed),
+  }
+
+  link.scheduler.set_guarantee(3, 100)
+  link.scheduler.set_guarantee(7, 5)
+  link.run(25, 0.6)
+  link.weather = Weather { delay }
+  link.run(110, 0.0)
+  expect link.refused_reports == 0
+  for village in link.villages { expect village.delivered == village.sent }
+}
+
+test "when bursts are lost, what arrives is intact and in order" (seed: u32) {
+  set_time_limit(120s)
+  var link = Link { weather: Weather { delay: 3, burst_loss: 0.2 }, rng: random.new(seed) }
+  link.run(40, 0.4)
+  expect link.villages.any(village => not village.delivered.is_empty())
+  for village in link.villages {
+    expect village.delivered == village.sent.filter(packet => village.delivered.has(packet))
+  }
+}
+
+test "service resumes after the gateway restarts" {
+  var link = Link { weather: Weather { delay: 5 }, rng: random.new(1) }
+  link.run(30, 0.6)
+
+  // The old scheduler's plans are still on their way, so reports from before them can't be used.
+  link.scheduler = Scheduler.new(network, link.scheduler.next_frame())
+  link.run(80, 0.0)
+  expect link.refused_reports > 0
+  for village in link.villages { expect village.delivered == village.sent }
+}
