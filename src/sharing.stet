@@ -21,7 +21,13 @@ internal fn share_spare(
   first_turn: TerminalId,
 ) -> TerminalId {
   line = line_up(requests, first_turn)
-  sharers = choose_in_turn(requests, line, slots, places)
+  var sharers = choose_in_turn(requests, line, slots, places)
+
+  // If the plan fills up with small demands, slots go idle while large ones wait.
+  if sharers.size < line.size and sharers.sum(at => requests[at].extra_wanted()) < slots {
+    sharers = choose_half_by_demand(requests, line, places)
+  }
+
   share_equally(edit requests, sharers, slots)
 
   // The turn never passes a terminal that got nothing, which is why none waits for ever.
@@ -66,6 +72,26 @@ fn choose_in_turn(requests: [Request], line: [Size], slots: Size, places: Size) 
     chosen.push(at)
   }
 
+  chosen
+}
+
+// Gives half of the places by turn, so that small demands are still served, and the other half to
+// the largest demands.
+fn choose_half_by_demand(requests: [Request], line: [Size], places: Size) -> List<Size> {
+  var chosen = List<Size>(), waiting = List<Size>(), turns_left = places - places / 2
+  for at in line {
+    if requests[at].guaranteed > 0 {
+      chosen.push(at)
+    } else if turns_left > 0 {
+      turns_left -= 1
+      chosen.push(at)
+    } else {
+      waiting.push(at)
+    }
+  }
+
+  waiting.sort_by_int(at => -requests[at].wanted)
+  chosen.extend(waiting.first_items(places / 2))
   chosen
 }
 

@@ -13,19 +13,25 @@ fn shared_out(demands: [(Int, Int)], slots: Size, places: Size, turn: u16) -> (L
 
 test shared_out {
   // There's enough for everyone.
-  [(3, 0), (5, 2), (1, 1)], 20, 9, 1 => ([3, 3, 0], 1)
+  [(3, 0), (5, 2), (1, 1)], 20, 9, 1        => ([3, 3, 0], 1)
 
   // What a small demand leaves goes to the others, and the odd slot goes by turns.
-  [(9, 0), (1, 0), (9, 4)], 8, 9, 0  => ([4, 1, 3], 2)
-  [(9, 0), (1, 0), (9, 4)], 8, 9, 2  => ([3, 1, 4], 0)
+  [(9, 0), (1, 0), (9, 4)], 8, 9, 0         => ([4, 1, 3], 2)
+  [(9, 0), (1, 0), (9, 4)], 8, 9, 2         => ([3, 1, 4], 0)
 
   // There are fewer slots than terminals.
-  [(9, 0), (9, 0), (9, 0)], 2, 9, 2  => ([1, 0, 1], 1)
-  [(9, 0), (9, 0), (9, 0)], 0, 9, 2  => ([0, 0, 0], 2)
+  [(9, 0), (9, 0), (9, 0)], 2, 9, 2         => ([1, 0, 1], 1)
+  [(9, 0), (9, 0), (9, 0)], 0, 9, 2         => ([0, 0, 0], 2)
 
   // There's one place in the plan, which a terminal with guaranteed slots doesn't need.
-  [(9, 0), (9, 0), (9, 1)], 6, 1, 0  => ([3, 0, 3], 1)
-  [], 6, 1, 7                        => ([], 7)
+  [(9, 0), (9, 0), (9, 1)], 6, 1, 0         => ([3, 0, 3], 1)
+
+  // By turns alone, the two places would use two slots of eight. The one passed over is next.
+  [(1, 0), (1, 0), (2, 0), (9, 0)], 8, 2, 0 => ([1, 0, 0, 7], 1)
+
+  // Here turns alone fill the frame, so a larger demand waits for its own.
+  [(4, 0), (4, 0), (2, 0), (9, 0)], 8, 2, 0 => ([4, 4, 0, 0], 2)
+  [], 6, 1, 7                               => ([], 7)
 }
 
 type Few = Int where 0 <= it <= 9

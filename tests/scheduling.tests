@@ -122,3 +122,9 @@ fn slots_still_needed(village: Int, reports: [Report], plans: [Plan]) -> Int {
   outstanding = 10 * plans[newest.frame + 1..].sum(plan => slots_of(plan, village))
   (max(Int(newest.backlog) - outstanding, 0) + 9) / 10
 }
+
+test "a crowd of small demands doesn't keep the carriers idle" {
+  network = Network { ..crowded, carriers: 2, slots_per_frame: 50 }
+  var scheduler = with_backlogs(network, List.filled(200, 10) + [1_000_000, 1_000_000])
+  for _ in 0..20 { expect scheduler.next_plan().idle_slots() == 0 }
+}
