@@ -1,0 +1,90 @@
+// Times the gateway and the terminals under overload, on three sizes of network.
+import random
+import satslots { Network, Plan, Reassembler, Report, Scheduler, Terminal }
+
+const islands = Network {
+  carriers: 4,
+  slots_per_frame: 128,
+  slot_bytes: 128,
+  terminals: 250,
+  max_plan_bytes: 128,
+}
+
+const ocean = Network {
+  ..islands,
+  carriers: 16,
+  slots_per_frame: 512,
+  terminals: 5_000,
+  max_plan_bytes: 1_024,
+}
+
+const largest = Network {
+  ..islands,
+  carriers: 255,
+  slots_per_frame: 65_535,
+  terminals: 65_536,
+  max_plan_bytes: 100_000,
+}
+
+// Every terminal reports in every frame, 24 frames late, and a quarter of them have guarantees.
+fn time_gateway(network: Network, frames: Int) {
+  var scheduler = Scheduler.new(network), rng = random.new(1)
+  for id in 0..network.terminals by 4 { scheduler.set_guarantee(u16(id), 30) }
+  for _ in 0..24 { _ = scheduler.next_plan() }
+
+  fair_share = network.total_slots() * network.payload_bytes() / network.terminals
+  backlogs = List.filled_by(network.terminals, _ => u32(rng.below(64 * fair_share)))
+  var reporting = 0s, planning = 0s, decoding = 0s, grants = 0, plan_bytes = 0
+  for _ in 0..frames {
+    start = Clock.monotonic()
+    frame = scheduler.next_frame() - 24
+    for id, backlog in backlogs {
+      scheduler.receive(Report { terminal: u16(id), frame, backlog })
+    }
+
+    reported = Clock.monotonic()
+    broadcast = scheduler.next_plan().encode()
+    planned = Clock.monotonic()
+    plan = Plan.decode(network, broadcast)
+    decoding += Clock.monotonic() - planned
+    planning += planned - reported
+    reporting += reported - start
+    grants += plan.grants().size
+    plan_bytes += broadcast.size
+  }
+
+  Console.print(
+    "{network.terminals} terminals, {grants / frames} grants in {plan_bytes / frames} bytes"
+  )
+  Console.print(
+    "  reports {reporting / frames}, plan {planning / frames}, decode {decoding / frames}"
+  )
+}
+
+// Queues packets, cuts them into slots and puts them back together.
+fn time_packets(packet_size: Size) {
+  var scheduler = Scheduler.new(ocean), reassembler = Reassembler.new(ocean)
+  var terminal = Terminal.new(ocean, 0), delivered = 0
+  packet = List.filled(packet_size, u8(7))
+  start = Clock.monotonic()
+  for _ in 0..5_000 {
+    while terminal.backlog() < 200_000 { terminal.enqueue(packet) }
+    for sent in terminal.fill_bursts(scheduler.next_plan().encode()) {
+      reassembler.receive(0, sent.bytes, whole => { delivered += whole.size })
+    }
+
+    if terminal.report() is some(report) { scheduler.receive(report) }
+  }
+
+  Console.print(
+    "packets of {packet_size} bytes: {delivered / (Clock.monotonic() - start).micros()} MB/s"
+  )
+}
+
+fn main() {
+  time_gateway(islands, 100_000)
+  time_gateway(ocean, 5_000)
+  time_gateway(largest, 300)
+  time_packets(40)
+  time_packets(1_400)
+}

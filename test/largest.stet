@@ -1,0 +1,65 @@
+// Runs the largest network that the types allow, with every terminal as far behind as it can
+// report.
+import satslots { Network, Plan, Reassembler, Report, Scheduler, Terminal }
+
+const largest = Network {
+  carriers: 255,
+  slots_per_frame: 65_535,
+  slot_bytes: 65_535,
+  terminals: 65_536,
+  max_plan_bytes: 1 << 20,
+}
+
+data Wrong { what: Text }
+
+fn confirm(is_right: Bool, what: Str) {
+  if not is_right { fail Wrong { what } }
+}
+
+fn every_backlog_is_granted_once() {
+  var scheduler = Scheduler.new(largest), granted = List.filled(largest.terminals, 0)
+  for id in 0..largest.terminals { scheduler.set_guarantee(u16(id), u32(id * 200)) }
+  _ = scheduler.next_plan()
+
+  // Each of the 65,536 backlogs takes 65,540 slots, which comes to just over 257 full frames.
+  for frame in 0..260 {
+    for id, slots in granted {
+      backlog = u32(max(0xffff_ffff - slots * largest.payload_bytes(), 0))
+      if frame % 50 == 0 {
+        scheduler.receive(Report { terminal: u16(id), frame, backlog })
+      }
+    }
+
+    plan = scheduler.next_plan()
+    confirm(frame >= 257 or plan.idle_slots() == 0, "a slot was left idle")
+    if frame % 50 == 0 {
+      confirm(Plan.decode(largest, plan.encode()) == plan, "a plan changed")
+    }
+
+    for burst in plan.bursts { granted[burst.terminal] += burst.slots }
+  }
+
+  confirm(granted.all(slots => slots == 65_540), "a backlog wasn't granted exactly once")
+}
+
+fn a_huge_packet_arrives() {
+  network = Network { ..largest, max_packet_bytes: 0xffff_ffff }
+  var scheduler = Scheduler.new(network), reassembler = Reassembler.new(network)
+  var terminal = Terminal.new(network, 65_535), arrived = 0
+  packet = List.filled_by(50_000_000, i => u8(i % 251))
+  terminal.enqueue(packet)
+  for _ in 0..2 {
+    for sent in terminal.fill_bursts(scheduler.next_plan().encode()) {
+      reassembler.receive(65_535, sent.bytes, whole => { arrived += Int(whole == packet) })
+    }
+
+    if terminal.report() is some(report) { scheduler.receive(report) }
+  }
+
+  confirm(arrived == 1, "the packet didn't arrive")
+}
+
+fn main() {
+  every_backlog_is_granted_once()
+  a_huge_packet_arrives()
+}
