@@ -26,6 +26,50 @@ pub type Plan {
   next_carrier: Size = 0,
   next_slot: Size = 0,
 }
+  // Every burst is for a real terminal, and lies within the frame on a real carrier.
+  claim every burst in @bursts {
+    burst.terminal < @network.terminals
+      and burst.carrier < @network.carriers
+      and burst.first_slot + burst.slots <= @network.slots_per_frame
+  }
+
+  // Bursts never overlap on a carrier.
+  claim every i, a in @bursts {
+    every j, b in @bursts {
+      if i != j and a.carrier == b.carrier { not share_a_moment(a, b) }
+    }
+  }
+
+  // No terminal is on two carriers at once.
+  claim every i, a in @bursts {
+    every j, b in @bursts {
+      if i != j and a.terminal == b.terminal { not share_a_moment(a, b) }
+    }
+  }
+
+  claim every i, a in @bursts {
+    every j, b in @bursts {
+      if i < j { a.terminal <= b.terminal }
+    }
+  }
+
+  // Nothing lies beyond where the next grant would begin.
+  claim @next_slot < @network.slots_per_frame
+  claim @next_carrier < @network.carriers
+    or (@next_carrier == @network.carriers and @next_slot == 0)
+  claim every burst in @bursts {
+    burst.carrier < @next_carrier
+      or (burst.carrier == @next_carrier and burst.first_slot + burst.slots <= @next_slot)
+  }
+
+spec fn share_a_moment(a: Burst, b: Burst) -> Bool {
+  a.first_slot < b.first_slot + b.slots and b.first_slot < a.first_slot + a.slots
+}
+
+// How many slots these bursts give a terminal.
+pub spec fn slots_of(bursts: [Burst], terminal: Int) -> Int {
+  bursts.sum(burst => if burst.terminal == terminal { Int(burst.slots) } else { 0 })
+}
 
 pub Plan is Equal
 
@@ -46,6 +90,13 @@ internal fn Plan.can_add(self, grant: Grant) -> Bool {
 
 internal fn Plan.add(edit self, grant: Grant) {
   require @can_add(grant)
+  claim @network == old @network and @frame == old @frame
+
+  // Packing neither loses a slot nor adds one.
+  claim every terminal: Int {
+    slots_of(@bursts, terminal)
+      == slots_of(old @bursts, terminal) + if terminal == grant.terminal { grant.slots } else { 0 }
+  }
 
   Grant { terminal, slots } = grant
   room = @network.slots_per_frame - @next_slot
@@ -70,6 +121,11 @@ internal fn Plan.add(edit self, grant: Grant) {
 
 // Returns a terminal's bursts in order of time. There are at most two.
 pub fn Plan.bursts_of(self, terminal: TerminalId) -> [Burst] {
+  claim every burst in result { burst.terminal == terminal }
+  claim every burst in @bursts {
+    if burst.terminal == terminal { result.has(burst) }
+  }
+
   start = @bursts.partition_point(burst => burst.terminal < terminal)
   rest = @bursts[start..]
   rest[..rest.find_where(burst => burst.terminal != terminal) else rest.size]

@@ -80,6 +80,9 @@ pub fn Plan.encode(self) -> List<u8> {
 }
 
 pub fn Plan.decode(network: Network, encoded: [u8]) -> Plan fails PlanError {
+  claim never panics
+  claim if succeeds { result.network == network }
+
   body_size = encoded.size - checksum_size
   stated = encoded.be32(body_size) else fail PlanError.bad_checksum
   if stated != checksum(network, encoded[..body_size]) { fail PlanError.bad_checksum }

@@ -31,6 +31,8 @@ pub fn Report.encode(self) -> List<u8> {
 }
 
 pub fn Report.decode(encoded: [u8]) -> Report fails DamagedReport {
+  claim never panics
+
   if encoded.size != report_size { fail DamagedReport {} }
   if encoded.load_be32(body_size) != crc.crc32c(0, encoded[..body_size]) { fail DamagedReport {} }
 
