@@ -6,8 +6,8 @@
 // before. If a terminal misses a plan, its next report still has those bytes, and they're granted
 // afresh.
 
-import ./network { Frame, Network, TerminalId }
-import ./plan { Plan }
+import ./network { Frame, Network, ReportAge, TerminalId }
+import ./plan { Burst, Plan, slots_of }
 import ./report { Report }
 
 pub type ReportError = unknown_terminal | from_the_future | too_old
@@ -22,25 +22,54 @@ ReportError is Shown {
   }
 }
 
+type Total = Int where it >= 0
+
 // A terminal's newest report, and the total of granted slots that covers it.
-type Account { frame: Frame = 0, backlog: u32 = 0, covered_at: Int = 0 }
+type Account { frame: Frame = 0, backlog: u32 = 0, covered_at: Total = 0 }
 
 internal type Ledger {
   pub readonly network: Network,
   pub readonly next_frame: Size,
   accounts: List<Account>,
-  totals: List<Int>,
+  totals: List<Total>,
 
   // The totals after each of the frames just before next_frame, oldest first.
-  history: Deque<List<Int>>,
+  history: Deque<List<Total>>,
+}
+  claim @accounts.size == @network.terminals and @totals.size == @network.terminals
+  claim @history.size <= @network.max_report_age
+  claim every i in 0..@history.size { @history[i].size == @network.terminals }
+
+// Whether reports for this frame count.
+internal spec fn Ledger.remembers(self, frame: Int) -> Bool {
+  @next_frame - @history.size <= frame < @next_frame
+}
+
+// The slots that a terminal was granted after a frame, which its report for that frame can't know
+// of. The claims on record_plan say that this is what the plans add up to.
+internal spec fn Ledger.outstanding(self, terminal: Int, frame: Int) -> Int {
+  if not (@remembers(frame) and 0 <= terminal < @network.terminals) { return 0 }
+  @totals[terminal] - @history[frame - (@next_frame - @history.size)][terminal]
+}
+
+// Whether `slots` are the fewest that carry a backlog, beside those that are outstanding.
+internal spec fn is_just_enough(slots: Int, outstanding: Int, backlog: Int, payload: Int) -> Bool {
+  slots >= 0
+    and (outstanding + slots) * payload >= backlog
+    and (slots == 0 or (outstanding + slots - 1) * payload < backlog)
 }
 
 internal fn Ledger.new(network: Network, first_frame: Frame) -> Ledger {
+  claim result.network == network and result.next_frame == first_frame
+  claim every terminal: TerminalId {
+    if terminal < network.terminals { result.uncovered_slots(terminal) == 0 }
+  }
+
   Ledger {
     network,
     next_frame: first_frame,
     accounts: List.filled(network.terminals, Account {}),
-    totals: List.filled(network.terminals, 0),
+    totals: List.filled(network.terminals, Total(0)),
     history: Deque(),
   }
 }
@@ -57,6 +86,25 @@ internal fn Ledger.uncovered_slots(self, terminal: TerminalId) -> Int {
 
 // Returns false, and changes nothing, for a report that's repeated or was overtaken by a newer one.
 internal fn Ledger.record_report(edit self, report: Report) -> Bool fails ReportError {
+  claim succeeds == (report.terminal < @network.terminals and (old self).remembers(report.frame))
+  claim if succeeds and report.frame > (old @accounts)[report.terminal].frame { result }
+  claim if fails or not result { identical(self, old self) }
+
+  // Backlog that an outstanding grant covers isn't counted as new, and all the rest is.
+  claim if succeeds and result {
+    is_just_enough(
+      @uncovered_slots(report.terminal),
+      @outstanding(report.terminal, report.frame),
+      report.backlog,
+      @network.slot_bytes - 2,
+    )
+  }
+
+  claim identical(self, Ledger { ..old self, accounts: @accounts })
+  claim every other in 0..@network.terminals {
+    other == report.terminal or @accounts[other] == (old @accounts)[other]
+  }
+
   Report { terminal, frame, backlog } = report
   if terminal >= @network.terminals { fail :unknown_terminal }
   if frame >= @next_frame { fail :from_the_future }
@@ -75,17 +123,63 @@ internal fn Ledger.record_report(edit self, report: Report) -> Bool fails Report
 // Counts the plan's bursts as outstanding, and moves on to the next frame.
 internal fn Ledger.record_plan(edit self, plan: Plan) {
   require plan.frame == @next_frame, plan.network == @network
+  claim @network == old @network and @next_frame == old @next_frame + 1
+  claim @history.size == min(old @history.size + 1, @network.max_report_age)
 
-  for burst in plan.bursts { @totals[burst.terminal] += burst.slots }
+  // Every slot of the plan is outstanding for reports from before it, and for no others.
+  claim every terminal in 0..@network.terminals {
+    @outstanding(terminal, plan.frame) == 0 and every frame: Int {
+      if @remembers(frame) and frame < plan.frame {
+        @outstanding(terminal, frame)
+          == (old self).outstanding(terminal, frame) + slots_of(plan.bursts, terminal)
+      }
+    }
+  }
 
-  // Once the history is full, its oldest row is reused.
-  var row = List<Int>()
-  if @history.size >= @network.max_report_age and @history.pop_front() is some(oldest) {
+  // What was granted is no longer asked for. The rest still is, until its report is too old.
+  claim every terminal: TerminalId {
+    if terminal < @network.terminals {
+      @uncovered_slots(terminal)
+        == if @accounts[terminal].frame < @next_frame - @history.size {
+          0
+        } else {
+          max((old self).uncovered_slots(terminal) - slots_of(plan.bursts, terminal), 0)
+        }
+    }
+  }
+
+  add_bursts(edit @totals, plan.bursts)
+  remember(edit @history, @totals, @network.max_report_age)
+  @next_frame += 1
+}
+
+fn add_bursts(edit totals: [Total], bursts: [Burst]) {
+  claim every terminal in 0..totals.size {
+    totals[terminal] == (old totals)[terminal] + slots_of(bursts, terminal)
+  }
+
+  for at, burst in bursts {
+    invariant every terminal in 0..totals.size {
+      totals[terminal] == (old totals)[terminal] + slots_of(bursts[..at], terminal)
+    }
+
+    totals[burst.terminal] += burst.slots
+  }
+}
+
+// Adds a row to the history. Once that's full, its oldest row is dropped, and the memory reused.
+fn remember(edit history: Deque<List<Total>>, totals: [Total], max_rows: ReportAge) {
+  spec dropped = if old history.size >= max_rows { 1 } else { 0 }
+
+  claim history.size == old history.size - dropped + 1 and history[history.size - 1] == totals
+  claim every i in 0..history.size - 1 { history[i] == (old history)[i + dropped] }
+
+  var row = List<Total>()
+  if history.size >= max_rows and history.pop_front() is some(oldest) {
     row = oldest
     row.clear()
   }
 
-  row.extend(@totals)
-  @history.push_back(row)
-  @next_frame += 1
+  row.extend(totals)
+  history.push_back(row)
 }
