@@ -39,11 +39,12 @@ fn Booking.slots_per_cycle(self) -> Int { Int(@base) * cycle_frames + @extra_fra
 type Load { slots: Int = 0, terminals: Int = 0 }
 
 internal type Guarantees {
-  network: Network,
+  pub readonly network: Network,
   max_terminals_per_frame: Int,
   bookings: List<Booking>,
   loads: [Load; cycle_frames],
 }
+  claim @bookings.size == @network.terminals
 
 internal fn Guarantees.new(network: Network) -> Guarantees {
   // If a plan can't name everyone, one place is kept free, so that the others still get turns.

@@ -3,7 +3,7 @@
 import ./guarantees { GuaranteeError, Guarantees }
 import ./ledger { Ledger, ReportError }
 import ./network { Frame, Network, TerminalId, max_frame }
-import ./plan { Grant, Plan }
+import ./plan { Grant, Plan, slots_of }
 import ./report { Report }
 import ./sharing { Request, share_spare }
 
@@ -13,6 +13,7 @@ pub type Scheduler {
   max_grants: Int,
   first_turn: TerminalId = 0,
 }
+  claim @guarantees.network == @ledger.network
 
 // Terminals refuse a frame that they've already seen. So after a restart, first_frame has to be
 // later than any that was planned before, as it is if frames are counted from a clock.
@@ -57,6 +58,22 @@ pub fn Scheduler.receive(edit self, report: Report) -> ignorable Bool fails Repo
 // Plans the next frame. Its grants are outstanding from now on, so call this once for each frame.
 pub fn Scheduler.next_plan(edit self) -> Plan {
   require @next_frame() <= max_frame
+  claim result.frame == (old self).next_frame() and @next_frame() == result.frame + 1
+
+  // Whatever anybody else asks for, each terminal's guaranteed demand is met in full.
+  claim every terminal: TerminalId {
+    if terminal < result.network.terminals {
+      slots_of(result.bursts, terminal) >= (old self).guaranteed_demand(terminal)
+    }
+  }
+
+  // Only uncovered backlog is granted, and what's granted can't be granted again.
+  claim every terminal: TerminalId {
+    if terminal < result.network.terminals {
+      slots_of(result.bursts, terminal) + @uncovered_slots(terminal)
+        <= (old self).uncovered_slots(terminal)
+    }
+  }
 
   network = @ledger.network
   var requests = @requests()
@@ -64,21 +81,62 @@ pub fn Scheduler.next_plan(edit self) -> Plan {
   spare_places = @max_grants - requests.count(request => request.guaranteed > 0)
   @first_turn = share_spare(edit requests, spare_slots, spare_places, @first_turn)
 
-  var plan = Plan.empty(network, @next_frame())
-  for request in requests {
+  plan = pack(network, @next_frame(), requests)
+  @ledger.record_plan(plan)
+  plan
+}
+
+fn pack(network: Network, frame: Frame, requests: [Request]) -> Plan {
+  claim result.network == network and result.frame == frame
+  claim if every request in requests { request.granted() <= request.wanted } {
+    every terminal: TerminalId {
+      guaranteed_in(requests, terminal)
+        <= slots_of(result.bursts, terminal)
+        <= wanted_in(requests, terminal)
+    }
+  }
+
+  var plan = Plan.empty(network, frame)
+  for at, request in requests {
+    invariant plan.network == network and plan.frame == frame
+    invariant if every each in requests { each.granted() <= each.wanted } {
+      every terminal: TerminalId {
+        guaranteed_in(requests[..at], terminal)
+          <= slots_of(plan.bursts, terminal)
+          <= wanted_in(requests[..at], terminal)
+      }
+    }
+
     if request.granted() > 0 {
       plan.add(Grant { terminal: request.terminal, slots: request.granted() })
     }
   }
 
-  @ledger.record_plan(plan)
   plan
 }
 
 // Returns what each terminal wants of the next frame, leaving out those that want nothing.
 fn Scheduler.requests(self) -> List<Request> {
+  claim every request in result { request.granted() <= request.wanted }
+  claim every terminal: TerminalId {
+    if terminal < @ledger.network.terminals {
+      guaranteed_in(result, terminal) == @guaranteed_demand(terminal)
+        and wanted_in(result, terminal) <= @uncovered_slots(terminal)
+    }
+  }
+
   var requests = List<Request>()
   for id in 0..@ledger.network.terminals {
+    invariant every request in requests { request.granted() <= request.wanted }
+    invariant every other: TerminalId {
+      if other < id {
+        guaranteed_in(requests, other) == @guaranteed_demand(other)
+          and wanted_in(requests, other) <= @uncovered_slots(other)
+      } else {
+        guaranteed_in(requests, other) == 0 and wanted_in(requests, other) == 0
+      }
+    }
+
     terminal = u16(id)
 
     // A terminal has one transmitter, so it can't use more than one carrier's slots.
@@ -90,4 +148,21 @@ fn Scheduler.requests(self) -> List<Request> {
   }
 
   requests
+}
+
+// As much of a terminal's uncovered backlog as its guarantee for the next frame can carry.
+spec fn Scheduler.guaranteed_demand(self, terminal: TerminalId) -> Int {
+  if terminal >= @ledger.network.terminals { return 0 }
+  min(
+    min(@uncovered_slots(terminal), @guaranteed_slots(terminal, @next_frame())),
+    @ledger.network.slots_per_frame,
+  )
+}
+
+spec fn guaranteed_in(requests: [Request], terminal: Int) -> Int {
+  requests.sum(request => if request.terminal == terminal { Int(request.guaranteed) } else { 0 })
+}
+
+spec fn wanted_in(requests: [Request], terminal: Int) -> Int {
+  requests.sum(request => if request.terminal == terminal { Int(request.wanted) } else { 0 })
 }

@@ -12,6 +12,16 @@ internal fn Request.granted(self) -> Int { Int(@guaranteed) + @extra }
 
 fn Request.extra_wanted(self) -> Int { @wanted - @guaranteed }
 
+// Whether only the extra slots have changed, and nobody has more than they want.
+internal spec fn only_adds_wanted_slots(before: [Request], after: [Request]) -> Bool {
+  after.size == before.size and every i, request in after {
+    request.terminal == before[i].terminal
+      and request.wanted == before[i].wanted
+      and request.guaranteed == before[i].guaranteed
+      and (request.extra == before[i].extra or request.guaranteed + request.extra <= request.wanted)
+  }
+}
+
 // Sets each request's `extra`, and returns whose turn is first in the next frame. The requests are
 // in order of terminal. One with guaranteed slots has its place in the plan already.
 internal fn share_spare(
@@ -20,6 +30,8 @@ internal fn share_spare(
   places: Size,
   first_turn: TerminalId,
 ) -> TerminalId {
+  claim only_adds_wanted_slots(old requests, requests)
+
   line = line_up(requests, first_turn)
   var sharers = choose_in_turn(requests, line, slots, places)
 
@@ -97,11 +109,15 @@ fn choose_half_by_demand(requests: [Request], line: [Size], places: Size) -> Lis
 
 // Slots that don't divide evenly go to the first sharers that can use them.
 fn share_equally(edit requests: [Request], sharers: [Size], slots: Size) {
+  claim only_adds_wanted_slots(old requests, requests)
+
   demands = sharers.map(at => u16(requests[at].extra_wanted()))
   level = fair_level(demands, slots)
 
   var left = slots - slots_at_level(demands, level)
   for i, at in sharers {
+    invariant only_adds_wanted_slots(old requests, requests)
+
     has_one_more = demands[i] > level and left > 0
     left -= Int(has_one_more)
     requests[at].extra = if has_one_more { level + 1 } else { min(demands[i], level) }
