@@ -15,6 +15,8 @@
 // backlog, and the gateway knows exactly what a grant covers. After a lost slot, the header shows
 // where the next record begins, and the checksum keeps parts of two packets from passing as one.
 
+must only panic explicitly
+
 import crc
 import leb128
 import ./network { TerminalId }

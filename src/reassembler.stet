@@ -1,5 +1,8 @@
 // Puts packets back together at the gateway, from the slots that it receives.
 
+// The slots come off the air, so no bytes may make an index or a sum here fail.
+must only panic explicitly
+
 import ./framing { checked_packet, read_record_start }
 import ./network { Network, TerminalId, slot_header_size }
 
@@ -9,6 +12,7 @@ pub type Reassembler {
   // For each terminal, the start of a record whose end hasn't come yet.
   unfinished: List<List<u8>>,
 }
+  claim @unfinished.size == @network.terminals
 
 pub type BurstError = unknown_terminal | not_whole_slots
 
@@ -34,7 +38,8 @@ pub fn Reassembler.receive(edit self, terminal: TerminalId, slots: [u8], deliver
   if slots.size % @network.slot_bytes != 0 { fail :not_whole_slots }
 
   edit unfinished = @unfinished[terminal]
-  for slot in slots.chunks(@network.slot_bytes) {
+  for start in 0..=slots.size - @network.slot_bytes by @network.slot_bytes {
+    slot = slots[start..start + @network.slot_bytes]
     read_slot(slot, edit unfinished, terminal, @network.max_packet_bytes, deliver)
   }
 }
@@ -46,6 +51,8 @@ fn read_slot(
   max_packet_bytes: u32,
   deliver: fn([u8]),
 ) {
+  require slot.size >= slot_header_size
+
   continued = slot.load_be16(0)
   payload = slot[slot_header_size..]
   if continued > payload.size {
