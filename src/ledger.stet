@@ -158,13 +158,7 @@ fn add_bursts(edit totals: [Total], bursts: [Burst]) {
     totals[terminal] == (old totals)[terminal] + slots_of(bursts, terminal)
   }
 
-  for at, burst in bursts {
-    invariant every terminal in 0..totals.size {
-      totals[terminal] == (old totals)[terminal] + slots_of(bursts[..at], terminal)
-    }
-
-    totals[burst.terminal] += burst.slots
-  }
+  for burst in bursts { totals[burst.terminal] += burst.slots }
 }
 
 // Adds a row to the history. Once that's full, its oldest row is dropped, and the memory reused.

@@ -98,7 +98,6 @@ fn pack(network: Network, frame: Frame, requests: [Request]) -> Plan {
 
   var plan = Plan.empty(network, frame)
   for at, request in requests {
-    invariant plan.network == network and plan.frame == frame
     invariant if every each in requests { each.granted() <= each.wanted } {
       every terminal: TerminalId {
         guaranteed_in(requests[..at], terminal)
@@ -127,7 +126,6 @@ fn Scheduler.requests(self) -> List<Request> {
 
   var requests = List<Request>()
   for id in 0..@ledger.network.terminals {
-    invariant every request in requests { request.granted() <= request.wanted }
     invariant every other: TerminalId {
       if other < id {
         guaranteed_in(requests, other) == @guaranteed_demand(other)

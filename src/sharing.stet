@@ -116,8 +116,6 @@ fn share_equally(edit requests: [Request], sharers: [Size], slots: Size) {
 
   var left = slots - slots_at_level(demands, level)
   for i, at in sharers {
-    invariant only_adds_wanted_slots(old requests, requests)
-
     has_one_more = demands[i] > level and left > 0
     left -= Int(has_one_more)
     requests[at].extra = if has_one_more { level + 1 } else { min(demands[i], level) }
