@@ -128,3 +128,41 @@ test "a crowd of small demands doesn't keep the carriers idle" {
   var scheduler = with_backlogs(network, List.filled(200, 10) + [1_000_000, 1_000_000])
   for _ in 0..20 { expect scheduler.next_plan().idle_slots() == 0 }
 }
+
+// Generated networks lean toward the ends of each range, such as one slot or the smallest plan.
+test "on any network, guarantees are met and plans are within budget" (
+  network: Network,
+  villages: [(u16, u32, u32); 12],
+) {
+  set_time_limit(120s)
+  var scheduler = with_backlogs(network, [])
+  ids = villages.map(((id, _, _)) => u16(Int(id) % network.terminals))
+  for i, (_, rate, backlog) in villages {
+    scheduler.set_guarantee(ids[i], rate) catch e { expect e is not :unknown_terminal }
+    scheduler.receive(Report { terminal: ids[i], frame: 0, backlog })
+  }
+
+  for frame in 1..=3 {
+    wanted = ids.map(id => scheduler.uncovered_slots(id))
+    broadcast = scheduler.next_plan().encode()
+    expect broadcast.size <= network.max_plan_bytes
+    plan = Plan.decode(network, broadcast)
+    expect plan.bursts.is_empty() == (wanted.sum() == 0)
+    for i, id in ids {
+      expect min(wanted[i], scheduler.guaranteed_slots(id, frame))
+        <= slots_of(plan, id)
+        <= wanted[i]
+    }
+  }
+}
+
+test "others still get turns when guarantees have booked all that they may of the plan" {
+  var scheduler = with_backlogs(crowded, List.filled(20, 1_000_000))
+  holders = Plan.max_grants(crowded) - 1
+  for terminal in 0..holders { scheduler.set_guarantee(u16(terminal), 10) }
+  expect scheduler.set_guarantee(u16(holders), 1) fails :plan_full
+
+  plans = List.filled_by(20, _ => scheduler.next_plan())
+  expect plans.all(plan => plan.encode().size <= 24)
+  for terminal in 0..20 { expect plans.any(plan => slots_of(plan, terminal) > 0) }
+}
