@@ -48,7 +48,7 @@ test "packets come back whole, wherever the slots cut them" {
 
 type SlotSize = Int where 3 <= it <= 60
 
-test "exactly the packets whose slots all arrive are delivered" (
+test "a packet is delivered if all its slots arrive, and only ever once and intact" (
   slot_bytes: SlotSize,
   sizes: [u8; 6],
   losses: List<u16>,
@@ -73,7 +73,17 @@ test "exactly the packets whose slots all arrive are delivered" (
     if not lost.has(at) { delivered.append(reassembler.packets_in(slot)) }
   }
 
-  expect delivered == expected
+  expect delivered == packets.filter(packet => expected.has(packet) or delivered.has(packet))
+  expect delivered.size <= expected.size + lost.size
+}
+
+test "a packet survives if the bytes that stand in for its lost ones are the same" {
+  // What's lost runs from just after the second packet's size to just after the third's.
+  network = network_with(5)
+  packets = packets_of([6, 1, 1])
+  slots = slots_for(network, packets)
+  var reassembler = Reassembler.new(network)
+  expect reassembler.packets_in((slots[..4] + slots[6..]).join([])) == [packets[0], packets[2]]
 }
 
 test "the start of one packet and the end of another don't pass as one" {
