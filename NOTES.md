@@ -17,3 +17,22 @@
 5. A broadcast plan never exceeds its byte budget, and a terminal never acts on a damaged one.
 6. A packet arrives exactly as it was sent or not at all, and it arrives if all its slots do.
 7. While there are slots to spare, no terminal waits for ever.
+
+## Other rules
+- A guarantee is in bytes of backlog, which counts 5 to 9 bytes of framing for each packet. It's
+  rounded up to whole slots in 64 frames, and is met over any 64 frames in a row in which the
+  terminal has uncovered backlog. A rate of less than a slot for each frame has only some frames.
+- Guaranteed slots that aren't needed go to the others, and aren't saved up.
+- Bookings are never moved. After rates have been lowered, or near the plan's limit, a new rate may
+  be refused though a fresh calendar would hold it. Lowering a rate always succeeds.
+- If a plan can't name every terminal, guarantees leave one of its places free in each frame.
+- Places in a full plan go by turns. A terminal with guaranteed slots in a frame has a place
+  already, so it shares that frame's spare slots without waiting for a turn.
+- If turns alone would leave slots idle, half of the free places go to the largest demands. Slots
+  can still be idle while somebody waits, but only when the plan is full.
+- A terminal gets at most one carrier's worth of slots in a frame, and nothing until it reports.
+- A report counts for `max_report_age` frames, 128 by default. After that its terminal gets no more
+  slots until it reports again. A report from before the scheduler's first frame is refused.
+- A terminal refuses a plan that isn't newer than the last that it used. It has no clock, so it's
+  the host that has to send each burst in its own frame or not at all.
+- A lost packet isn't sent again or reported. Empty packets are refused.

@@ -1,3 +1,107 @@
 # satslots
 A gateway scheduler that turns delayed backlog reports from island terminals into a burst plan
-across shared satellite carriers, without granting the same bytes twice.
+across shared satellite carriers, without granting the same bytes twice. It also has the terminal's
+side, which cuts packets to fit its bursts, and the reassembler that puts them back together. It
+does no input or output: your program carries the bytes and keeps the time.
+
+## Using it
+Add it to your project with `stet add PATH/TO/THIS/FOLDER islands/satslots`.
+
+```stet
+import islands/satslots { Network, Reassembler, Report, Scheduler, Terminal }
+
+const network = Network {
+  carriers: 3,
+  slots_per_frame: 24,
+  slot_bytes: 64,
+  terminals: 100,
+  max_plan_bytes: 48,
+}
+
+fn main() {
+  var scheduler = Scheduler.new(network), reassembler = Reassembler.new(network)
+  scheduler.set_guarantee(7, bytes_per_frame: 200)
+
+  var terminal = Terminal.new(network, 7)
+  terminal.enqueue("Talofa from the clinic")
+
+  for _ in 0..3 {
+    // In each frame, the gateway broadcasts a plan, and each terminal fills its bursts.
+    broadcast = scheduler.next_plan().encode()
+    for sent in terminal.fill_bursts(broadcast) {
+      reassembler.receive(sent.burst.terminal, sent.bytes, packet => {
+        Console.print("frame {sent.frame}, carrier {sent.burst.carrier}: {packet.utf8_lossy()}")
+      })
+    }
+
+    // Radios damage and delay things, so a refused report is no reason to stop.
+    if terminal.report() is some(report) {
+      _ = scheduler.receive(Report.decode(report.encode())) catch e { Log.line("{e}") }
+    }
+  }
+}
+```
+That's examples/first.stet, and it prints `frame 1, carrier 0: Talofa from the clinic`.
+
+| Call | What it does |
+|-|-|
+| `Scheduler.set_guarantee` | Books a rate for a terminal, or refuses one that couldn't be kept. |
+| `Scheduler.receive` | Takes a report, which may be late, repeated or out of order. |
+| `Scheduler.next_plan` | Plans a frame: guaranteed demand first, and then equal shares of the rest. |
+| `Plan.encode`, `Plan.decode` | The broadcast, of at most `max_plan_bytes`. `Plan.max_grants` says how many terminals one can serve. |
+| `Plan.bursts`, `Plan.bursts_of` | Who transmits on which carrier and when, for the gateway's receivers. |
+| `Terminal.enqueue`, `Terminal.report` | Queue a packet, and say what's waiting. Report after every plan if you can. |
+| `Terminal.fill_bursts` | Reads a broadcast plan, and returns the bytes to send in each burst. |
+| `Reassembler.receive` | Turns received slots back into packets. |
+
+Each report names the last plan that its terminal used, and the gateway takes every later grant off
+it, so the delay needn't be known or steady. The settings are explained in src/network.stet, and the
+wire formats at the top of src/plan_format.stet, src/report.stet and src/framing.stet. Their
+checksums catch damage, but not forgery. NOTES.md has the finer rules.
+
+## The demo
+`stet run examples/islands.stet` runs eight villages over a 24-frame round trip, with and without
+the correction. It begins:
+
+    The plan for frame 397 takes 19 bytes:
+      carrier 0  AAAAAAAAAAAAAAAAAAAAAABB
+      carrier 1  BBBBBBBBBBBBBBBCDDDDDDDD
+      carrier 2  DDDDDFFFFFFFFFFFFFGGGGGH
+
+    Allowing for outstanding grants: 120381 slots carried data and 0 went empty
+
+Taking the reports at face value leaves 23,859 slots empty.
+
+## Speed
+These are from `stet build examples/bench.stet -o tmp/bench && tmp/bench`, on one core, for each
+frame of an overloaded network in which every terminal reports.
+
+| Terminals | Carriers × slots | Taking reports | Planning and encoding | The plan |
+|-:|-:|-:|-:|-|
+| 250 | 4 × 128 | 1 µs | 9 µs | 208 grants in 108 bytes |
+| 5,000 | 16 × 512 | 18 µs | 87 µs | 877 grants in 980 bytes |
+| 65,536 | 255 × 65,535 | 0.3 ms | 2.3 ms | 51,898 grants in 73 KB |
+
+The largest takes about 80 MB. Packets go through a terminal and the reassembler at 1 to 2 GB/s.
+
+## What's proved
+- In every plan, whether made or decoded, the bursts lie within the frame, none overlap on a
+  carrier, and no terminal is on two carriers at once.
+- Each plan gives every terminal the slots that are booked for it in that frame, as far as it has
+  uncovered backlog, whatever the others ask for. That the bookings add up to its rate is only
+  tested.
+- When a report is taken, the terminal's uncovered backlog becomes the fewest slots that carry those
+  bytes beside all its grants in later frames. No plan grants more than is uncovered, and what it
+  grants stops being uncovered. That a terminal reports the right frame and backlog is only tested.
+- No bytes can crash `Plan.decode` or `Report.decode`, or put an index out of range in the
+  reassembler.
+
+The proofs are about calls that return. That a frame's grants fit on the carriers is checked on
+every call, and a bug there would be a panic and not a collision.
+
+## What's only tested
+- A plan stays within its byte budget and reads back the same, and a damaged one is refused.
+- Guarantees never overbook a frame. Spare slots are shared fairly, and nobody waits for ever.
+- A packet arrives intact if all its slots do, and is never delivered damaged. That rests on a
+  32-bit checksum.
+- Over a link that delays and loses plans and reports, every packet arrives and no slot goes empty.

@@ -14,16 +14,16 @@ const network = Network {
 const one_way_frames = 12
 const frames = 2_000
 
-// In each frame, a village may start an upload of this many packets.
-table Village | title: Str   | guarantee: u32 | upload_chance: F64 | packets: Int | packet_size: Int {
-  funafuti    | "Funafuti"   | 1_000          | 0.030              | 60           | 1_400
-  vaitupu     | "Vaitupu"    | 500            | 0.025              | 60           | 1_400
-  nanumea     | "Nanumea"    | 200            | 0.900              | 1            | 160
-  niutao      | "Niutao"     | 0              | 0.025              | 40           | 1_400
-  nui         | "Nui"        | 0              | 0.030              | 20           | 1_400
-  nukufetau   | "Nukufetau"  | 0              | 0.020              | 30           | 1_400
-  nukulaelae  | "Nukulaelae" | 40             | 0.100              | 2            | 300
-  niulakita   | "Niulakita"  | 10             | 0.050              | 1            | 80
+// In each frame, a village has this chance of starting an upload of so many packets.
+table Village | title: Str   | guarantee: u32 | chance: F64 | packets: Int | packet_size: Int {
+  funafuti    | "Funafuti"   | 1_000          | 0.030       | 60           | 1_400
+  vaitupu     | "Vaitupu"    | 500            | 0.025       | 60           | 1_400
+  nanumea     | "Nanumea"    | 200            | 0.900       | 1            | 160
+  niutao      | "Niutao"     | 0              | 0.025       | 40           | 1_400
+  nui         | "Nui"        | 0              | 0.030       | 20           | 1_400
+  nukufetau   | "Nukufetau"  | 0              | 0.020       | 30           | 1_400
+  nukulaelae  | "Nukulaelae" | 40             | 0.100       | 2            | 300
+  niulakita   | "Niulakita"  | 10             | 0.050       | 1            | 80
 }
 
 data Traffic { sent: Int = 0, delivered: Int = 0, frames_waited: Int = 0 }
@@ -49,7 +49,7 @@ fn simulate_islands(is_naive: Bool) -> Outcome {
   var rng = random.new(1), outcome = Outcome {}
   for now in 0..frames {
     for id, village in Village.all {
-      if not rng.chance(village.upload_chance) { continue }
+      if not rng.chance(village.chance) { continue }
 
       // Each packet carries the time at which it was queued.
       var packet = List.filled(village.packet_size, u8(0))
