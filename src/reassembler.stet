@@ -63,11 +63,34 @@ fn read_slot(
   // With nothing unfinished, the continued bytes belong to a record whose start was lost.
   if not unfinished.is_empty() {
     unfinished.extend(payload[..continued])
-    left = read_records(unfinished, terminal, max_packet_bytes, deliver)
-    if left.size < unfinished.size or continued < payload.size { unfinished.clear() }
+    is_over = finish_record(unfinished, terminal, max_packet_bytes, deliver)
+    if is_over or continued < payload.size { unfinished.clear() }
   }
 
   unfinished.extend(read_records(payload[continued..], terminal, max_packet_bytes, deliver))
+}
+
+// Delivers the record if it's exactly these bytes. Returns false if it still lacks some.
+//
+// If slots were lost, the newest bytes are from the middle of another packet. That may hold
+// anything, so whatever lies beyond this record's end is never read as a record.
+fn finish_record(
+  bytes: [u8],
+  terminal: TerminalId,
+  max_packet_bytes: u32,
+  deliver: fn([u8]),
+) -> Bool {
+  match read_record_start(bytes, max_packet_bytes) {
+    :cut_short => false
+    :impossible => true
+    :found(extent) => {
+      if extent.record_size() == bytes.size {
+        if checked_packet(bytes, extent, terminal) is some(packet) { deliver(packet) }
+      }
+
+      extent.record_size() <= bytes.size
+    }
+  }
 }
 
 // Delivers the whole records at the start of the bytes, without copying them. Returns the start of
@@ -89,7 +112,10 @@ fn read_records(
       :impossible => return rest[..0]
       :found(extent) => {
         if extent.record_size() > rest.size { break }
-        if checked_packet(rest, extent, terminal) is some(packet) { deliver(packet) }
+
+        // It may be the size that's damaged, and then it doesn't lead to the next record.
+        packet = checked_packet(rest, extent, terminal) else return rest[..0]
+        deliver(packet)
         rest = rest[extent.record_size()..]
       }
     }

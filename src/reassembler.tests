@@ -1,4 +1,4 @@
-import ./framing { framed_size }
+import ./framing { framed_size, put_record }
 import ./plan { Grant, Plan }
 import ./terminal { Terminal }
 
@@ -136,4 +136,40 @@ test "a record that never ends isn't kept" {
   expect reassembler.packets_in(start + List.filled(200, [u8(0), 2, 0xff, 0xff][..]).join([]))
     .is_empty()
   expect reassembler.unfinished[1].is_empty()
+}
+
+// Returns a record that would pass as one of terminal 1's, to hide inside a packet.
+fn lookalike(packet: [u8]) -> List<u8> {
+  var record = List<u8>()
+  put_record(edit record, 1, packet)
+  record
+}
+
+test "a record inside a packet isn't delivered when the slots before it are lost" {
+  // The first packet lacks five bytes after its first slot, and the fourth slot has five bytes
+  // before the lookalike.
+  network = network_with(22)
+  packets = [List.filled(20, u8(1)), concat([List.filled(39, u8(2)), lookalike("forged")])]
+  slots = slots_for(network, packets)
+  var reassembler = Reassembler.new(network)
+  expect reassembler.packets_in((slots[..1] + slots[3..]).join([])) == []
+}
+
+test "a record inside a packet isn't delivered when the packet's size is damaged" {
+  network = network_with(40)
+  var sent = slots_for(network, [concat(["12345678", lookalike("forged"), "9"])]).join([])
+  expect sent[2] == 20
+  sent[2] ^= 16
+  var reassembler = Reassembler.new(network)
+  expect reassembler.packets_in(sent) == []
+}
+
+test "a packet isn't finished by bytes from the middle of another" {
+  // The second packet has the first one's checksum, as if that had ended differently.
+  network = network_with(12)
+  forged = lookalike("pay Sione $900")
+  packets: List<List<u8>> = [copy "pay Sione $100".bytes, concat([forged[10..], "and so on"])]
+  slots = slots_for(network, packets)
+  var reassembler = Reassembler.new(network)
+  expect reassembler.packets_in((slots[..1] + slots[2..]).join([])) == []
 }
