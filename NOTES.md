@@ -1,6 +1,13 @@
 # Notes
 
 ## Open questions about the spec
+- **Is a stronger check on packets worth more bytes?** Slots have no number or checksum of their
+  own, so rule 6 rests on each packet's CRC-32C, and fails in two cases that no gateway could detect:
+  - Lost slots join the start of one packet to the end of another, at just the first one's size, and
+    the two starts have the same CRC. That's a chance of 1 in 2^32, but it's certain if both are
+    headers of one size that end in their own little-endian CRC-32C.
+  - A slot's header is damaged, and then points at bytes in a packet that are a valid record of the
+    same terminal. A host rules that out by dropping the slots that its modem finds damaged.
 - **Do the carriers differ in speed?** The spec doesn't say. Here they're alike, and every terminal
   can use each of them. Carriers of another speed need a scheduler and terminals of their own.
 - **Does a terminal need time to change carrier?** Here it can hop between one slot and the next,
@@ -35,4 +42,5 @@
   slots until it reports again. A report from before the scheduler's first frame is refused.
 - A terminal refuses a plan that isn't newer than the last that it used. It has no clock, so it's
   the host that has to send each burst in its own frame or not at all.
+- After a packet fails its checksum, those that begin later in the same slot are dropped too.
 - A lost packet isn't sent again or reported. Empty packets are refused.

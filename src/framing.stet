@@ -8,7 +8,8 @@
 //
 // The stream is cut into slots wherever a slot ends, even inside a size or a checksum:
 //
-//   2 bytes       big-endian, how many of the bytes below continue a record from an earlier slot
+//   2 bytes       big-endian, how many of the bytes below continue a record from an earlier slot,
+//                 or 0xffff if they all do and the record still doesn't end
 //   the rest      the stream, and then zeros if it ran out
 //
 // Fragments have no headers of their own, so a slot always takes the same number of bytes off a
@@ -22,6 +23,9 @@ import leb128
 import ./network { TerminalId }
 
 const checksum_size = 4
+
+// The header of a slot that's in the middle of a record. No slot has a payload of this size.
+internal const record_goes_on: u16 = 0xffff
 
 // Returns how many bytes a packet adds to a backlog.
 pub fn framed_size(packet_size: Size) -> Int {

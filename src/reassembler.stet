@@ -3,7 +3,7 @@
 // The slots come off the air, so no bytes may make an index or a sum here fail.
 must only panic explicitly
 
-import ./framing { checked_packet, read_record_start }
+import ./framing { checked_packet, read_record_start, record_goes_on }
 import ./network { Network, TerminalId, slot_header_size }
 
 pub type Reassembler {
@@ -53,8 +53,9 @@ fn read_slot(
 ) {
   require slot.size >= slot_header_size
 
-  continued = slot.load_be16(0)
+  header = slot.load_be16(0)
   payload = slot[slot_header_size..]
+  continued = if header == record_goes_on { payload.size } else { Int(header) }
   if continued > payload.size {
     unfinished.clear()
     return
@@ -63,7 +64,8 @@ fn read_slot(
   // With nothing unfinished, the continued bytes belong to a record whose start was lost.
   if not unfinished.is_empty() {
     unfinished.extend(payload[..continued])
-    is_over = finish_record(unfinished, terminal, max_packet_bytes, deliver)
+    may_end = header != record_goes_on
+    is_over = finish_record(unfinished, may_end, terminal, max_packet_bytes, deliver)
     if is_over or continued < payload.size { unfinished.clear() }
   }
 
@@ -73,9 +75,11 @@ fn read_slot(
 // Delivers the record if it's exactly these bytes. Returns false if it still lacks some.
 //
 // If slots were lost, the newest bytes are from the middle of another packet. That may hold
-// anything, so whatever lies beyond this record's end is never read as a record.
+// anything, so this record has to end just where the slot's header says that one does, and
+// whatever lies beyond its end is never read as a record.
 fn finish_record(
   bytes: [u8],
+  may_end: Bool,
   terminal: TerminalId,
   max_packet_bytes: u32,
   deliver: fn([u8]),
@@ -84,7 +88,7 @@ fn finish_record(
     :cut_short => false
     :impossible => true
     :found(extent) => {
-      if extent.record_size() == bytes.size {
+      if may_end and extent.record_size() == bytes.size {
         if checked_packet(bytes, extent, terminal) is some(packet) { deliver(packet) }
       }
 

@@ -1,3 +1,4 @@
+import crc
 import ./framing { framed_size, put_record }
 import ./plan { Grant, Plan }
 import ./terminal { Terminal }
@@ -46,6 +47,19 @@ test "packets come back whole, wherever the slots cut them" {
   }
 }
 
+// Returns the packets that have no part in any of the lost slots.
+fn untouched(network: Network, packets: [List<u8>], lost: [Int]) -> List<List<u8>> {
+  payload = network.slot_bytes - 2
+  var whole = List<List<u8>>(), start = 0
+  for packet in packets {
+    end = start + framed_size(packet.size)
+    if not lost.any(at => start / payload <= at <= (end - 1) / payload) { whole.push(packet) }
+    start = end
+  }
+
+  whole
+}
+
 type SlotSize = Int where 3 <= it <= 60
 
 test "a packet is delivered if all its slots arrive, and only ever once and intact" (
@@ -58,16 +72,7 @@ test "a packet is delivered if all its slots arrive, and only ever once and inta
   slots = slots_for(network, packets)
   lost = losses.first_items(4).map(at => Int(at) % slots.size)
 
-  var expected = List<List<u8>>(), start = 0
-  for packet in packets {
-    end = start + framed_size(packet.size)
-    if not lost.any(at => start / (slot_bytes - 2) <= at <= (end - 1) / (slot_bytes - 2)) {
-      expected.push(packet)
-    }
-
-    start = end
-  }
-
+  expected = untouched(network, packets, lost)
   var reassembler = Reassembler.new(network), delivered = List<List<u8>>()
   for at, slot in slots {
     if not lost.has(at) { delivered.append(reassembler.packets_in(slot)) }
@@ -133,8 +138,8 @@ test "noise takes bounded memory, and doesn't harm what follows" (noise: List<[u
 test "a record that never ends isn't kept" {
   var reassembler = Reassembler.new(network_with(4))
   start: List<u8> = each([0, 0, 0xff, 0xff], [0, 0, 0xac, 0x02])
-  expect reassembler.packets_in(start + List.filled(200, [u8(0), 2, 0xff, 0xff][..]).join([]))
-    .is_empty()
+  middle: List<u8> = each([0, 2, 0xff, 0xff], [0xff, 0xff, 0xff, 0xff])
+  expect reassembler.packets_in(start + List.filled(200, middle).join([])).is_empty()
   expect reassembler.unfinished[1].is_empty()
 }
 
@@ -172,4 +177,85 @@ test "a packet isn't finished by bytes from the middle of another" {
   slots = slots_for(network, packets)
   var reassembler = Reassembler.new(network)
   expect reassembler.packets_in((slots[..1] + slots[2..]).join([])) == []
+}
+
+test "nor is it finished by another's bytes that end just where a slot does" {
+  network = network_with(12)
+  forged = lookalike("pay Sione $9000")
+  packets: List<List<u8>> = [
+    copy "pay Sione $1000".bytes,
+    concat(["123456789", forged[10..], "and so on"]),
+  ]
+  slots = slots_for(network, packets)
+  var reassembler = Reassembler.new(network)
+  expect reassembler.packets_in((slots[..1] + slots[3..]).join([])) == []
+}
+
+// A packet's own bytes, a whole record, or the end of one that begins as the first packet does.
+type Piece = filler(u8) | record(u8) | other_ending(u8)
+type TinySlot = Int where 3 <= it <= 12
+
+// Returns a plain packet, and then two that are made of these pieces. Each has its own first byte.
+fn deceptive_packets(first_size: Int, pieces: [[Piece; 3]; 2]) -> List<List<u8>> {
+  var packets: List<List<u8>> = [List.filled(first_size, u8(1))]
+  for at, three in pieces {
+    var packet: List<u8> = [u8(2 + at)]
+    for piece in three {
+      match piece {
+        :filler(size) => packet.grow_by(size % 8, 0)
+        :record(size) => packet.extend(lookalike(List.filled(1 + size % 8, u8(9))))
+        :other_ending(shared_bytes) => {
+          kept = Int(shared_bytes) % first_size
+          forged = lookalike(List.filled_by(first_size, i => if i < kept { u8(1) } else { 9 }))
+          packet.extend(forged[1 + kept..])
+        }
+      }
+    }
+
+    packets.push(packet)
+  }
+
+  packets
+}
+
+test "whichever run of slots is lost, packets that look like records deceive nobody" (
+  slot_bytes: TinySlot,
+  first_size: u8,
+  pieces: [[Piece; 3]; 2],
+) {
+  set_time_limit(120s)
+  network = network_with(slot_bytes)
+  packets = deceptive_packets(1 + Int(first_size) % 16, pieces)
+  slots = slots_for(network, packets)
+  for first in 0..slots.size {
+    for end in first..=slots.size {
+      var reassembler = Reassembler.new(network)
+      delivered = reassembler.packets_in((slots[..first] + slots[end..]).join([]))
+      whole = untouched(network, packets, List.filled_by(end - first, i => first + i))
+      expect delivered == packets.filter(packet => whole.has(packet) or delivered.has(packet))
+    }
+  }
+}
+
+test "an older terminal, which counts the bytes in a record's middle slots, is understood" {
+  network = network_with(12)
+  packets = packets_of([40, 3])
+  var slots = slots_for(network, packets)
+  for edit slot in slots[1..4] { (slot[0], slot[1]) = (0, 10) }
+  var reassembler = Reassembler.new(network)
+  expect reassembler.packets_in(slots.join([])) == packets
+}
+
+// This is the limit of the format that NOTES.md asks about. No reassembler could tell them apart.
+test "if two packets' starts have the same CRC, what a loss leaves is another packet's slots" {
+  network = network_with(12)
+  [first, second] = ["head1", "head2"].map(head => concat([
+    head,
+    crc.crc32c(1, head).le_bytes(),
+  ])) else {
+    panic("there are two")
+  }
+
+  slots = slots_for(network, [concat([first, "body 1"]), concat([second, "body 2"])])
+  expect slots[..1] + slots[3..] == slots_for(network, [concat([first, "body 2"])])
 }

@@ -1,7 +1,7 @@
 // A terminal's side: it queues packets, reports its backlog, and fills the bursts that it's
 // granted.
 
-import ./framing { framed_size, put_record, read_record_start }
+import ./framing { framed_size, put_record, read_record_start, record_goes_on }
 import ./network { Frame, Network, TerminalId }
 import ./plan { Burst, Plan, PlanError }
 import ./report { Report }
@@ -95,7 +95,8 @@ pub fn Terminal.fill_bursts(edit self, broadcast: [u8]) -> List<Transmission>
 fn Terminal.fill_slot(edit self, edit bytes: List<u8>) {
   room = @network.payload_bytes()
   size = min(Int(@backlog()), room)
-  bytes.put_be16(u16(min(@next_record - @sent, room)))
+  continued = @next_record - @sent
+  bytes.put_be16(if continued > room { record_goes_on } else { u16(continued) })
   bytes.extend(@stream[@sent..@sent + size])
   bytes.grow_by(room - size, 0)
 

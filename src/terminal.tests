@@ -39,6 +39,13 @@ test "the format, worked by hand" {
   }
 }
 
+test "a slot's header says whether a record that fills it ends there" {
+  var terminal = Terminal.new(small, 1)
+  terminal.enqueue("thirteen byte")
+  bytes = terminal.fill_bursts(broadcast(9, 4))[0].bytes
+  expect bytes.chunks(8).map(slot => slot.load_be16(0)) == [0, 0xffff, 6]
+}
+
 test framed_size {
   1      => 6
   127    => 132
