@@ -5,7 +5,7 @@
 // start of the next. It's at most a frame long, so its two bursts can't meet in time. No slot is
 // lost to packing, and the grants' sizes are all that has to be broadcast.
 
-part plan_format
+part plan_format, proofs/plan_size
 
 import ./network { Frame, Network, SlotCount, TerminalId }
 
@@ -62,6 +62,10 @@ pub type Plan {
       or (burst.carrier == @next_carrier and burst.first_slot + burst.slots <= @next_slot)
   }
 
+  // No slot before that place is idle, and each terminal has at most a carrier's worth.
+  claim slots_in(@bursts) == @next_carrier * @network.slots_per_frame + @next_slot
+  claim slots_in(@bursts) <= places_in(@bursts) * @network.slots_per_frame
+
 spec fn share_a_moment(a: Burst, b: Burst) -> Bool {
   a.first_slot < b.first_slot + b.slots and b.first_slot < a.first_slot + a.slots
 }
@@ -69,6 +73,17 @@ spec fn share_a_moment(a: Burst, b: Burst) -> Bool {
 // How many slots these bursts give a terminal.
 pub spec fn slots_of(bursts: [Burst], terminal: Int) -> Int {
   bursts.sum(burst => if burst.terminal == terminal { Int(burst.slots) } else { 0 })
+}
+
+spec fn slots_in(bursts: [Burst]) -> Int { bursts.sum(burst => Int(burst.slots)) }
+
+// How many terminals these bursts name. Each takes one place in the broadcast.
+pub spec fn places_in(bursts: [Burst]) -> Int {
+  claim 0 <= result <= bursts.size
+
+  last = bursts.last() else return 0
+  earlier = bursts[..bursts.size - 1]
+  places_in(earlier) + Int(earlier.size == 0 or earlier[earlier.size - 1].terminal != last.terminal)
 }
 
 pub Plan is Equal
@@ -91,6 +106,7 @@ internal fn Plan.can_add(self, grant: Grant) -> Bool {
 internal fn Plan.add(edit self, grant: Grant) {
   require @can_add(grant)
   claim @network == old @network and @frame == old @frame
+  claim places_in(@bursts) == places_in(old @bursts) + 1
 
   // Packing neither loses a slot nor adds one.
   claim every terminal: Int {
@@ -133,9 +149,19 @@ pub fn Plan.bursts_of(self, terminal: TerminalId) -> [Burst] {
 
 // Returns each terminal's total, in order of terminal. Those with no slots are left out.
 pub fn Plan.grants(self) -> List<Grant> {
+  claim result.size == places_in(@bursts)
+  claim result.sum(grant => Int(grant.slots)) == slots_in(@bursts)
+  claim every grant in result { grant.terminal < @network.terminals }
+
   var grants = List<Grant>()
   grants.reserve(@bursts.size)
-  for burst in @bursts {
+  for at, burst in @bursts {
+    invariant grants.size == places_in(@bursts[..at])
+    invariant grants.sum(grant => Int(grant.slots)) == slots_in(@bursts[..at])
+    invariant (at == 0) == (grants.size == 0)
+    invariant at == 0 or grants[grants.size - 1].terminal == @bursts[at - 1].terminal
+    invariant every grant in grants { grant.terminal < @network.terminals }
+
     if edit grants.last() is some(last) and last.terminal == burst.terminal {
       last.slots += burst.slots
     } else {

@@ -16,6 +16,7 @@ part of plan
 import crc
 import cursor
 import cursor/bits
+import ./bit_writer { BitWriter }
 
 const half_frame_bits = 24
 const count_bits = 17
@@ -38,6 +39,9 @@ PlanError is Shown {
 
 // Returns how many grants always fit in max_plan_bytes, whatever their terminals and sizes.
 pub fn Plan.max_grants(network: Network) -> Int {
+  claim min(2, network.terminals) <= result <= network.terminals
+  claim every count in 0..=result { longest_plan_size(network, count) <= network.max_plan_bytes }
+
   for count in 1..=network.terminals {
     if longest_plan_size(network, count) > network.max_plan_bytes { return count - 1 }
   }
@@ -55,12 +59,14 @@ fn longest_plan_size(network: Network, count: Int) -> Int {
 }
 
 pub fn Plan.encode(self) -> List<u8> {
+  claim result.size <= longest_plan_size(@network, places_in(@bursts))
+
   grants = @grants()
   gap_sum = if grants.last() is some(last) { Int(last.terminal) + 1 - grants.size } else { 0 }
   gap_shift = best_shift(grants.size, gap_sum)
   size_shift = best_shift(grants.size, @network.total_slots() - @idle_slots() - grants.size)
 
-  var writer = bits.Writer.new()
+  var writer = BitWriter.new()
   writer.put(@frame >> half_frame_bits, half_frame_bits)
   writer.put(@frame, half_frame_bits)
   writer.put(grants.size, count_bits)
@@ -68,12 +74,26 @@ pub fn Plan.encode(self) -> List<u8> {
   writer.put(size_shift, shift_bits)
 
   var next_terminal = 0
-  for grant in grants {
-    put_rice(edit writer, u16(Int(grant.terminal) - next_terminal), gap_shift)
+  spec var sizes = 0
+  for at, grant in grants {
+    invariant next_terminal == if at == 0 { 0 } else { grants[at - 1].terminal + 1 }
+    invariant sizes == grants[..at].sum(each => Int(each.slots)) - at
+    invariant next_terminal >= at and sizes >= 0
+    invariant writer.written()
+      <= header_bits
+        + rice_bound(at, next_terminal - at, gap_shift)
+        + rice_bound(at, sizes, size_shift)
+
+    gap = u16(Int(grant.terminal) - next_terminal)
+    put_rice(edit writer, gap, gap_shift)
     put_rice(edit writer, u16(grant.slots - 1), size_shift)
+    proof rice_bound_covers_one_more(at, next_terminal - at, gap, gap_shift)
+    proof rice_bound_covers_one_more(at, sizes, grant.slots - 1, size_shift)
+    spec sizes += grant.slots - 1
     next_terminal = Int(grant.terminal) + 1
   }
 
+  proof within_longest_size(@network, grants.size, gap_sum, gap_shift, sizes, size_shift)
   var encoded = writer.finish()
   encoded.put_be32(checksum(@network, encoded))
   encoded
@@ -124,19 +144,33 @@ fn checksum(network: Network, body: [u8]) -> u32 {
 }
 
 // Returns the most bits that `count` numbers can take, if they add up to `sum`.
-fn rice_bits(count: Int, sum: Int, shift: Shift) -> Int { count * (shift + 1) + (sum >> shift) }
+fn rice_bits(count: Int, sum: Int, shift: Shift) -> Int {
+  claim result == rice_bound(count, sum, shift)
+
+  count * (shift + 1) + (sum >> shift)
+}
 
 fn best_shift(count: Int, sum: Int) -> Shift {
+  claim every shift in 0..16 {
+    rice_bits(count, sum, result) <= rice_bits(count, sum, shift)
+  }
+
   var best: Shift = 0
   for shift in 1..1 << shift_bits {
+    invariant every tried: Shift {
+      tried >= shift or rice_bound(count, sum, best) <= rice_bound(count, sum, tried)
+    }
+
     if rice_bits(count, sum, shift) < rice_bits(count, sum, best) { best = shift }
   }
 
   best
 }
 
-inline fn put_rice(edit writer: bits.Writer, number: u16, shift: Shift) {
-  writer.unary(u32(number >> shift))
+inline fn put_rice(edit writer: BitWriter, number: u16, shift: Shift) {
+  claim writer.written() == (old writer).written() + (number >> shift) + 1 + shift
+
+  writer.put_unary(number >> shift)
   writer.put(number, shift)
 }
 
