@@ -4,6 +4,8 @@
 // credit, they could all fall due in one frame that can't hold them. Here each has its own frames,
 // and a rate is only accepted if those have room, both on the carriers and in the broadcast plan.
 
+part proofs/calendar
+
 import ./network { Network, TerminalId }
 import ./plan { Plan }
 
@@ -30,23 +32,62 @@ GuaranteeError is Shown {
 type Booking { base: u16 = 0, extra_frames: u64 = 0 }
 
 fn Booking.slots_in(self, frame: Size) -> Int {
+  claim result == @booked_in(frame)
+
   Int(@base) + Int((@extra_frames >> (frame % cycle_frames)) & 1)
 }
 
 fn Booking.slots_per_cycle(self) -> Int { Int(@base) * cycle_frames + @extra_frames.count_ones() }
+
+spec fn Booking.booked_in(self, frame: Int) -> Int {
+  claim @base <= result <= @base + 1
+
+  @base + Int((@extra_frames >> frame.floor_mod(64)) & 1)
+}
 
 // What's booked in one frame of the calendar.
 type Load { slots: Int = 0, terminals: Int = 0 }
 
 internal type Guarantees {
   pub readonly network: Network,
-  max_terminals_per_frame: Int,
+  pub readonly max_terminals_per_frame: Int,
   bookings: List<Booking>,
   loads: [Load; cycle_frames],
 }
   claim @bookings.size == @network.terminals
 
+  // The loads are what the bookings add up to, and no frame is overbooked.
+  claim every frame in 0..cycle_frames {
+    @loads[frame].slots == @bookings.sum(booking => booking.booked_in(frame))
+      and @loads[frame].terminals == @bookings.count(booking => booking.booked_in(frame) > 0)
+      and @loads[frame].slots <= @network.total_slots()
+      and @loads[frame].terminals <= @max_terminals_per_frame
+  }
+
+  // Nobody is promised more than one transmitter can send.
+  claim every booking in @bookings { booking.slots_per_cycle() <= @network.slots_per_frame * 64 }
+
+// How many slots are booked for a terminal in a frame.
+internal spec fn Guarantees.booked(self, terminal: Int, frame: Int) -> Int {
+  if 0 <= terminal < @bookings.size { @bookings[terminal].booked_in(frame) } else { 0 }
+}
+
+// How many are booked for it in the 64 frames that begin with `first`.
+internal spec fn Guarantees.booked_from(self, terminal: Int, first: Int) -> Int {
+  range_list(first, first + 64).sum(frame => @booked(terminal, frame))
+}
+
+// Whether `slots` are the fewest that carry a rate for 64 frames.
+internal spec fn carries_rate(slots: Int, bytes_per_frame: Int, network: Network) -> Bool {
+  (slots - 1) * (network.slot_bytes - 2) < 64 * bytes_per_frame <= slots * (network.slot_bytes - 2)
+}
+
 internal fn Guarantees.new(network: Network) -> Guarantees {
+  claim result.network == network
+  claim every terminal: TerminalId {
+    every frame: Size { result.booked(terminal, frame) == 0 }
+  }
+
   // If a plan can't name everyone, one place is kept free, so that the others still get turns.
   max_grants = Plan.max_grants(network)
 
@@ -63,27 +104,53 @@ internal fn Guarantees.new(network: Network) -> Guarantees {
 }
 
 internal fn Guarantees.slots_in(self, terminal: TerminalId, frame: Size) -> Int {
+  claim result == @booked(terminal, frame) and result <= @network.slots_per_frame
+
   @bookings[terminal].slots_in(frame)
 }
 
 // Replaces a terminal's rate, and leaves the others' frames alone. A failure changes nothing.
 internal fn Guarantees.set(edit self, terminal: TerminalId, bytes_per_frame: u32)
     fails GuaranteeError {
+  claim if succeeds {
+    every first: Size {
+      carries_rate(@booked_from(terminal, first), bytes_per_frame, @network)
+    }
+  }
+
+  claim if fails { identical(self, old self) }
+  claim identical(self, Guarantees { ..old self, bookings: @bookings, loads: @loads })
+  claim every other: TerminalId {
+    every frame: Size {
+      other == terminal or @booked(other, frame) == (old self).booked(other, frame)
+    }
+  }
+
   if terminal >= @network.terminals { fail :unknown_terminal }
   slots_per_cycle = (Int(bytes_per_frame) * cycle_frames).ceil_div(@network.payload_bytes())
   if slots_per_cycle > @network.slots_per_frame * cycle_frames { fail :faster_than_a_carrier }
 
   // Booking the same rate again could move its frames, and leave a gap in its service.
-  if slots_per_cycle == @bookings[terminal].slots_per_cycle() { return }
+  if slots_per_cycle == @bookings[terminal].slots_per_cycle() {
+    proof any_cycle_adds_up(self, terminal)
+    return
+  }
 
   others = with_booking(@loads, @bookings[terminal], -1)
   booking = @find_room(others, slots_per_cycle)
   @loads = with_booking(others, booking, 1)
   @bookings[terminal] = booking
+  proof any_cycle_adds_up(self, terminal)
 }
 
 // Returns the loads after a booking is added, for a sign of 1, or removed, for -1.
 fn with_booking(loads: [Load; cycle_frames], booking: Booking, sign: Int) -> [Load; cycle_frames] {
+  claim every frame in 0..cycle_frames {
+    result[frame].slots == loads[frame].slots + sign * booking.booked_in(frame)
+      and result[frame].terminals
+        == loads[frame].terminals + sign * Int(booking.booked_in(frame) > 0)
+  }
+
   var changed = loads
   for frame in 0..cycle_frames {
     slots = booking.slots_in(frame)
@@ -97,22 +164,69 @@ fn with_booking(loads: [Load; cycle_frames], booking: Booking, sign: Int) -> [Lo
 // Puts the slots that don't divide evenly in the least loaded frames, to keep the calendar level.
 fn Guarantees.find_room(self, loads: [Load; cycle_frames], slots_per_cycle: Size) -> Booking
     fails GuaranteeError {
+  claim if succeeds { result.slots_per_cycle() == slots_per_cycle }
+  claim if succeeds {
+    every frame in 0..cycle_frames {
+      loads[frame].slots + result.booked_in(frame) <= @network.total_slots()
+        and (result.booked_in(frame) == 0 or loads[frame].terminals < @max_terminals_per_frame)
+    }
+  }
+
   base = slots_per_cycle / cycle_frames
   extra = slots_per_cycle % cycle_frames
   if loads.any(load => load.slots + base > @network.total_slots()) { fail :carriers_full }
   if base > 0 and loads.any(load => load.terminals >= @max_terminals_per_frame) { fail :plan_full }
 
+  proof spread_frames_are_the_cycle()
+  proof filter_keeps_distinct(
+    spread_frames,
+    frame => loads[frame].slots + base < @network.total_slots(),
+  )
   var frames = spread_frames.filter(frame => loads[frame].slots + base < @network.total_slots())
+  prove frames.all_distinct(frame => frame)
   if frames.size < extra { fail :carriers_full }
+  proof filter_keeps_distinct(frames, frame => loads[frame].terminals < @max_terminals_per_frame)
   frames.retain(frame => loads[frame].terminals < @max_terminals_per_frame)
   if frames.size < extra { fail :plan_full }
+  prove frames.all_distinct(frame => frame)
+  prove every frame in frames {
+    0 <= frame < 64
+      and loads[frame].slots + base < @network.total_slots()
+      and loads[frame].terminals < @max_terminals_per_frame
+  }
+
+  spec unsorted = frames
 
   // Ties level the plans too. A terminal with a base is in every plan already, so it takes the
   // frames with the most terminals, and leaves the others for slower rates.
   tie_order = if base > 0 { -1 } else { 1 }
   frames.sort_by(frame => (loads[frame].slots, tie_order * loads[frame].terminals))
+  prove frames.all_distinct(frame => frame) by {
+    permutation_distinct(frames, unsorted, frame => frame)
+  }
 
-  var extra_frames = u64(0)
-  for frame in frames[..extra] { extra_frames |= u64(1) << frame }
-  Booking { base: u16(base), extra_frames }
+  prove every frame in frames {
+    0 <= frame < 64
+      and loads[frame].slots + base < @network.total_slots()
+      and loads[frame].terminals < @max_terminals_per_frame
+  }
+
+  Booking { base: u16(base), extra_frames: as_bits(frames[..extra]) }
+}
+
+fn as_bits(frames: [Int]) -> u64 {
+  proved require frames.all_distinct(frame => frame), every frame in frames { 0 <= frame < 64 }
+  claim result.count_ones() == frames.size
+  claim every frame in 0..64 { ((result >> frame) & 1 == 1) == frames.has(frame) }
+
+  var bits = u64(0)
+  for at, frame in frames {
+    invariant bits.count_ones() == at
+    invariant every each in 0..64 { ((bits >> each) & 1 == 1) == frames[..at].has(each) }
+
+    proof setting_a_bit(bits, frame)
+    bits |= u64(1) << frame
+  }
+
+  bits
 }

@@ -1,6 +1,6 @@
 // The gateway's scheduler: reports go in, and a plan comes out for each frame.
 
-import ./guarantees { GuaranteeError, Guarantees }
+import ./guarantees { GuaranteeError, Guarantees, carries_rate }
 import ./ledger { Ledger, ReportError }
 import ./network { Frame, Network, TerminalId, max_frame }
 import ./plan { Grant, Plan, slots_of }
@@ -32,12 +32,29 @@ pub fn Scheduler.next_frame(self) -> Size { @ledger.next_frame }
 // replaces the terminal's earlier rate, which starts at 0. A failure changes nothing.
 pub fn Scheduler.set_guarantee(edit self, terminal: TerminalId, bytes_per_frame: u32)
     fails GuaranteeError {
+  claim if succeeds {
+    every first: Size {
+      carries_rate(@guarantees.booked_from(terminal, first), bytes_per_frame, @ledger.network)
+    }
+  }
+
+  claim every other: TerminalId {
+    every frame: Size {
+      other == terminal
+        or @guarantees.booked(other, frame) == (old @guarantees).booked(other, frame)
+    }
+  }
+
+  claim if fails { identical(self, old self) }
+  claim identical(self, Scheduler { ..old self, guarantees: @guarantees })
+
   @guarantees.set(terminal, bytes_per_frame)
 }
 
 // Returns how many slots are the terminal's in that frame if it needs them.
 pub fn Scheduler.guaranteed_slots(self, terminal: TerminalId, frame: Size) -> Int {
   require terminal < @ledger.network.terminals
+  claim result == @guarantees.booked(terminal, frame)
 
   @guarantees.slots_in(terminal, frame)
 }
@@ -59,6 +76,7 @@ pub fn Scheduler.receive(edit self, report: Report) -> ignorable Bool fails Repo
 pub fn Scheduler.next_plan(edit self) -> Plan {
   require @next_frame() <= max_frame
   claim result.frame == (old self).next_frame() and @next_frame() == result.frame + 1
+  claim identical(@guarantees, old @guarantees)
 
   // Whatever anybody else asks for, each terminal's guaranteed demand is met in full.
   claim every terminal: TerminalId {
@@ -151,10 +169,7 @@ fn Scheduler.requests(self) -> List<Request> {
 // As much of a terminal's uncovered backlog as its guarantee for the next frame can carry.
 spec fn Scheduler.guaranteed_demand(self, terminal: TerminalId) -> Int {
   if terminal >= @ledger.network.terminals { return 0 }
-  min(
-    min(@uncovered_slots(terminal), @guaranteed_slots(terminal, @next_frame())),
-    @ledger.network.slots_per_frame,
-  )
+  min(@uncovered_slots(terminal), @guarantees.booked(terminal, @next_frame()))
 }
 
 spec fn guaranteed_in(requests: [Request], terminal: Int) -> Int {

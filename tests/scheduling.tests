@@ -1,3 +1,4 @@
+import random
 import satslots { Grant, Network, Plan, Report, Scheduler }
 
 // Each slot carries ten bytes.
@@ -165,4 +166,41 @@ test "others still get turns when guarantees have booked all that they may of th
   plans = List.filled_by(20, _ => scheduler.next_plan())
   expect plans.all(plan => plan.encode().size <= 24)
   for terminal in 0..20 { expect plans.any(plan => slots_of(plan, terminal) > 0) }
+}
+
+type Crowd = Int where 1 <= it <= 300
+
+// Rates are drawn up to a whole carrier's, and shifted down so that slow ones are common too.
+test "on any network, a crowd's accepted rates are all delivered in 64 busy frames" (
+  shape: Network,
+  crowd: Crowd,
+  seed: u32,
+) {
+  set_time_limit(120s)
+  network = Network { ..shape, terminals: crowd }
+  var scheduler = Scheduler.new(network), rng = random.new(seed), rates = List.filled(crowd, 0)
+  for _ in 0..2 * crowd {
+    id = rng.below(crowd)
+    rate = rng.below(network.slots_per_frame * (network.slot_bytes - 2) + 1) >> rng.below(12)
+    scheduler.set_guarantee(u16(id), u32(rate)) catch e {
+      expect rate > rates[id] and e is :carriers_full | :plan_full
+      continue
+    }
+
+    rates[id] = rate
+  }
+
+  var granted = List.filled(crowd, 0), frame = scheduler.next_plan().frame
+  for _ in 0..64 {
+    for id in 0..crowd {
+      scheduler.receive(Report { terminal: u16(id), frame, backlog: 0xffff_ffff })
+    }
+
+    plan = scheduler.next_plan()
+    expect plan.encode().size <= network.max_plan_bytes
+    for burst in plan.bursts { granted[burst.terminal] += burst.slots }
+    frame = plan.frame
+  }
+
+  for id, rate in rates { expect granted[id] * (network.slot_bytes - 2) >= 64 * rate }
 }
