@@ -84,6 +84,8 @@ internal spec fn carries_rate(slots: Int, bytes_per_frame: Int, network: Network
 
 internal fn Guarantees.new(network: Network) -> Guarantees {
   claim result.network == network
+  claim result.max_terminals_per_frame
+    == Plan.max_grants(network) - Int(Plan.max_grants(network) < network.terminals)
   claim every terminal: TerminalId {
     every frame: Size { result.booked(terminal, frame) == 0 }
   }

@@ -40,7 +40,7 @@ PlanError is Shown {
 // Returns how many grants always fit in max_plan_bytes, whatever their terminals and sizes.
 pub fn Plan.max_grants(network: Network) -> Int {
   claim min(2, network.terminals) <= result <= network.terminals
-  claim every count in 0..=result { longest_plan_size(network, count) <= network.max_plan_bytes }
+  claim fits_budget(network, result)
 
   for count in 1..=network.terminals {
     if longest_plan_size(network, count) > network.max_plan_bytes { return count - 1 }
@@ -49,7 +49,16 @@ pub fn Plan.max_grants(network: Network) -> Int {
   network.terminals
 }
 
+// Whether every plan that names up to this many terminals is within the budget.
+pub spec fn fits_budget(network: Network, places: Int) -> Bool {
+  places <= network.terminals
+    and every count in 0..=places { longest_plan_size(network, count) <= network.max_plan_bytes }
+}
+
 fn longest_plan_size(network: Network, count: Int) -> Int {
+  require 0 <= count <= network.terminals
+  claim never panics
+
   gap_sum = network.terminals - count
   size_sum = max(min(network.total_slots(), count * network.slots_per_frame) - count, 0)
   body_bits = rice_bits(count, gap_sum, best_shift(count, gap_sum))

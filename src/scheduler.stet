@@ -3,9 +3,9 @@
 import ./guarantees { GuaranteeError, Guarantees, carries_rate }
 import ./ledger { Ledger, ReportError }
 import ./network { Frame, Network, TerminalId, max_frame }
-import ./plan { Grant, Plan, slots_of }
+import ./plan { Grant, Plan, fits_budget, places_in, slots_of }
 import ./report { Report }
-import ./sharing { Request, share_spare }
+import ./sharing { Request, extra_places, extra_slots, share_spare }
 
 pub type Scheduler {
   ledger: Ledger,
@@ -14,6 +14,11 @@ pub type Scheduler {
   first_turn: TerminalId = 0,
 }
   claim @guarantees.network == @ledger.network
+  claim fits_budget(@ledger.network, @max_grants)
+
+  // Guarantees leave a place in the plan for the others, unless it has one for everybody.
+  claim @guarantees.max_terminals_per_frame
+    == @max_grants - Int(@max_grants < @ledger.network.terminals)
 
 // Terminals refuse a frame that they've already seen. So after a restart, first_frame has to be
 // later than any that was planned before, as it is if frames are counted from a clock.
@@ -78,6 +83,10 @@ pub fn Scheduler.next_plan(edit self) -> Plan {
   claim result.frame == (old self).next_frame() and @next_frame() == result.frame + 1
   claim identical(@guarantees, old @guarantees)
 
+  // The broadcast is within its budget.
+  claim result.network == @ledger.network
+  claim result.encode().size <= result.network.max_plan_bytes
+
   // Whatever anybody else asks for, each terminal's guaranteed demand is met in full.
   claim every terminal: TerminalId {
     if terminal < result.network.terminals {
@@ -99,6 +108,8 @@ pub fn Scheduler.next_plan(edit self) -> Plan {
   spare_places = @max_grants - requests.count(request => request.guaranteed > 0)
   @first_turn = share_spare(edit requests, spare_slots, spare_places, @first_turn)
 
+  prove requests.count(request => request.granted() > 0)
+    == requests.count(request => request.guaranteed > 0) + extra_places(requests)
   plan = pack(network, @next_frame(), requests)
   @ledger.record_plan(plan)
   plan
@@ -106,6 +117,7 @@ pub fn Scheduler.next_plan(edit self) -> Plan {
 
 fn pack(network: Network, frame: Frame, requests: [Request]) -> Plan {
   claim result.network == network and result.frame == frame
+  claim places_in(result.bursts) == requests.count(request => request.granted() > 0)
   claim if every request in requests { request.granted() <= request.wanted } {
     every terminal: TerminalId {
       guaranteed_in(requests, terminal)
@@ -116,6 +128,7 @@ fn pack(network: Network, frame: Frame, requests: [Request]) -> Plan {
 
   var plan = Plan.empty(network, frame)
   for at, request in requests {
+    invariant places_in(plan.bursts) == requests[..at].count(each => each.granted() > 0)
     invariant if every each in requests { each.granted() <= each.wanted } {
       every terminal: TerminalId {
         guaranteed_in(requests[..at], terminal)
@@ -134,7 +147,7 @@ fn pack(network: Network, frame: Frame, requests: [Request]) -> Plan {
 
 // Returns what each terminal wants of the next frame, leaving out those that want nothing.
 fn Scheduler.requests(self) -> List<Request> {
-  claim every request in result { request.granted() <= request.wanted }
+  claim every request in result { request.extra == 0 and request.guaranteed <= request.wanted }
   claim every terminal: TerminalId {
     if terminal < @ledger.network.terminals {
       guaranteed_in(result, terminal) == @guaranteed_demand(terminal)

@@ -22,6 +22,20 @@ internal spec fn only_adds_wanted_slots(before: [Request], after: [Request]) -> 
   }
 }
 
+// The slots and the places in the plan that these requests have beyond their guarantees.
+internal spec fn extra_slots(requests: [Request]) -> Int {
+  requests.sum(request => Int(request.extra))
+}
+
+internal spec fn extra_places(requests: [Request]) -> Int {
+  requests.count(request => request.guaranteed == 0 and request.extra > 0)
+}
+
+// How many of the requests at these positions would need a place.
+spec fn places_needed(requests: [Request], positions: [Size]) -> Int {
+  positions.count(at => at < requests.size and requests[at].guaranteed == 0)
+}
+
 // Sets each request's `extra`, and returns whose turn is first in the next frame. The requests are
 // in order of terminal. One with guaranteed slots has its place in the plan already.
 internal fn share_spare(
@@ -30,7 +44,9 @@ internal fn share_spare(
   places: Size,
   first_turn: TerminalId,
 ) -> TerminalId {
+  proved require every request in requests { request.extra == 0 }
   claim only_adds_wanted_slots(old requests, requests)
+  claim extra_slots(requests) <= slots and extra_places(requests) <= places
 
   line = line_up(requests, first_turn)
   var sharers = choose_in_turn(requests, line, slots, places)
@@ -73,8 +89,12 @@ fn line_up(requests: [Request], first_turn: TerminalId) -> List<Size> {
 
 // Chooses from the front of the line, for as long as each can have a slot and a place.
 fn choose_in_turn(requests: [Request], line: [Size], slots: Size, places: Size) -> List<Size> {
+  claim places_needed(requests, result) <= places
+
   var chosen = List<Size>(), places_left = places
   for at in line {
+    invariant places_left >= 0 and places_needed(requests, chosen) + places_left == places
+
     if chosen.size == slots { break }
     if requests[at].guaranteed == 0 {
       if places_left == 0 { continue }
@@ -90,8 +110,13 @@ fn choose_in_turn(requests: [Request], line: [Size], slots: Size, places: Size) 
 // Gives half of the places by turn, so that small demands are still served, and the other half to
 // the largest demands.
 fn choose_half_by_demand(requests: [Request], line: [Size], places: Size) -> List<Size> {
+  claim places_needed(requests, result) <= places
+
   var chosen = List<Size>(), waiting = List<Size>(), turns_left = places - places / 2
   for at in line {
+    invariant turns_left >= 0
+      and places_needed(requests, chosen) + turns_left == places - places / 2
+
     if requests[at].guaranteed > 0 {
       chosen.push(at)
     } else if turns_left > 0 {
@@ -110,12 +135,21 @@ fn choose_half_by_demand(requests: [Request], line: [Size], places: Size) -> Lis
 // Slots that don't divide evenly go to the first sharers that can use them.
 fn share_equally(edit requests: [Request], sharers: [Size], slots: Size) {
   claim only_adds_wanted_slots(old requests, requests)
+  claim extra_slots(requests) <= extra_slots(old requests) + slots
+  claim extra_places(requests) <= extra_places(old requests) + places_needed(old requests, sharers)
 
   demands = sharers.map(at => u16(requests[at].extra_wanted()))
   level = fair_level(demands, slots)
 
   var left = slots - slots_at_level(demands, level)
   for i, at in sharers {
+    invariant left >= 0
+    invariant only_adds_wanted_slots(old requests, requests)
+    invariant extra_slots(requests) + left + demands[i..].sum(demand => Int(min(demand, level)))
+      <= extra_slots(old requests) + slots
+    invariant extra_places(requests)
+      <= extra_places(old requests) + places_needed(old requests, sharers[..i])
+
     has_one_more = demands[i] > level and left > 0
     left -= Int(has_one_more)
     requests[at].extra = if has_one_more { level + 1 } else { min(demands[i], level) }
@@ -124,6 +158,8 @@ fn share_equally(edit requests: [Request], sharers: [Size], slots: Size) {
 
 // Returns the highest limit on each demand at which they all fit, by binary search.
 fn fair_level(demands: [u16], slots: Size) -> u16 {
+  claim demands.sum(demand => Int(min(demand, result))) <= slots
+
   var low = u16(0), high = demands.max() else 0
   while low < high {
     middle = high - (high - low) / 2

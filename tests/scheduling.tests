@@ -204,3 +204,22 @@ test "on any network, a crowd's accepted rates are all delivered in 64 busy fram
 
   for id, rate in rates { expect granted[id] * (network.slot_bytes - 2) >= 64 * rate }
 }
+
+test "when every terminal is busy, each plan is full and within its budget" {
+  max_plan_bytes = each(24, 25, 26, 31, 40, 64)
+  network = Network {
+    carriers: 4,
+    slots_per_frame: 64,
+    slot_bytes: 128,
+    terminals: 200,
+    max_plan_bytes,
+  }
+
+  var scheduler = with_backlogs(network, List.filled(200, 100_000_000))
+  for terminal in 0..each(0, 3) { scheduler.set_guarantee(u16(7 * terminal), 200) }
+  for _ in 0..100 {
+    plan = scheduler.next_plan()
+    expect plan.grants().size == Plan.max_grants(network)
+    expect plan.encode().size <= max_plan_bytes
+  }
+}
