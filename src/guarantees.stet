@@ -77,6 +77,37 @@ internal spec fn Guarantees.booked_from(self, terminal: Int, first: Int) -> Int 
   range_list(first, first + 64).sum(frame => @booked(terminal, frame))
 }
 
+// The slots, and the places in the plan, that are booked in a frame for the first few terminals.
+internal spec fn Guarantees.slots_before(self, terminals: Int, frame: Int) -> Int {
+  @bookings[..terminals.clamp(0, @bookings.size)].sum(booking => booking.booked_in(frame))
+}
+
+internal spec fn Guarantees.places_before(self, terminals: Int, frame: Int) -> Int {
+  @bookings[..terminals.clamp(0, @bookings.size)].count(booking => booking.booked_in(frame) > 0)
+}
+
+internal proof fn never_overbooked(guarantees: Guarantees, frame: Size) {
+  claim guarantees.slots_before(guarantees.network.terminals, frame)
+    <= guarantees.network.total_slots()
+  claim guarantees.places_before(guarantees.network.terminals, frame)
+    <= guarantees.max_terminals_per_frame
+
+  bookings = guarantees.bookings
+  in_cycle = frame % 64
+  prove 0 <= in_cycle < 64
+  prove every booking in bookings { booking.booked_in(frame) == booking.booked_in(in_cycle) }
+  sum_same(bookings, booking => booking.booked_in(frame), booking => booking.booked_in(in_cycle))
+  count_same(
+    bookings,
+    booking => booking.booked_in(frame) > 0,
+    booking => booking.booked_in(in_cycle) > 0,
+  )
+  prove guarantees.loads[in_cycle].slots == bookings.sum(booking => booking.booked_in(in_cycle))
+  prove guarantees.loads[in_cycle].slots <= guarantees.network.total_slots()
+  prove guarantees.slots_before(guarantees.network.terminals, frame)
+    == bookings.sum(booking => booking.booked_in(frame))
+}
+
 // Whether `slots` are the fewest that carry a rate for 64 frames.
 internal spec fn carries_rate(slots: Int, bytes_per_frame: Int, network: Network) -> Bool {
   (slots - 1) * (network.slot_bytes - 2) < 64 * bytes_per_frame <= slots * (network.slot_bytes - 2)

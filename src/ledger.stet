@@ -158,8 +158,13 @@ fn add_bursts(edit totals: [Total], bursts: [Burst]) {
     totals[terminal] == (old totals)[terminal] + slots_of(bursts, terminal)
   }
 
-  for burst in bursts { totals[burst.terminal] += burst.slots }
+  for burst in bursts {
+    totals[burst.terminal] = totals[burst.terminal].checked_add(burst.slots) else total_overflows()
+  }
 }
+
+// It takes over 2^47 frames, with a whole carrier of the most slots in each.
+internal fn total_overflows() -> never { panic("a terminal was granted 2^63 slots") }
 
 // Adds a row to the history. Once that's full, its oldest row is dropped, and the memory reused.
 fn remember(edit history: Deque<List<Total>>, totals: [Total], max_rows: ReportAge) {

@@ -1,11 +1,11 @@
 // The gateway's scheduler: reports go in, and a plan comes out for each frame.
 
-import ./guarantees { GuaranteeError, Guarantees, carries_rate }
-import ./ledger { Ledger, ReportError }
+import ./guarantees { GuaranteeError, Guarantees, carries_rate, never_overbooked }
+import ./ledger { Ledger, ReportError, total_overflows }
 import ./network { Frame, Network, TerminalId, max_frame }
 import ./plan { Grant, Plan, fits_budget, places_in, slots_of }
 import ./report { Report }
-import ./sharing { Request, extra_places, extra_slots, share_spare }
+import ./sharing { Request, are_in_order, extra_places, extra_slots, share_spare }
 
 pub type Scheduler {
   ledger: Ledger,
@@ -80,6 +80,7 @@ pub fn Scheduler.receive(edit self, report: Report) -> ignorable Bool fails Repo
 // Plans the next frame. Its grants are outstanding from now on, so call this once for each frame.
 pub fn Scheduler.next_plan(edit self) -> Plan {
   require @next_frame() <= max_frame
+  claim never panics except [total_overflows]
   claim result.frame == (old self).next_frame() and @next_frame() == result.frame + 1
   claim identical(@guarantees, old @guarantees)
 
@@ -110,12 +111,21 @@ pub fn Scheduler.next_plan(edit self) -> Plan {
 
   prove requests.count(request => request.granted() > 0)
     == requests.count(request => request.guaranteed > 0) + extra_places(requests)
+  prove requests.sum(request => request.granted())
+    == requests.sum(request => Int(request.guaranteed)) + extra_slots(requests)
   plan = pack(network, @next_frame(), requests)
   @ledger.record_plan(plan)
   plan
 }
 
 fn pack(network: Network, frame: Frame, requests: [Request]) -> Plan {
+  proved require are_in_order(requests)
+  proved require every request in requests {
+    request.terminal < network.terminals and request.granted() <= network.slots_per_frame
+  }
+
+  proved require requests.sum(request => request.granted()) <= network.total_slots()
+  claim never panics
   claim result.network == network and result.frame == frame
   claim places_in(result.bursts) == requests.count(request => request.granted() > 0)
   claim if every request in requests { request.granted() <= request.wanted } {
@@ -128,6 +138,9 @@ fn pack(network: Network, frame: Frame, requests: [Request]) -> Plan {
 
   var plan = Plan.empty(network, frame)
   for at, request in requests {
+    invariant plan.network == network
+      and plan.idle_slots() == network.total_slots() - requests[..at].sum(each => each.granted())
+    invariant every burst in plan.bursts { at > 0 and burst.terminal <= requests[at - 1].terminal }
     invariant places_in(plan.bursts) == requests[..at].count(each => each.granted() > 0)
     invariant if every each in requests { each.granted() <= each.wanted } {
       every terminal: TerminalId {
@@ -147,7 +160,17 @@ fn pack(network: Network, frame: Frame, requests: [Request]) -> Plan {
 
 // Returns what each terminal wants of the next frame, leaving out those that want nothing.
 fn Scheduler.requests(self) -> List<Request> {
-  claim every request in result { request.extra == 0 and request.guaranteed <= request.wanted }
+  claim never panics
+  claim are_in_order(result) and result.size <= @ledger.network.terminals
+  claim every request in result {
+    request.extra == 0
+      and request.guaranteed <= request.wanted <= @ledger.network.slots_per_frame
+      and request.terminal < @ledger.network.terminals
+  }
+
+  // The guaranteed demands fit on the carriers and in the plan.
+  claim result.sum(request => Int(request.guaranteed)) <= @ledger.network.total_slots()
+  claim result.count(request => request.guaranteed > 0) <= @guarantees.max_terminals_per_frame
   claim every terminal: TerminalId {
     if terminal < @ledger.network.terminals {
       guaranteed_in(result, terminal) == @guaranteed_demand(terminal)
@@ -157,6 +180,12 @@ fn Scheduler.requests(self) -> List<Request> {
 
   var requests = List<Request>()
   for id in 0..@ledger.network.terminals {
+    invariant are_in_order(requests) and requests.size <= id
+    invariant every request in requests { request.terminal < id }
+    invariant requests.sum(request => Int(request.guaranteed))
+      <= @guarantees.slots_before(id, @next_frame())
+    invariant requests.count(request => request.guaranteed > 0)
+      <= @guarantees.places_before(id, @next_frame())
     invariant every other: TerminalId {
       if other < id {
         guaranteed_in(requests, other) == @guaranteed_demand(other)
@@ -176,6 +205,7 @@ fn Scheduler.requests(self) -> List<Request> {
     }
   }
 
+  proof never_overbooked(@guarantees, @next_frame())
   requests
 }
 

@@ -12,6 +12,19 @@ internal fn Request.granted(self) -> Int { Int(@guaranteed) + @extra }
 
 fn Request.extra_wanted(self) -> Int { @wanted - @guaranteed }
 
+internal spec fn are_in_order(requests: [Request]) -> Bool {
+  every j in 0..requests.size {
+    every i in 0..j { requests[i].terminal < requests[j].terminal }
+  }
+}
+
+// Whether these are all positions of requests that want more than their guarantees.
+spec fn want_more(requests: [Request], positions: [Size]) -> Bool {
+  every at in positions {
+    at < requests.size and requests[at].guaranteed < requests[at].wanted
+  }
+}
+
 // Whether only the extra slots have changed, and nobody has more than they want.
 internal spec fn only_adds_wanted_slots(before: [Request], after: [Request]) -> Bool {
   after.size == before.size and every i, request in after {
@@ -44,7 +57,9 @@ internal fn share_spare(
   places: Size,
   first_turn: TerminalId,
 ) -> TerminalId {
+  proved require are_in_order(requests) and requests.size <= 65_536
   proved require every request in requests { request.extra == 0 }
+  claim never panics
   claim only_adds_wanted_slots(old requests, requests)
   claim extra_slots(requests) <= slots and extra_places(requests) <= places
 
@@ -73,6 +88,8 @@ internal fn share_spare(
 
 // Returns the positions of the requests that want more than their guarantees, in order of turn.
 fn line_up(requests: [Request], first_turn: TerminalId) -> List<Size> {
+  claim want_more(requests, result) and result.size <= requests.size
+
   start = requests.partition_point(request => request.terminal < first_turn)
   var line = List<Size>()
   line.reserve(requests.size)
@@ -89,6 +106,8 @@ fn line_up(requests: [Request], first_turn: TerminalId) -> List<Size> {
 
 // Chooses from the front of the line, for as long as each can have a slot and a place.
 fn choose_in_turn(requests: [Request], line: [Size], slots: Size, places: Size) -> List<Size> {
+  proved require want_more(requests, line)
+  claim want_more(requests, result) and result.size <= line.size
   claim places_needed(requests, result) <= places
 
   var chosen = List<Size>(), places_left = places
@@ -110,10 +129,15 @@ fn choose_in_turn(requests: [Request], line: [Size], slots: Size, places: Size) 
 // Gives half of the places by turn, so that small demands are still served, and the other half to
 // the largest demands.
 fn choose_half_by_demand(requests: [Request], line: [Size], places: Size) -> List<Size> {
+  proved require want_more(requests, line)
+  claim want_more(requests, result) and result.size <= line.size
   claim places_needed(requests, result) <= places
 
   var chosen = List<Size>(), waiting = List<Size>(), turns_left = places - places / 2
-  for at in line {
+  for i, at in line {
+    invariant want_more(requests, chosen)
+      and want_more(requests, waiting)
+      and chosen.size + waiting.size == i
     invariant turns_left >= 0
       and places_needed(requests, chosen) + turns_left == places - places / 2
 
@@ -134,6 +158,8 @@ fn choose_half_by_demand(requests: [Request], line: [Size], places: Size) -> Lis
 
 // Slots that don't divide evenly go to the first sharers that can use them.
 fn share_equally(edit requests: [Request], sharers: [Size], slots: Size) {
+  proved require want_more(requests, sharers) and sharers.size <= 65_536
+  claim never panics
   claim only_adds_wanted_slots(old requests, requests)
   claim extra_slots(requests) <= extra_slots(old requests) + slots
   claim extra_places(requests) <= extra_places(old requests) + places_needed(old requests, sharers)
