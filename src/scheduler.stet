@@ -5,7 +5,7 @@ import ./ledger { Ledger, ReportError, total_overflows }
 import ./network { Frame, Network, TerminalId, max_frame }
 import ./plan { Grant, Plan, fits_budget, places_in, slots_of }
 import ./report { Report }
-import ./sharing { Request, are_in_order, extra_places, extra_slots, share_spare }
+import ./sharing { Request, are_in_order, extra_places, extra_slots, share_spare, turns_before }
 
 pub type Scheduler {
   ledger: Ledger,
@@ -15,6 +15,7 @@ pub type Scheduler {
 }
   claim @guarantees.network == @ledger.network
   claim fits_budget(@ledger.network, @max_grants)
+  claim @first_turn < @ledger.network.terminals
 
   // Guarantees leave a place in the plan for the others, unless it has one for everybody.
   claim @guarantees.max_terminals_per_frame
@@ -74,6 +75,8 @@ pub fn Scheduler.uncovered_slots(self, terminal: TerminalId) -> Int {
 // Reports may come late, twice, out of order or not at all. This returns false for one that's no
 // newer than what's already known. A failure changes nothing.
 pub fn Scheduler.receive(edit self, report: Report) -> ignorable Bool fails ReportError {
+  claim identical(self, Scheduler { ..old self, ledger: @ledger })
+
   @ledger.record_report(report)
 }
 
@@ -103,11 +106,33 @@ pub fn Scheduler.next_plan(edit self) -> Plan {
     }
   }
 
+  // A terminal that's left waiting never moves back in the line, and moves up if any slot was
+  // spare. So it's served within as many such frames as there are terminals.
+  claim every terminal: TerminalId {
+    if terminal < result.network.terminals
+        and (old self).uncovered_slots(terminal) > 0
+        and slots_of(result.bursts, terminal) == 0 {
+      0
+        <= @place_in_line(terminal)
+        <= (old self).place_in_line(terminal) - Int((old self).has_spare_slots())
+    }
+  }
+
   network = @ledger.network
   var requests = @requests()
   spare_slots = network.total_slots() - requests.sum(request => Int(request.guaranteed))
   spare_places = @max_grants - requests.count(request => request.guaranteed > 0)
+  prove (spare_slots > 0) == @has_spare_slots()
+  prove every request in requests { request.guaranteed > 0 or spare_places > 0 }
+  spec asked = requests
   @first_turn = share_spare(edit requests, spare_slots, spare_places, @first_turn)
+  prove every i, request in asked { requests[i].terminal == request.terminal }
+  prove every request in requests { request.terminal < network.terminals }
+  prove every request in requests {
+    request.granted() > 0
+      or @place_in_line(request.terminal)
+        <= (old self).place_in_line(request.terminal) - Int(spare_slots > 0)
+  }
 
   prove requests.count(request => request.granted() > 0)
     == requests.count(request => request.guaranteed > 0) + extra_places(requests)
@@ -127,6 +152,10 @@ fn pack(network: Network, frame: Frame, requests: [Request]) -> Plan {
   proved require requests.sum(request => request.granted()) <= network.total_slots()
   claim never panics
   claim result.network == network and result.frame == frame
+  claim every request in requests {
+    slots_of(result.bursts, request.terminal) >= request.granted()
+  }
+
   claim places_in(result.bursts) == requests.count(request => request.granted() > 0)
   claim if every request in requests { request.granted() <= request.wanted } {
     every terminal: TerminalId {
@@ -141,6 +170,10 @@ fn pack(network: Network, frame: Frame, requests: [Request]) -> Plan {
     invariant plan.network == network
       and plan.idle_slots() == network.total_slots() - requests[..at].sum(each => each.granted())
     invariant every burst in plan.bursts { at > 0 and burst.terminal <= requests[at - 1].terminal }
+    invariant every each in requests[..at] {
+      slots_of(plan.bursts, each.terminal) >= each.granted()
+    }
+
     invariant places_in(plan.bursts) == requests[..at].count(each => each.granted() > 0)
     invariant if every each in requests { each.granted() <= each.wanted } {
       every terminal: TerminalId {
@@ -168,6 +201,15 @@ fn Scheduler.requests(self) -> List<Request> {
       and request.terminal < @ledger.network.terminals
   }
 
+  claim every terminal: TerminalId {
+    if terminal < @ledger.network.terminals and @uncovered_slots(terminal) > 0 {
+      any request in result { request.terminal == terminal }
+    }
+  }
+
+  claim result.sum(request => Int(request.guaranteed))
+    == @guaranteed_demands(@ledger.network.terminals)
+
   // The guaranteed demands fit on the carriers and in the plan.
   claim result.sum(request => Int(request.guaranteed)) <= @ledger.network.total_slots()
   claim result.count(request => request.guaranteed > 0) <= @guarantees.max_terminals_per_frame
@@ -182,6 +224,13 @@ fn Scheduler.requests(self) -> List<Request> {
   for id in 0..@ledger.network.terminals {
     invariant are_in_order(requests) and requests.size <= id
     invariant every request in requests { request.terminal < id }
+    invariant requests.sum(request => Int(request.guaranteed)) == @guaranteed_demands(id)
+    invariant every other: TerminalId {
+      if other < id and @uncovered_slots(other) > 0 {
+        any request in requests { request.terminal == other }
+      }
+    }
+
     invariant requests.sum(request => Int(request.guaranteed))
       <= @guarantees.slots_before(id, @next_frame())
     invariant requests.count(request => request.guaranteed > 0)
@@ -213,6 +262,25 @@ fn Scheduler.requests(self) -> List<Request> {
 spec fn Scheduler.guaranteed_demand(self, terminal: TerminalId) -> Int {
   if terminal >= @ledger.network.terminals { return 0 }
   min(@uncovered_slots(terminal), @guarantees.booked(terminal, @next_frame()))
+}
+
+// The guaranteed demand of the first few terminals together.
+spec fn Scheduler.guaranteed_demands(self, terminals: Int) -> Int {
+  if terminals <= 0 or terminals > @ledger.network.terminals { return 0 }
+  @guaranteed_demands(terminals - 1) + @guaranteed_demand(u16(terminals - 1))
+}
+
+// Whether the next frame has any slots beyond the guaranteed demand.
+spec fn Scheduler.has_spare_slots(self) -> Bool {
+  @guaranteed_demands(@ledger.network.terminals)
+    < @ledger.network.carriers * @ledger.network.slots_per_frame
+}
+
+// How many terminals have their turns first, which is always fewer than there are.
+spec fn Scheduler.place_in_line(self, terminal: TerminalId) -> Int {
+  claim if terminal < @ledger.network.terminals { 0 <= result < @ledger.network.terminals }
+
+  turns_before(terminal, @first_turn, @ledger.network.terminals)
 }
 
 spec fn guaranteed_in(requests: [Request], terminal: Int) -> Int {

@@ -49,6 +49,24 @@ spec fn places_needed(requests: [Request], positions: [Size]) -> Int {
   positions.count(at => at < requests.size and requests[at].guaranteed == 0)
 }
 
+// How many ids have their turns before this terminal does, when there are `ids` of them.
+internal spec fn turns_before(terminal: Int, first_turn: Int, ids: Int) -> Int {
+  if terminal >= first_turn { terminal - first_turn } else { terminal - first_turn + ids }
+}
+
+spec fn is_in_turn_order(requests: [Request], line: [Size], first_turn: Int) -> Bool {
+  want_more(requests, line) and every j in 0..line.size {
+    every i in 0..j {
+      turns_before(requests[line[i]].terminal, first_turn, 65_536)
+        < turns_before(requests[line[j]].terminal, first_turn, 65_536)
+    }
+  }
+}
+
+spec fn begins_with_only(positions: [Size], at: Int) -> Bool {
+  positions.size > 0 and positions[0] == at and every i in 1..positions.size { positions[i] != at }
+}
+
 // Sets each request's `extra`, and returns whose turn is first in the next frame. The requests are
 // in order of terminal. One with guaranteed slots has its place in the plan already.
 internal fn share_spare(
@@ -62,6 +80,16 @@ internal fn share_spare(
   claim never panics
   claim only_adds_wanted_slots(old requests, requests)
   claim extra_slots(requests) <= slots and extra_places(requests) <= places
+  claim result == first_turn or any request in requests { request.terminal == result }
+
+  // A terminal that gets nothing never moves back in the line, and moves up if there's anything to
+  // share.
+  claim every request in requests {
+    if request.granted() == 0 {
+      turns_before(request.terminal, result, 65_536) + Int(slots > 0 and places > 0)
+        <= turns_before(request.terminal, first_turn, 65_536)
+    }
+  }
 
   line = line_up(requests, first_turn)
   var sharers = choose_in_turn(requests, line, slots, places)
@@ -72,32 +100,65 @@ internal fn share_spare(
   }
 
   share_equally(edit requests, sharers, slots)
+  prove is_in_turn_order(requests, line, first_turn)
+  prove if slots > 0 and places > 0 and line.size > 0 { requests[line[0]].extra > 0 }
+  prove every at, request in requests { request.granted() > 0 or line.has(at) }
+  next_turn(requests, line, first_turn)
+}
 
-  // The turn never passes a terminal that got nothing, which is why none waits for ever.
-  var next_turn = first_turn, least = Int.max_value()
-  for at in line {
-    request = requests[at]
-    if request.extra < request.extra_wanted() and request.extra < least {
-      (next_turn, least) = (request.terminal, request.extra)
-      if least == 0 { break }
+// The turn never passes a terminal that got nothing, which is why none waits for ever.
+fn next_turn(requests: [Request], line: [Size], first_turn: TerminalId) -> TerminalId {
+  proved require is_in_turn_order(requests, line, first_turn)
+  claim result == first_turn or any request in requests { request.terminal == result }
+  claim every at in line {
+    if requests[at].extra == 0 {
+      turns_before(requests[at].terminal, result, 65_536) + Int(requests[line[0]].extra > 0)
+        <= turns_before(requests[at].terminal, first_turn, 65_536)
     }
   }
 
-  next_turn
+  var turn = first_turn, least = Int.max_value()
+  for i, at in line {
+    invariant least > 0 and every earlier in 0..i { requests[line[earlier]].extra > 0 }
+    invariant turn == first_turn or any request in requests { request.terminal == turn }
+
+    request = requests[at]
+    if request.extra == 0 { return request.terminal }
+    if request.extra < request.extra_wanted() and request.extra < least {
+      (turn, least) = (request.terminal, request.extra)
+    }
+  }
+
+  turn
 }
 
 // Returns the positions of the requests that want more than their guarantees, in order of turn.
 fn line_up(requests: [Request], first_turn: TerminalId) -> List<Size> {
-  claim want_more(requests, result) and result.size <= requests.size
+  proved require are_in_order(requests)
+  claim is_in_turn_order(requests, result, first_turn) and result.size <= requests.size
+  claim every at, request in requests { request.wanted <= request.guaranteed or result.has(at) }
 
   start = requests.partition_point(request => request.terminal < first_turn)
   var line = List<Size>()
   line.reserve(requests.size)
   for at in start..requests.size {
+    invariant is_in_turn_order(requests, line, first_turn) and line.size <= at - start
+    invariant every each in line { start <= each < at }
+    invariant every each in start..at {
+      requests[each].wanted <= requests[each].guaranteed or line.has(each)
+    }
+
     if requests[at].extra_wanted() > 0 { line.push(at) }
   }
 
   for at in 0..start {
+    invariant is_in_turn_order(requests, line, first_turn)
+      and line.size <= requests.size - start + at
+    invariant every each in line { each < at or each >= start }
+    invariant every each, request in requests {
+      at <= each < start or request.wanted <= request.guaranteed or line.has(each)
+    }
+
     if requests[at].extra_wanted() > 0 { line.push(at) }
   }
 
@@ -109,9 +170,17 @@ fn choose_in_turn(requests: [Request], line: [Size], slots: Size, places: Size) 
   proved require want_more(requests, line)
   claim want_more(requests, result) and result.size <= line.size
   claim places_needed(requests, result) <= places
+  claim if places > 0 and slots > 0 and line.size > 0 and begins_with_only(line, line[0]) {
+    begins_with_only(result, line[0])
+  }
 
   var chosen = List<Size>(), places_left = places
-  for at in line {
+  for i, at in line {
+    invariant chosen.size <= i
+    invariant if places > 0 and i > 0 and begins_with_only(line, line[0]) {
+      begins_with_only(chosen, line[0])
+    }
+
     invariant places_left >= 0 and places_needed(requests, chosen) + places_left == places
 
     if chosen.size == slots { break }
@@ -132,9 +201,16 @@ fn choose_half_by_demand(requests: [Request], line: [Size], places: Size) -> Lis
   proved require want_more(requests, line)
   claim want_more(requests, result) and result.size <= line.size
   claim places_needed(requests, result) <= places
+  claim if places > 0 and line.size > 0 and begins_with_only(line, line[0]) {
+    begins_with_only(result, line[0])
+  }
 
   var chosen = List<Size>(), waiting = List<Size>(), turns_left = places - places / 2
   for i, at in line {
+    invariant if places > 0 and i > 0 and begins_with_only(line, line[0]) {
+      begins_with_only(chosen, line[0]) and not waiting.has(line[0])
+    }
+
     invariant want_more(requests, chosen)
       and want_more(requests, waiting)
       and chosen.size + waiting.size == i
@@ -163,6 +239,9 @@ fn share_equally(edit requests: [Request], sharers: [Size], slots: Size) {
   claim only_adds_wanted_slots(old requests, requests)
   claim extra_slots(requests) <= extra_slots(old requests) + slots
   claim extra_places(requests) <= extra_places(old requests) + places_needed(old requests, sharers)
+  claim if slots > 0 and sharers.size > 0 and begins_with_only(sharers, sharers[0]) {
+    requests[sharers[0]].extra > 0
+  }
 
   demands = sharers.map(at => u16(requests[at].extra_wanted()))
   level = fair_level(demands, slots)
@@ -170,6 +249,11 @@ fn share_equally(edit requests: [Request], sharers: [Size], slots: Size) {
   var left = slots - slots_at_level(demands, level)
   for i, at in sharers {
     invariant left >= 0
+    invariant i > 0 or level > 0 or left == slots
+    invariant if slots > 0 and i > 0 and begins_with_only(sharers, sharers[0]) {
+      requests[sharers[0]].extra > 0
+    }
+
     invariant only_adds_wanted_slots(old requests, requests)
     invariant extra_slots(requests) + left + demands[i..].sum(demand => Int(min(demand, level)))
       <= extra_slots(old requests) + slots

@@ -223,3 +223,56 @@ test "when every terminal is busy, each plan is full and within its budget" {
     expect plan.encode().size <= max_plan_bytes
   }
 }
+
+type Tight = Int where 1 <= it <= 12
+
+// Slots run out on the smallest of these networks, and places in the plan on the largest.
+test "however demands and guarantees change, a waiting terminal is served within one round" (
+  carriers: Tight,
+  slots_per_frame: Tight,
+  is_crowded: Bool,
+  seed: u32,
+) {
+  set_time_limit(120s)
+  villages = 20
+  network = Network {
+    ..crowded,
+    carriers,
+    slots_per_frame,
+    terminals: if is_crowded { 600 } else { villages },
+  }
+
+  ids = List.filled_by(villages, i => u16(i * (network.terminals / villages)))
+  var scheduler = with_backlogs(network, []), rng = random.new(seed)
+
+  // For each village, the frames with slots to spare that it has waited through.
+  var waits = List.filled(villages, 0)
+  for frame in 1..100 {
+    for id in ids {
+      // Those that are waiting keep asking, mostly for little, so large demands overtake them.
+      if scheduler.uncovered_slots(id) == 0 and rng.chance(0.7) {
+        backlog = 1 + rng.below(if rng.chance(0.7) { 10 } else { 500 })
+        scheduler.receive(Report { terminal: id, frame: frame - 1, backlog: u32(backlog) })
+      }
+
+      if rng.chance(0.05) {
+        rate = rng.below(10 * slots_per_frame + 1) >> rng.below(8)
+        scheduler.set_guarantee(id, u32(rate)) catch e { expect e is :carriers_full | :plan_full }
+      }
+    }
+
+    wanted = ids.map(id => scheduler.uncovered_slots(id))
+    guaranteed =
+      ids.sum(id => min(scheduler.uncovered_slots(id), scheduler.guaranteed_slots(id, frame)))
+    plan = scheduler.next_plan()
+    for i, id in ids {
+      if wanted[i] == 0 or slots_of(plan, id) > 0 {
+        waits[i] = 0
+      } else if guaranteed < carriers * slots_per_frame {
+        waits[i] += 1
+      }
+
+      expect waits[i] < villages
+    }
+  }
+}
