@@ -45,6 +45,12 @@ internal spec fn Ledger.remembers(self, frame: Int) -> Bool {
   @next_frame - @history.size <= frame < @next_frame
 }
 
+// The frame and backlog of the newest report that was taken from a terminal, or zeros.
+internal spec fn Ledger.newest_report(self, terminal: Int) -> (Int, Int) {
+  if terminal < 0 or terminal >= @accounts.size { return (0, 0) }
+  (@accounts[terminal].frame, @accounts[terminal].backlog)
+}
+
 // The slots that a terminal was granted after a frame, which its report for that frame can't know
 // of. The claims on record_plan say that this is what the plans add up to.
 internal spec fn Ledger.outstanding(self, terminal: Int, frame: Int) -> Int {
@@ -87,7 +93,10 @@ internal fn Ledger.uncovered_slots(self, terminal: TerminalId) -> Int {
 // Returns false, and changes nothing, for a report that's repeated or was overtaken by a newer one.
 internal fn Ledger.record_report(edit self, report: Report) -> Bool fails ReportError {
   claim succeeds == (report.terminal < @network.terminals and (old self).remembers(report.frame))
-  claim if succeeds and report.frame > (old @accounts)[report.terminal].frame { result }
+  claim if succeeds {
+    result == ((report.frame, report.backlog) > (old self).newest_report(report.terminal))
+  }
+
   claim if fails or not result { identical(self, old self) }
 
   // Backlog that an outstanding grant covers isn't counted as new, and all the rest is.
@@ -115,7 +124,7 @@ internal fn Ledger.record_report(edit self, report: Report) -> Bool fails Report
   if (frame, backlog) <= (newest.frame, newest.backlog) { return false }
 
   total_then = @history[frame - @oldest_frame()][terminal]
-  covered_at = total_then + @network.slots_for(backlog)
+  covered_at = total_then.checked_add(@network.slots_for(backlog)) else total_overflows()
   @accounts[terminal] = Account { frame, backlog, covered_at }
   true
 }

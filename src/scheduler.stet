@@ -1,7 +1,7 @@
 // The gateway's scheduler: reports go in, and a plan comes out for each frame.
 
 import ./guarantees { GuaranteeError, Guarantees, carries_rate, never_overbooked }
-import ./ledger { Ledger, ReportError, total_overflows }
+import ./ledger { Ledger, ReportError, is_just_enough, total_overflows }
 import ./network { Frame, Network, TerminalId, max_frame }
 import ./plan { Grant, Plan, fits_budget, places_in, slots_of }
 import ./report { Report }
@@ -24,6 +24,11 @@ pub type Scheduler {
 // Terminals refuse a frame that they've already seen. So after a restart, first_frame has to be
 // later than any that was planned before, as it is if frames are counted from a clock.
 pub fn Scheduler.new(network: Network, first_frame: Frame = 0) -> Scheduler {
+  claim result.ledger.network == network and result.next_frame() == first_frame
+  claim every terminal: TerminalId {
+    if terminal < network.terminals { result.uncovered_slots(terminal) == 0 }
+  }
+
   Scheduler {
     ledger: Ledger.new(network, first_frame),
     guarantees: Guarantees.new(network),
@@ -75,7 +80,39 @@ pub fn Scheduler.uncovered_slots(self, terminal: TerminalId) -> Int {
 // Reports may come late, twice, out of order or not at all. This returns false for one that's no
 // newer than what's already known. A failure changes nothing.
 pub fn Scheduler.receive(edit self, report: Report) -> ignorable Bool fails ReportError {
+  claim never panics except [total_overflows]
+
+  // Every report is taken that's from a real terminal, for a recent frame, and the newest so far.
+  claim succeeds
+    == (report.terminal < @ledger.network.terminals and (old @ledger).remembers(report.frame))
+  claim if succeeds {
+    result == ((report.frame, report.backlog) > (old @ledger).newest_report(report.terminal))
+  }
+
+  // Backlog that an outstanding grant covers isn't counted as new, and all the rest is.
+  claim if succeeds and result {
+    @ledger.newest_report(report.terminal) == (report.frame, report.backlog)
+      and is_just_enough(
+        @uncovered_slots(report.terminal),
+        (old @ledger).outstanding(report.terminal, report.frame),
+        report.backlog,
+        @ledger.network.slot_bytes - 2,
+      )
+  }
+
+  // Nothing else changes: no other terminal's backlog, no outstanding grant, and nobody's turn.
+  claim if fails or not result { identical(self, old self) }
   claim identical(self, Scheduler { ..old self, ledger: @ledger })
+  claim @ledger.network == old @ledger.network and @next_frame() == (old self).next_frame()
+  claim every terminal: TerminalId {
+    if terminal < @ledger.network.terminals {
+      (terminal == report.terminal
+          or @uncovered_slots(terminal) == (old self).uncovered_slots(terminal))
+        and every frame: Frame {
+          @ledger.outstanding(terminal, frame) == (old @ledger).outstanding(terminal, frame)
+        }
+    }
+  }
 
   @ledger.record_report(report)
 }
@@ -103,6 +140,34 @@ pub fn Scheduler.next_plan(edit self) -> Plan {
     if terminal < result.network.terminals {
       slots_of(result.bursts, terminal) + @uncovered_slots(terminal)
         <= (old self).uncovered_slots(terminal)
+    }
+  }
+
+  // This very plan is outstanding for every earlier report.
+  claim every terminal: TerminalId {
+    if terminal < result.network.terminals {
+      @ledger.outstanding(terminal, result.frame) == 0 and every frame: Frame {
+        if @ledger.remembers(frame) and frame < result.frame {
+          @ledger.outstanding(terminal, frame)
+            == (old @ledger).outstanding(terminal, frame) + slots_of(result.bursts, terminal)
+        }
+      }
+    }
+  }
+
+  // A report for this frame will count for max_report_age frames.
+  claim every frame: Frame {
+    @ledger.remembers(frame)
+      == (((old @ledger).remembers(frame) or frame == result.frame)
+        and result.frame - frame < result.network.max_report_age)
+  }
+
+  // What isn't granted is still asked for, until its report is too old.
+  claim every terminal: TerminalId {
+    if terminal < result.network.terminals
+        and @ledger.remembers(@ledger.newest_report(terminal).0) {
+      @uncovered_slots(terminal)
+        == (old self).uncovered_slots(terminal) - slots_of(result.bursts, terminal)
     }
   }
 
