@@ -32,7 +32,14 @@ pub fn framed_size(packet_size: Size) -> Int {
   max(u64(packet_size).bit_width().ceil_div(7), 1) + packet_size + checksum_size
 }
 
+internal spec fn record_of(terminal: TerminalId, packet: [u8]) -> [u8] {
+  leb128.encoding(packet.size) + packet + big_endian_bytes(crc.crc32c_of(terminal, packet), 4)
+}
+
 internal fn put_record(edit stream: List<u8>, terminal: TerminalId, packet: [u8]) {
+  claim stream == old stream + record_of(terminal, packet)
+  claim if packet.size <= 0xffff_ffff { stream.size == old stream.size + framed_size(packet.size) }
+
   leb128.put(edit stream, u64(packet.size))
   stream.extend(packet)
   stream.put_be32(crc.crc32c(terminal, packet))

@@ -75,7 +75,7 @@ pub spec fn slots_of(bursts: [Burst], terminal: Int) -> Int {
   bursts.sum(burst => if burst.terminal == terminal { Int(burst.slots) } else { 0 })
 }
 
-spec fn slots_in(bursts: [Burst]) -> Int { bursts.sum(burst => Int(burst.slots)) }
+pub spec fn slots_in(bursts: [Burst]) -> Int { bursts.sum(burst => Int(burst.slots)) }
 
 // How many terminals these bursts name. Each takes one place in the broadcast.
 pub spec fn places_in(bursts: [Burst]) -> Int {
@@ -141,6 +141,8 @@ pub fn Plan.bursts_of(self, terminal: TerminalId) -> [Burst] {
   claim every burst in @bursts {
     if burst.terminal == terminal { result.has(burst) }
   }
+
+  claim slots_in(result) == slots_of(@bursts, terminal)
 
   start = @bursts.partition_point(burst => burst.terminal < terminal)
   rest = @bursts[start..]

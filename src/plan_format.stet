@@ -111,6 +111,10 @@ pub fn Plan.encode(self) -> List<u8> {
 pub fn Plan.decode(network: Network, encoded: [u8]) -> Plan fails PlanError {
   claim never panics
   claim if succeeds { result.network == network }
+  claim if succeeds {
+    encoded.size >= 4
+      and encoded.be32(encoded.size - 4) == checksum(network, encoded[..encoded.size - 4])
+  }
 
   body_size = encoded.size - checksum_size
   stated = encoded.be32(body_size) else fail PlanError.bad_checksum

@@ -39,3 +39,5 @@ pub fn Report.decode(encoded: [u8]) -> Report fails DamagedReport {
   head = encoded.load_be64(0)
   Report { terminal: u16(head >> 48), frame: Int(head & max_frame), backlog: encoded.load_be32(8) }
 }
+
+pub proof fn a_report_reads_back(report: Report) { claim Report.decode(report.encode()) == report }
