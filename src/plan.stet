@@ -64,6 +64,7 @@ pub type Plan {
 
   // No slot before that place is idle, and each terminal has at most a carrier's worth.
   claim slots_in(@bursts) == @next_carrier * @network.slots_per_frame + @next_slot
+  claim every terminal: TerminalId { slots_of(@bursts, terminal) <= @network.slots_per_frame }
   claim slots_in(@bursts) <= places_in(@bursts) * @network.slots_per_frame
 
 spec fn share_a_moment(a: Burst, b: Burst) -> Bool {
@@ -151,7 +152,12 @@ pub fn Plan.bursts_of(self, terminal: TerminalId) -> [Burst] {
 
 // Returns each terminal's total, in order of terminal. Those with no slots are left out.
 pub fn Plan.grants(self) -> List<Grant> {
+  claim never panics
   claim result.size == places_in(@bursts)
+  claim every i, grant in result {
+    grant.terminal >= i and (i == 0 or result[i - 1].terminal < grant.terminal)
+  }
+
   claim result.sum(grant => Int(grant.slots)) == slots_in(@bursts)
   claim every grant in result { grant.terminal < @network.terminals }
 
@@ -160,10 +166,19 @@ pub fn Plan.grants(self) -> List<Grant> {
   for at, burst in @bursts {
     invariant grants.size == places_in(@bursts[..at])
     invariant grants.sum(grant => Int(grant.slots)) == slots_in(@bursts[..at])
+    invariant every i, grant in grants {
+      grant.terminal >= i and (i == 0 or grants[i - 1].terminal < grant.terminal)
+    }
+
+    invariant at == 0
+      or grants[grants.size - 1].slots <= slots_of(@bursts[..at], @bursts[at - 1].terminal)
     invariant (at == 0) == (grants.size == 0)
     invariant at == 0 or grants[grants.size - 1].terminal == @bursts[at - 1].terminal
     invariant every grant in grants { grant.terminal < @network.terminals }
 
+    prove slots_of(@bursts[..at + 1], burst.terminal)
+      == slots_of(@bursts[..at], burst.terminal) + burst.slots
+    prove slots_of(@bursts[..at + 1], burst.terminal) <= slots_of(@bursts, burst.terminal)
     if edit grants.last() is some(last) and last.terminal == burst.terminal {
       last.slots += burst.slots
     } else {

@@ -68,6 +68,7 @@ fn longest_plan_size(network: Network, count: Int) -> Int {
 }
 
 pub fn Plan.encode(self) -> List<u8> {
+  claim never panics
   claim result.size <= longest_plan_size(@network, places_in(@bursts))
 
   grants = @grants()
@@ -158,12 +159,15 @@ fn checksum(network: Network, body: [u8]) -> u32 {
 
 // Returns the most bits that `count` numbers can take, if they add up to `sum`.
 fn rice_bits(count: Int, sum: Int, shift: Shift) -> Int {
+  require 0 <= count <= 65_536, 0 <= sum <= 1 << 32
+  claim never panics
   claim result == rice_bound(count, sum, shift)
 
   count * (shift + 1) + (sum >> shift)
 }
 
 fn best_shift(count: Int, sum: Int) -> Shift {
+  require 0 <= count <= 65_536, 0 <= sum <= 1 << 32
   claim every shift in 0..16 {
     rice_bits(count, sum, result) <= rice_bits(count, sum, shift)
   }
