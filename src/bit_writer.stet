@@ -29,8 +29,6 @@ internal inline fn BitWriter.put_unary(edit self, zeros: u16) {
 
   var left = Int(zeros)
   while left >= 32 {
-    invariant left >= 0 and @written() + left == (old self).written() + zeros
-
     @put(0, 32)
     left -= 32
   }

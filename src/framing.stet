@@ -32,6 +32,7 @@ pub fn framed_size(packet_size: Size) -> Int {
   max(u64(packet_size).bit_width().ceil_div(7), 1) + packet_size + checksum_size
 }
 
+// A packet as it's laid out in the stream.
 internal spec fn record_of(terminal: TerminalId, packet: [u8]) -> [u8] {
   leb128.encoding(packet.size) + packet + big_endian_bytes(crc.crc32c_of(terminal, packet), 4)
 }

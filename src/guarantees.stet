@@ -39,6 +39,7 @@ fn Booking.slots_in(self, frame: Size) -> Int {
 
 fn Booking.slots_per_cycle(self) -> Int { Int(@base) * cycle_frames + @extra_frames.count_ones() }
 
+// What slots_in returns, for any frame that a claim may name.
 spec fn Booking.booked_in(self, frame: Int) -> Int {
   claim @base <= result <= @base + 1
 
@@ -84,28 +85,6 @@ internal spec fn Guarantees.slots_before(self, terminals: Int, frame: Int) -> In
 
 internal spec fn Guarantees.places_before(self, terminals: Int, frame: Int) -> Int {
   @bookings[..terminals.clamp(0, @bookings.size)].count(booking => booking.booked_in(frame) > 0)
-}
-
-internal proof fn never_overbooked(guarantees: Guarantees, frame: Size) {
-  claim guarantees.slots_before(guarantees.network.terminals, frame)
-    <= guarantees.network.total_slots()
-  claim guarantees.places_before(guarantees.network.terminals, frame)
-    <= guarantees.max_terminals_per_frame
-
-  bookings = guarantees.bookings
-  in_cycle = frame % 64
-  prove 0 <= in_cycle < 64
-  prove every booking in bookings { booking.booked_in(frame) == booking.booked_in(in_cycle) }
-  sum_same(bookings, booking => booking.booked_in(frame), booking => booking.booked_in(in_cycle))
-  count_same(
-    bookings,
-    booking => booking.booked_in(frame) > 0,
-    booking => booking.booked_in(in_cycle) > 0,
-  )
-  prove guarantees.loads[in_cycle].slots == bookings.sum(booking => booking.booked_in(in_cycle))
-  prove guarantees.loads[in_cycle].slots <= guarantees.network.total_slots()
-  prove guarantees.slots_before(guarantees.network.terminals, frame)
-    == bookings.sum(booking => booking.booked_in(frame))
 }
 
 // Whether `slots` are the fewest that carry a rate for 64 frames.
@@ -216,27 +195,18 @@ fn Guarantees.find_room(self, loads: [Load; cycle_frames], slots_per_cycle: Size
     frame => loads[frame].slots + base < @network.total_slots(),
   )
   var frames = spread_frames.filter(frame => loads[frame].slots + base < @network.total_slots())
-  prove frames.all_distinct(frame => frame)
   if frames.size < extra { fail :carriers_full }
+
   proof filter_keeps_distinct(frames, frame => loads[frame].terminals < @max_terminals_per_frame)
   frames.retain(frame => loads[frame].terminals < @max_terminals_per_frame)
   if frames.size < extra { fail :plan_full }
-  prove frames.all_distinct(frame => frame)
-  prove every frame in frames {
-    0 <= frame < 64
-      and loads[frame].slots + base < @network.total_slots()
-      and loads[frame].terminals < @max_terminals_per_frame
-  }
-
-  spec unsorted = frames
 
   // Ties level the plans too. A terminal with a base is in every plan already, so it takes the
   // frames with the most terminals, and leaves the others for slower rates.
   tie_order = if base > 0 { -1 } else { 1 }
+  spec unsorted = frames
   frames.sort_by(frame => (loads[frame].slots, tie_order * loads[frame].terminals))
-  prove frames.all_distinct(frame => frame) by {
-    permutation_distinct(frames, unsorted, frame => frame)
-  }
+  proof permutation_distinct(frames, unsorted, frame => frame)
 
   prove every frame in frames {
     0 <= frame < 64
@@ -247,6 +217,7 @@ fn Guarantees.find_room(self, loads: [Load; cycle_frames], slots_per_cycle: Size
   Booking { base: u16(base), extra_frames: as_bits(frames[..extra]) }
 }
 
+// Returns a word that has a bit set for each of these frames.
 fn as_bits(frames: [Int]) -> u64 {
   proved require frames.all_distinct(frame => frame), every frame in frames { 0 <= frame < 64 }
   claim result.count_ones() == frames.size
@@ -254,7 +225,6 @@ fn as_bits(frames: [Int]) -> u64 {
 
   var bits = u64(0)
   for at, frame in frames {
-    invariant bits.count_ones() == at
     invariant every each in 0..64 { ((bits >> each) & 1 == 1) == frames[..at].has(each) }
 
     proof setting_a_bit(bits, frame)

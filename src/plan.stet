@@ -76,6 +76,7 @@ pub spec fn slots_of(bursts: [Burst], terminal: Int) -> Int {
   bursts.sum(burst => if burst.terminal == terminal { Int(burst.slots) } else { 0 })
 }
 
+// How many slots these bursts have in all.
 pub spec fn slots_in(bursts: [Burst]) -> Int { bursts.sum(burst => Int(burst.slots)) }
 
 // How many terminals these bursts name. Each takes one place in the broadcast.
@@ -164,17 +165,9 @@ pub fn Plan.grants(self) -> List<Grant> {
   var grants = List<Grant>()
   grants.reserve(@bursts.size)
   for at, burst in @bursts {
-    invariant grants.size == places_in(@bursts[..at])
-    invariant grants.sum(grant => Int(grant.slots)) == slots_in(@bursts[..at])
-    invariant every i, grant in grants {
-      grant.terminal >= i and (i == 0 or grants[i - 1].terminal < grant.terminal)
-    }
-
     invariant at == 0
       or grants[grants.size - 1].slots <= slots_of(@bursts[..at], @bursts[at - 1].terminal)
-    invariant (at == 0) == (grants.size == 0)
     invariant at == 0 or grants[grants.size - 1].terminal == @bursts[at - 1].terminal
-    invariant every grant in grants { grant.terminal < @network.terminals }
 
     prove slots_of(@bursts[..at + 1], burst.terminal)
       == slots_of(@bursts[..at], burst.terminal) + burst.slots

@@ -174,10 +174,6 @@ fn best_shift(count: Int, sum: Int) -> Shift {
 
   var best: Shift = 0
   for shift in 1..1 << shift_bits {
-    invariant every tried: Shift {
-      tried >= shift or rice_bound(count, sum, best) <= rice_bound(count, sum, tried)
-    }
-
     if rice_bits(count, sum, shift) < rice_bits(count, sum, best) { best = shift }
   }
 

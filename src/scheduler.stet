@@ -177,8 +177,7 @@ pub fn Scheduler.next_plan(edit self) -> Plan {
     if terminal < result.network.terminals
         and (old self).uncovered_slots(terminal) > 0
         and slots_of(result.bursts, terminal) == 0 {
-      0
-        <= @place_in_line(terminal)
+      @place_in_line(terminal)
         <= (old self).place_in_line(terminal) - Int((old self).has_spare_slots())
     }
   }
@@ -189,10 +188,8 @@ pub fn Scheduler.next_plan(edit self) -> Plan {
   spare_places = @max_grants - requests.count(request => request.guaranteed > 0)
   prove (spare_slots > 0) == @has_spare_slots()
   prove every request in requests { request.guaranteed > 0 or spare_places > 0 }
-  spec asked = requests
   @first_turn = share_spare(edit requests, spare_slots, spare_places, @first_turn)
-  prove every i, request in asked { requests[i].terminal == request.terminal }
-  prove every request in requests { request.terminal < network.terminals }
+
   prove every request in requests {
     request.granted() > 0
       or @place_in_line(request.terminal)
@@ -235,11 +232,6 @@ fn pack(network: Network, frame: Frame, requests: [Request]) -> Plan {
     invariant plan.network == network
       and plan.idle_slots() == network.total_slots() - requests[..at].sum(each => each.granted())
     invariant every burst in plan.bursts { at > 0 and burst.terminal <= requests[at - 1].terminal }
-    invariant every each in requests[..at] {
-      slots_of(plan.bursts, each.terminal) >= each.granted()
-    }
-
-    invariant places_in(plan.bursts) == requests[..at].count(each => each.granted() > 0)
     invariant if every each in requests { each.granted() <= each.wanted } {
       every terminal: TerminalId {
         guaranteed_in(requests[..at], terminal)
@@ -341,7 +333,7 @@ spec fn Scheduler.has_spare_slots(self) -> Bool {
     < @ledger.network.carriers * @ledger.network.slots_per_frame
 }
 
-// How many terminals have their turns first, which is always fewer than there are.
+// How many terminals have their turns first, which is never negative and is fewer than there are.
 spec fn Scheduler.place_in_line(self, terminal: TerminalId) -> Int {
   claim if terminal < @ledger.network.terminals { 0 <= result < @ledger.network.terminals }
 

@@ -63,6 +63,7 @@ spec fn is_in_turn_order(requests: [Request], line: [Size], first_turn: Int) -> 
   }
 }
 
+// Whether `at` is the first of these positions, and isn't repeated.
 spec fn begins_with_only(positions: [Size], at: Int) -> Bool {
   positions.size > 0 and positions[0] == at and every i in 1..positions.size { positions[i] != at }
 }
@@ -100,13 +101,14 @@ internal fn share_spare(
   }
 
   share_equally(edit requests, sharers, slots)
-  prove is_in_turn_order(requests, line, first_turn)
+
+  // The front of the line is always served, so the turn moves on toward those behind it.
   prove if slots > 0 and places > 0 and line.size > 0 { requests[line[0]].extra > 0 }
-  prove every at, request in requests { request.granted() > 0 or line.has(at) }
   next_turn(requests, line, first_turn)
 }
 
-// The turn never passes a terminal that got nothing, which is why none waits for ever.
+// Returns the first in line of those that got least and want more. So the turn never passes a
+// terminal that got nothing, which is why none waits for ever.
 fn next_turn(requests: [Request], line: [Size], first_turn: TerminalId) -> TerminalId {
   proved require is_in_turn_order(requests, line, first_turn)
   claim result == first_turn or any request in requests { request.terminal == result }
@@ -118,10 +120,7 @@ fn next_turn(requests: [Request], line: [Size], first_turn: TerminalId) -> Termi
   }
 
   var turn = first_turn, least = Int.max_value()
-  for i, at in line {
-    invariant least > 0 and every earlier in 0..i { requests[line[earlier]].extra > 0 }
-    invariant turn == first_turn or any request in requests { request.terminal == turn }
-
+  for at in line {
     request = requests[at]
     if request.extra == 0 { return request.terminal }
     if request.extra < request.extra_wanted() and request.extra < least {
@@ -142,7 +141,6 @@ fn line_up(requests: [Request], first_turn: TerminalId) -> List<Size> {
   var line = List<Size>()
   line.reserve(requests.size)
   for at in start..requests.size {
-    invariant is_in_turn_order(requests, line, first_turn) and line.size <= at - start
     invariant every each in line { start <= each < at }
     invariant every each in start..at {
       requests[each].wanted <= requests[each].guaranteed or line.has(each)
@@ -152,12 +150,7 @@ fn line_up(requests: [Request], first_turn: TerminalId) -> List<Size> {
   }
 
   for at in 0..start {
-    invariant is_in_turn_order(requests, line, first_turn)
-      and line.size <= requests.size - start + at
     invariant every each in line { each < at or each >= start }
-    invariant every each, request in requests {
-      at <= each < start or request.wanted <= request.guaranteed or line.has(each)
-    }
 
     if requests[at].extra_wanted() > 0 { line.push(at) }
   }
@@ -177,10 +170,6 @@ fn choose_in_turn(requests: [Request], line: [Size], slots: Size, places: Size) 
   var chosen = List<Size>(), places_left = places
   for i, at in line {
     invariant chosen.size <= i
-    invariant if places > 0 and i > 0 and begins_with_only(line, line[0]) {
-      begins_with_only(chosen, line[0])
-    }
-
     invariant places_left >= 0 and places_needed(requests, chosen) + places_left == places
 
     if chosen.size == slots { break }

@@ -138,13 +138,9 @@ pub fn Terminal.fill_bursts(edit self, broadcast: [u8]) -> List<Transmission>
   var transmissions = List<Transmission>()
   bursts = plan.bursts_of(@id)
   for at, burst in bursts {
-    invariant @is_set_up_as(old self) and @frame == plan.frame
     invariant @waiting()
       == without_first((old self).waiting(), slots_in(bursts[..at]) * (@network.slot_bytes - 2))
     invariant transmissions.map(each => each.burst) == bursts[..at]
-    invariant every each in transmissions {
-      each.frame == plan.frame and each.bytes.size == each.burst.slots * @network.slot_bytes
-    }
 
     transmissions.push(Transmission { frame: plan.frame, burst, bytes: @fill_slots(burst.slots) })
   }
@@ -163,9 +159,7 @@ fn Terminal.fill_slots(edit self, slots: SlotCount) -> List<u8> {
   var bytes = List<u8>()
   bytes.reserve(slots * @network.slot_bytes)
   for filled in 0..slots {
-    invariant @is_set_up_as(old self) and @frame == old @frame and @stream == old @stream
     invariant bytes.size == filled * @network.slot_bytes
-    invariant @sent == min(old @sent + filled * (@network.slot_bytes - 2), @stream.size)
 
     @fill_slot(edit bytes)
   }

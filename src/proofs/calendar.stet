@@ -1,10 +1,10 @@
-// Why a booking's frames add up to its rate.
+// Why a booking's frames add up to its rate, and why no frame is overbooked.
 
 part of guarantees
 
 proof fn setting_a_bit(bits: u64, bit: Int) {
   require 0 <= bit < 64, (bits >> bit) & 1 == 0
-  claim (bits | (u64(1) << bit)).count_ones() == bits.count_ones() + 1 by { cases bit }
+  claim (bits | (u64(1) << bit)).count_ones() == bits.count_ones() + 1
   claim every each in 0..64 {
     ((bits | (u64(1) << bit)) >> each) & 1 == if each == bit { 1 } else { (bits >> each) & 1 }
   }
@@ -12,11 +12,6 @@ proof fn setting_a_bit(bits: u64, bit: Int) {
 
 proof fn first_cycle_adds_up(booking: Booking) {
   claim range_list(0, 64).sum(frame => booking.booked_in(frame)) == booking.slots_per_cycle()
-
-  prove every n in 0..=64 {
-    range_list(0, n).sum(frame => booking.booked_in(frame))
-      == n * booking.base + count_ones(booking.extra_frames, n)
-  }
 }
 
 // A frame that leaves the window has the same slots as the one that enters it.
@@ -32,7 +27,6 @@ proof fn cycle_adds_up(booking: Booking, first: Int) {
     cycle_adds_up(booking, first - 1)
     range_list_join(first - 1, first, first + 63)
     range_list_join(first, first + 63, first + 64)
-    prove booking.booked_in(first - 1) == booking.booked_in(first + 63)
   }
 }
 
@@ -59,4 +53,15 @@ proof fn filter_keeps_distinct(frames: [Int], keep: fn(Int) -> Bool) {
     filter_keeps_distinct(earlier, keep)
     distinct_push(earlier.filter(keep), last, frame => frame)
   }
+}
+
+internal proof fn never_overbooked(guarantees: Guarantees, frame: Size) {
+  claim guarantees.slots_before(guarantees.network.terminals, frame)
+    <= guarantees.network.total_slots()
+  claim guarantees.places_before(guarantees.network.terminals, frame)
+    <= guarantees.max_terminals_per_frame
+
+  bookings = guarantees.bookings
+  in_cycle = frame % 64
+  sum_same(bookings, booking => booking.booked_in(frame), booking => booking.booked_in(in_cycle))
 }

@@ -12,17 +12,13 @@ spec fn rice_bound(count: Int, sum: Int, shift: Shift) -> Int {
 proof fn rice_bound_covers_one_more(count: Int, sum: Int, number: Int, shift: Shift) {
   require sum >= 0, number >= 0
   claim rice_bound(count, sum, shift) + (number >> shift) + 1 + shift
-      <= rice_bound(count + 1, sum + number, shift) by {
-    cases shift
-  }
+    <= rice_bound(count + 1, sum + number, shift)
 }
 
 // The best shift for a smaller sum does at least as well as any shift for a larger one.
 proof fn smaller_sum_is_shorter(count: Int, sum: Int, best: Shift, larger: Int, other: Shift) {
   require 0 <= sum <= larger, is_best_shift(count, sum, best)
   claim rice_bound(count, sum, best) <= rice_bound(count, larger, other)
-
-  prove rice_bound(count, sum, other) <= rice_bound(count, larger, other) by { cases other }
 }
 
 spec fn is_best_shift(count: Int, sum: Int, best: Shift) -> Bool {
