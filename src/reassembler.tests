@@ -191,6 +191,15 @@ test "nor is it finished by another's bytes that end just where a slot does" {
   expect reassembler.packets_in((slots[..1] + slots[3..]).join([])) == []
 }
 
+test "nor by bytes that come just before another's checksum" {
+  network = network_with(12)
+  forged = lookalike("pay Sia $9")
+  packets: List<List<u8>> = [copy "pay Sia $1".bytes, concat(["1234", forged[10..]])]
+  slots = slots_for(network, packets)
+  var reassembler = Reassembler.new(network)
+  expect reassembler.packets_in((slots[..1] + slots[2..]).join([])) == []
+}
+
 // A packet's own bytes, a whole record, or the end of one that begins as the first packet does.
 type Piece = filler(u8) | record(u8) | other_ending(u8)
 type TinySlot = Int where 3 <= it <= 12
