@@ -43,4 +43,6 @@
 - A terminal refuses a plan that isn't newer than the last that it used. It has no clock, so it's
   the host that has to send each burst in its own frame or not at all.
 - After a packet fails its checksum, those that begin later in the same slot are dropped too.
+- A gateway also understands an older terminal, which doesn't mark the middle slots of a record with
+  0xffff, though lost slots can then forge a packet. An older gateway drops the marked slots.
 - A lost packet isn't sent again or reported. Empty packets are refused.

@@ -85,23 +85,44 @@ frame of an overloaded network in which every terminal reports.
 The largest takes about 80 MB. Packets go through a terminal and the reassembler at 1 to 2 GB/s.
 
 ## What's proved
-- In every plan, whether made or decoded, the bursts lie within the frame, none overlap on a
-  carrier, and no terminal is on two carriers at once.
-- Each plan gives every terminal the slots that are booked for it in that frame, as far as it has
-  uncovered backlog, whatever the others ask for. That the bookings add up to its rate is only
-  tested.
-- When a report is taken, the terminal's uncovered backlog becomes the fewest slots that carry those
-  bytes beside all its grants in later frames. No plan grants more than is uncovered, and what it
-  grants stops being uncovered. That a terminal reports the right frame and backlog is only tested.
-- No bytes can crash `Plan.decode` or `Report.decode`, or put an index out of range in the
-  reassembler.
+The numbers are those of the rules in NOTES.md.
 
-The proofs are about calls that return. That a frame's grants fit on the carriers is checked on
-every call, and a bug there would be a panic and not a collision.
+- **No collisions (1, 2).** In every plan, whether made or decoded, the bursts lie within the frame,
+  none overlap on a carrier, and no terminal is on two carriers at once. A terminal transmits in
+  just the bursts that the plan it decoded gives it.
+- **Guarantees (3).** An accepted rate is booked as the fewest slots that carry it in any 64 frames
+  in a row, and only setting that terminal's rate again changes them. No frame is overbooked, on the
+  carriers or in the plan. Each plan gives every terminal its booked slots, as far as it has
+  uncovered backlog, whatever the others ask for. Which rates are accepted is only tested.
+- **Nothing is granted twice (4).** `Scheduler.receive` takes every report that's from a real
+  terminal, recent, and newer than the last. The terminal's uncovered backlog then becomes the
+  fewest slots that carry those bytes beside all its grants in later frames. No plan grants more
+  than is uncovered, what it grants stops being uncovered, and the rest stays until the report is
+  too old.
+- **Reports are true (4).** A packet adds its framed size to a terminal's backlog, and each granted
+  slot takes exactly its payload off, while there is any. A report gives that backlog and the frame
+  of the last plan that was used, and reads back the same.
+- **The plan is small (5).** Every plan from `next_plan` encodes to at most `max_plan_bytes`.
+- **Damaged plans (5).** A terminal refuses a plan whose checksum is wrong, or that isn't newer than
+  the last, and then nothing about it changes. That damage shows in the checksum is only tested.
+- **Nobody waits for ever (7).** A terminal with uncovered backlog is served within as many frames
+  as there are terminals, however demands and guarantees change. That counts only the frames that
+  have a slot beyond the guaranteed demand, and lasts while its report counts.
+- **No crashes.** No bytes can crash `Plan.decode` or `Report.decode`, or put an index out of range
+  in the reassembler. `Plan.encode` can't panic. Nor can `Scheduler.receive` or `next_plan`, until
+  the frame numbers run out or a terminal's slots come to 2^63.
+
+Apart from the last, these are about calls that return. They take Stet's own libraries as correct.
+
+## What's checked at run time
+That a terminal's queue holds only whole records is checked as it fills each slot, and a bug there
+would be a panic. So would an index or a sum that's out of range in `set_guarantee` or a terminal.
 
 ## What's only tested
-- A plan stays within its byte budget and reads back the same, and a damaged one is refused.
-- Guarantees never overbook a frame. Spare slots are shared fairly, and nobody waits for ever.
-- A packet arrives intact if all its slots do, and is never delivered damaged. That rests on a
-  32-bit checksum.
+- A plan reads back the same, and one with a flipped bit or a missing end is refused.
+- A rate is accepted if there's room for it, and lowering one always succeeds.
+- Spare slots are shared fairly, and are left idle only if nobody wants them or the plan is full.
+- All of rule 6: a packet arrives intact if all its slots do, and nothing is delivered that wasn't
+  sent, even if slots are lost around packets that look like the stream's own records. That rests on
+  a 32-bit checksum, and NOTES.md begins with two cases that it can't catch.
 - Over a link that delays and loses plans and reports, every packet arrives and no slot goes empty.
