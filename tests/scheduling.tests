@@ -73,6 +73,20 @@ test "a rate of less than a slot is met over every 64 frames, in a crowd" {
   }
 }
 
+test "a terminal isn't left unserved for longer because its rate was raised" {
+  var scheduler = with_backlogs(Network { ..crowded, slot_bytes: 66 }, List.filled(1_000, 1 << 20))
+
+  // Each of these rates is one slot in 64 frames. Two are given up, which frees their frames.
+  for terminal in 997..1_000 { scheduler.set_guarantee(u16(terminal), 1) }
+  for terminal in 997..999 { scheduler.set_guarantee(u16(terminal), 0) }
+  granted = List.filled_by(127, at => {
+    if at == 70 { scheduler.set_guarantee(999, 2) }
+    slots_of(scheduler.next_plan(), 999)
+  })
+
+  for start in 0..64 { expect granted[start..start + 64].sum() >= 1 }
+}
+
 test "the last frame can be planned and reported on" {
   var scheduler = Scheduler.new(small, 0xffff_ffff_ffff)
   expect scheduler.next_plan().frame == 0xffff_ffff_ffff
