@@ -82,6 +82,30 @@ test "accepted rates are booked in full, and no frame is overbooked" (
   }
 }
 
+test "whenever a rate is changed, the 64 frames around the change carry the lower of the two" (
+  is_crowded: Bool,
+  changes: List<(Holder, Rate)>,
+) {
+  var guarantees = Guarantees.new(if is_crowded { crowded } else { small }), rates = [0; 8]
+  for (terminal, rate) in changes {
+    before = guarantees.calendar(u16(terminal))
+    guarantees.set(u16(terminal), u32(rate)) catch :carriers_full | :plan_full { continue }
+    after = guarantees.calendar(u16(terminal))
+
+    // The 64 frames have the old calendar's slots in one run of its frames, which may wrap around.
+    gains = List.filled_by(2 * cycle_frames, at => before[at % 64] - after[at % 64])
+    for first in 0..cycle_frames {
+      var slots = after.sum()
+      for gain in gains[first..first + cycle_frames] {
+        slots += gain
+        expect slots >= min(rates[terminal], rate)
+      }
+    }
+
+    rates[terminal] = rate
+  }
+}
+
 test "a new rate is refused only if the rates would add up to more than the carriers" (
   rates: [Rate; 8],
 ) {
