@@ -30,8 +30,10 @@
   rounded up to whole slots in 64 frames, and is met over any 64 frames in a row in which the
   terminal has uncovered backlog. A rate of less than a slot for each frame has only some frames.
 - Guaranteed slots that aren't needed go to the others, and aren't saved up.
-- Bookings are never moved. After rates have been lowered, or near the plan's limit, a new rate may
-  be refused though a fresh calendar would hold it. Lowering a rate always succeeds.
+- Raising a rate only adds slots to its frames, and lowering it only removes some. So any 64 frames
+  carry the lowest rate that was set for them, unless it's raised and then lowered within them.
+- Bookings are never moved. After rates have been changed, or near the plan's limit, a rate may be
+  refused though a fresh calendar would hold it. Lowering a rate always succeeds.
 - If a plan can't name every terminal, guarantees leave one of its places free in each frame.
 - Places in a full plan go by turns. A terminal with guaranteed slots in a frame has a place
   already, so it shares that frame's spare slots without waiting for a turn.

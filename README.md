@@ -120,7 +120,9 @@ would be a panic. So would an index or a sum that's out of range in `set_guarant
 
 ## What's only tested
 - A plan reads back the same, and one with a flipped bit or a missing end is refused.
-- A rate is accepted if there's room for it, and lowering one always succeeds.
+- While the plan has room, and no rate has been changed, a new one is accepted if the carriers can
+  hold it. Lowering a rate always succeeds.
+- The 64 frames around a change of rate carry at least the lower of the two.
 - Spare slots are shared fairly, and are left idle only if nobody wants them or the plan is full.
 - All of rule 6: a packet arrives intact if all its slots do, and nothing is delivered that wasn't
   sent, even if slots are lost around packets that look like the stream's own records. That rests on

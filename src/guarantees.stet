@@ -142,14 +142,9 @@ internal fn Guarantees.set(edit self, terminal: TerminalId, bytes_per_frame: u32
   slots_per_cycle = (Int(bytes_per_frame) * cycle_frames).ceil_div(@network.payload_bytes())
   if slots_per_cycle > @network.slots_per_frame * cycle_frames { fail :faster_than_a_carrier }
 
-  // Booking the same rate again could move its frames, and leave a gap in its service.
-  if slots_per_cycle == @bookings[terminal].slots_per_cycle() {
-    proof any_cycle_adds_up(self, terminal)
-    return
-  }
-
-  others = with_booking(@loads, @bookings[terminal], -1)
-  booking = @find_room(others, slots_per_cycle)
+  held = @bookings[terminal]
+  others = with_booking(@loads, held, -1)
+  booking = @find_room(others, slots_per_cycle, held)
   @loads = with_booking(others, booking, 1)
   @bookings[terminal] = booking
   proof any_cycle_adds_up(self, terminal)
@@ -173,9 +168,15 @@ fn with_booking(loads: [Load; cycle_frames], booking: Booking, sign: Int) -> [Lo
   changed
 }
 
-// Puts the slots that don't divide evenly in the least loaded frames, to keep the calendar level.
-fn Guarantees.find_room(self, loads: [Load; cycle_frames], slots_per_cycle: Size) -> Booking
-    fails GuaranteeError {
+// Puts the slots that don't divide evenly in frames where they're `held` already, since moving them
+// would leave a gap in the terminal's service. After that, it takes the least loaded frames, to
+// keep the calendar level.
+fn Guarantees.find_room(
+  self,
+  loads: [Load; cycle_frames],
+  slots_per_cycle: Size,
+  held: Booking,
+) -> Booking fails GuaranteeError {
   claim if succeeds { result.slots_per_cycle() == slots_per_cycle }
   claim if succeeds {
     every frame in 0..cycle_frames {
@@ -205,7 +206,11 @@ fn Guarantees.find_room(self, loads: [Load; cycle_frames], slots_per_cycle: Size
   // frames with the most terminals, and leaves the others for slower rates.
   tie_order = if base > 0 { -1 } else { 1 }
   spec unsorted = frames
-  frames.sort_by(frame => (loads[frame].slots, tie_order * loads[frame].terminals))
+  frames.sort_by(frame => {
+    is_new = held.slots_in(frame) <= base
+    (is_new, loads[frame].slots, tie_order * loads[frame].terminals)
+  })
+
   proof permutation_distinct(frames, unsorted, frame => frame)
 
   prove every frame in frames {
