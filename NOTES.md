@@ -8,6 +8,10 @@
     headers of one size that end in their own little-endian CRC-32C.
   - A slot's header is damaged, and then points at bytes in a packet that are a valid record of the
     same terminal. A host rules that out by dropping the slots that its modem finds damaged.
+- **Should spare slots be fair over time, or just within each frame?** The spec doesn't say. Here
+  it's within each frame. While plans are full, terminals take turns in order of id, so a busy one
+  gets more if its neighbors ask for little. With five places, it can get 4.6 times what one among
+  busy neighbors does. Evening that out would take a running count of each terminal's share.
 - **Do the carriers differ in speed?** The spec doesn't say. Here they're alike, and every terminal
   can use each of them. Carriers of another speed need a scheduler and terminals of their own.
 - **Does a terminal need time to change carrier?** Here it can hop between one slot and the next,
@@ -37,8 +41,12 @@
 - If a plan can't name every terminal, guarantees leave one of its places free in each frame.
 - Places in a full plan go by turns. A terminal with guaranteed slots in a frame has a place
   already, so it shares that frame's spare slots without waiting for a turn.
-- If turns alone would leave slots idle, half of the free places go to the largest demands. Slots
-  can still be idle while somebody waits, but only when the plan is full.
+- If turns alone would leave slots idle, half of the free places go to the largest demands, counted
+  up to one carrier's worth. Slots can still be idle while somebody waits, but only when the plan is
+  full.
+- In a full plan, ties are drawn by lot: for those places, for slots that don't divide evenly, and
+  for a few spare slots among guaranteed terminals. The frame's number is the seed, so the same
+  calls always give the same plans.
 - A terminal gets at most one carrier's worth of slots in a frame, and nothing until it reports.
 - A report counts for `max_report_age` frames, 128 by default. After that its terminal gets no more
   slots until it reports again. A report from before the scheduler's first frame is refused.

@@ -123,7 +123,9 @@ would be a panic. So would an index or a sum that's out of range in `set_guarant
 - While the plan has room, and no rate has been changed, a new one is accepted if the carriers can
   hold it. Lowering a rate always succeeds.
 - The 64 frames around a change of rate carry at least the lower of the two.
-- Spare slots are shared fairly, and are left idle only if nobody wants them or the plan is full.
+- A frame's spare slots are shared equally among the terminals in its plan, and are left idle only
+  if nobody wants them or the plan is full. In a full plan, only a turn favors one of two terminals
+  that ask for the same. Their totals can still differ, as NOTES.md asks about.
 - All of rule 6: a packet arrives intact if all its slots do, and nothing is delivered that wasn't
   sent, even if slots are lost around packets that look like the stream's own records. That rests on
   a 32-bit checksum, and NOTES.md begins with two cases that it can't catch.

@@ -188,7 +188,7 @@ pub fn Scheduler.next_plan(edit self) -> Plan {
   spare_places = @max_grants - requests.count(request => request.guaranteed > 0)
   prove (spare_slots > 0) == @has_spare_slots()
   prove every request in requests { request.guaranteed > 0 or spare_places > 0 }
-  @first_turn = share_spare(edit requests, spare_slots, spare_places, @first_turn)
+  @first_turn = share_spare(edit requests, spare_slots, spare_places, @first_turn, @next_frame())
 
   prove every request in requests {
     request.granted() > 0

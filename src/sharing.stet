@@ -2,8 +2,12 @@
 //
 // Two things can run out: slots, and places in the broadcast plan. Terminals take turns at both,
 // and those that get a turn share the slots equally, up to what each wants (max-min fairness).
+//
+// While places are short, the turn moves on only as they're handed out, so it can't also settle
+// other ties: it would favor the same terminals in frame after frame. Those are drawn by lot.
 
-import ./network { SlotCount, TerminalId }
+import random { Rng }
+import ./network { Frame, SlotCount, TerminalId }
 
 // `wanted` is the terminal's whole demand in this frame, of which `guaranteed` is already met.
 internal data Request { terminal: TerminalId, wanted: SlotCount, guaranteed: u16, extra: u16 = 0 }
@@ -69,12 +73,14 @@ spec fn begins_with_only(positions: [Size], at: Int) -> Bool {
 }
 
 // Sets each request's `extra`, and returns whose turn is first in the next frame. The requests are
-// in order of terminal. One with guaranteed slots has its place in the plan already.
+// in order of terminal. One with guaranteed slots has its place in the plan already. The frame only
+// seeds the lots.
 internal fn share_spare(
   edit requests: [Request],
   slots: Size,
   places: Size,
   first_turn: TerminalId,
+  frame: Frame,
 ) -> TerminalId {
   proved require are_in_order(requests) and requests.size <= 65_536
   proved require every request in requests { request.extra == 0 }
@@ -93,12 +99,16 @@ internal fn share_spare(
   }
 
   line = line_up(requests, first_turn)
-  var sharers = choose_in_turn(requests, line, slots, places)
+  var lots = random.new(frame)
+  var sharers = choose_in_turn(requests, line, slots, places, edit lots)
 
   // If the plan fills up with small demands, slots go idle while large ones wait.
   if sharers.size < line.size and sharers.sum(at => requests[at].extra_wanted()) < slots {
-    sharers = choose_half_by_demand(requests, line, places)
+    sharers = choose_half_by_demand(requests, line, places, edit lots)
   }
+
+  // The next turn will be for one that's left out, so it won't even out the odd slots.
+  if sharers.size < min(line.size, slots) { lots.shuffle(edit sharers) }
 
   share_equally(edit requests, sharers, slots)
 
@@ -158,8 +168,15 @@ fn line_up(requests: [Request], first_turn: TerminalId) -> List<Size> {
   line
 }
 
-// Chooses from the front of the line, for as long as each can have a slot and a place.
-fn choose_in_turn(requests: [Request], line: [Size], slots: Size, places: Size) -> List<Size> {
+// Chooses from the front of the line, for as long as each can have a slot and a place. If the
+// places run out first, those further back that have one already draw lots for the remaining slots.
+fn choose_in_turn(
+  requests: [Request],
+  line: [Size],
+  slots: Size,
+  places: Size,
+  edit lots: Rng,
+) -> List<Size> {
   proved require want_more(requests, line)
   claim want_more(requests, result) and result.size <= line.size
   claim places_needed(requests, result) <= places
@@ -174,19 +191,27 @@ fn choose_in_turn(requests: [Request], line: [Size], slots: Size, places: Size) 
 
     if chosen.size == slots { break }
     if requests[at].guaranteed == 0 {
-      if places_left == 0 { continue }
+      if places_left == 0 { break }
       places_left -= 1
     }
 
     chosen.push(at)
   }
 
+  var placed = line[chosen.size..].filter(at => requests[at].guaranteed > 0)
+  lots.shuffle(edit placed)
+  chosen.extend(placed.first_items(slots - chosen.size))
   chosen
 }
 
 // Gives half of the places by turn, so that small demands are still served, and the other half to
-// the largest demands.
-fn choose_half_by_demand(requests: [Request], line: [Size], places: Size) -> List<Size> {
+// the largest demands, with ties drawn by lot.
+fn choose_half_by_demand(
+  requests: [Request],
+  line: [Size],
+  places: Size,
+  edit lots: Rng,
+) -> List<Size> {
   proved require want_more(requests, line)
   claim want_more(requests, result) and result.size <= line.size
   claim places_needed(requests, result) <= places
@@ -216,6 +241,7 @@ fn choose_half_by_demand(requests: [Request], line: [Size], places: Size) -> Lis
     }
   }
 
+  lots.shuffle(edit waiting)
   waiting.sort_by_int(at => -requests[at].wanted)
   chosen.extend(waiting.first_items(places / 2))
   chosen
@@ -232,6 +258,10 @@ fn share_equally(edit requests: [Request], sharers: [Size], slots: Size) {
     requests[sharers[0]].extra > 0
   }
 
+  claim if sharers.size <= slots {
+    every at in sharers { requests[at].extra > 0 }
+  }
+
   demands = sharers.map(at => u16(requests[at].extra_wanted()))
   level = fair_level(demands, slots)
 
@@ -241,6 +271,10 @@ fn share_equally(edit requests: [Request], sharers: [Size], slots: Size) {
     invariant i > 0 or level > 0 or left == slots
     invariant if slots > 0 and i > 0 and begins_with_only(sharers, sharers[0]) {
       requests[sharers[0]].extra > 0
+    }
+
+    invariant if level > 0 {
+      every each in sharers[..i] { requests[each].extra > 0 }
     }
 
     invariant only_adds_wanted_slots(old requests, requests)
@@ -258,9 +292,12 @@ fn share_equally(edit requests: [Request], sharers: [Size], slots: Size) {
 // Returns the highest limit on each demand at which they all fit, by binary search.
 fn fair_level(demands: [u16], slots: Size) -> u16 {
   claim demands.sum(demand => Int(min(demand, result))) <= slots
+  claim if 0 < demands.size <= slots and demands[0] > 0 { result > 0 }
 
   var low = u16(0), high = demands.max() else 0
   while low < high {
+    invariant if 0 < demands.size <= slots and demands[0] > 0 { high > 0 }
+
     middle = high - (high - low) / 2
     if slots_at_level(demands, middle) <= slots { low = middle } else { high = middle - 1 }
   }

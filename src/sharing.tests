@@ -7,7 +7,7 @@ fn requests_for(demands: [(Int, Int)]) -> List<Request> {
 
 fn shared_out(demands: [(Int, Int)], slots: Size, places: Size, turn: u16) -> (List<Int>, Int) {
   var requests = requests_for(demands)
-  next_turn = share_spare(edit requests, slots, places, turn)
+  next_turn = share_spare(edit requests, slots, places, turn, frame: 0)
   (requests.map(request => Int(request.extra)), next_turn)
 }
 
