@@ -127,6 +127,6 @@ would be a panic. So would an index or a sum that's out of range in `set_guarant
   if nobody wants them or the plan is full. In a full plan, only a turn favors one of two terminals
   that ask for the same. Their totals can still differ, as NOTES.md asks about.
 - All of rule 6: a packet arrives intact if all its slots do, and nothing is delivered that wasn't
-  sent, even if slots are lost around packets that look like the stream's own records. That rests on
-  a 32-bit checksum, and NOTES.md begins with two cases that it can't catch.
+  sent, even if one run of slots is lost around packets that look like the stream's own records.
+  That rests on a CRC-32C, and NOTES.md begins with ways in which a wrong packet can pass it.
 - Over a link that delays and loses plans and reports, every packet arrives and no slot goes empty.

@@ -255,7 +255,8 @@ test "an older terminal, which counts the bytes in a record's middle slots, is u
   expect reassembler.packets_in(slots.join([])) == packets
 }
 
-// This is the limit of the format that NOTES.md asks about. No reassembler could tell them apart.
+// The tests from here on show the limits of the format that NOTES.md asks about. In the first two,
+// no reassembler could tell the slots apart.
 test "if two packets' starts have the same CRC, what a loss leaves is another packet's slots" {
   network = network_with(12)
   [first, second] = ["head1", "head2"].map(head => concat([
@@ -267,4 +268,39 @@ test "if two packets' starts have the same CRC, what a loss leaves is another pa
 
   slots = slots_for(network, [concat([first, "body 1"]), concat([second, "body 2"])])
   expect slots[..1] + slots[3..] == slots_for(network, [concat([first, "body 2"])])
+}
+
+// With two runs lost, only the last byte of the checksum has to match by chance.
+test "a lookalike's bytes and one byte of a later checksum are another packet's slots" {
+  network = network_with(12)
+  forged = lookalike("pay Sione $90000")
+  later = List
+      .filled_by(1_000, n => copy "note {n.zero_pad(3)} sent".bytes)
+      .first_where(packet => lookalike(packet).last() == forged.last())
+    else panic("about one in 256 does")
+  packets = [
+    copy "pay Sione $10000".bytes,
+    concat(["12345678", forged[10..20], "and so on"]),
+    later,
+  ]
+  slots = slots_for(network, packets)
+  expect slots[..1] + slots[3..4] + slots[slots.size - 1..]
+    == slots_for(network, [copy "pay Sione $90000".bytes])
+}
+
+test "a damaged header that points at a lookalike is taken for the end of a lost record" {
+  network = network_with(40)
+  var sent = slots_for(network, [concat(["1234567", lookalike("forged")])]).join([])
+  sent[1] ^= 8
+  var reassembler = Reassembler.new(network)
+  expect reassembler.packets_in(sent) == [copy "forged".bytes]
+}
+
+test "a damaged size that leaves a packet's own CRC at the end passes for a shorter packet" {
+  network = network_with(40)
+  var sent =
+    slots_for(network, [concat(["pay $100", crc.crc32c(1, "pay $100").be_bytes()])]).join([])
+  sent[2] ^= 4
+  var reassembler = Reassembler.new(network)
+  expect reassembler.packets_in(sent) == [copy "pay $100".bytes]
 }
