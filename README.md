@@ -95,10 +95,10 @@ The numbers are those of the rules in NOTES.md.
   carriers or in the plan. Each plan gives every terminal its booked slots, as far as it has
   uncovered backlog, whatever the others ask for. Which rates are accepted is only tested.
 - **Nothing is granted twice (4).** `Scheduler.receive` takes every report that's from a real
-  terminal, recent, and newer than the last. The terminal's uncovered backlog then becomes the
-  fewest slots that carry those bytes beside all its grants in later frames. No plan grants more
-  than is uncovered, what it grants stops being uncovered, and the rest stays until the report is
-  too old.
+  terminal, recent, and newer than the last, and none from before the scheduler started. The
+  terminal's uncovered backlog then becomes the fewest slots that carry those bytes beside all its
+  grants in later frames. No plan grants more than is uncovered, what it grants stops being
+  uncovered, and the rest stays until the report is too old.
 - **Reports are true (4).** A packet adds its framed size to a terminal's backlog, and each granted
   slot takes exactly its payload off, while there is any. A report gives that backlog and the frame
   of the last plan that was used, and reads back the same.

@@ -29,6 +29,10 @@ pub fn Scheduler.new(network: Network, first_frame: Frame = 0) -> Scheduler {
     if terminal < network.terminals { result.uncovered_slots(terminal) == 0 }
   }
 
+  // It can't know what was granted before it started, so no report from then counts.
+  claim every frame: Int { not result.ledger.remembers(frame) }
+  claim every terminal: TerminalId { result.ledger.newest_report(terminal) == (0, 0) }
+
   Scheduler {
     ledger: Ledger.new(network, first_frame),
     guarantees: Guarantees.new(network),
@@ -104,6 +108,11 @@ pub fn Scheduler.receive(edit self, report: Report) -> ignorable Bool fails Repo
   claim if fails or not result { identical(self, old self) }
   claim identical(self, Scheduler { ..old self, ledger: @ledger })
   claim @ledger.network == old @ledger.network and @next_frame() == (old self).next_frame()
+  claim every frame: Int { @ledger.remembers(frame) == (old @ledger).remembers(frame) }
+  claim every other: TerminalId {
+    other == report.terminal or @ledger.newest_report(other) == (old @ledger).newest_report(other)
+  }
+
   claim every terminal: TerminalId {
     if terminal < @ledger.network.terminals {
       (terminal == report.terminal
@@ -160,6 +169,11 @@ pub fn Scheduler.next_plan(edit self) -> Plan {
     @ledger.remembers(frame)
       == (((old @ledger).remembers(frame) or frame == result.frame)
         and result.frame - frame < result.network.max_report_age)
+  }
+
+  // Planning doesn't change which reports are newer than the last.
+  claim every terminal: TerminalId {
+    @ledger.newest_report(terminal) == (old @ledger).newest_report(terminal)
   }
 
   // What isn't granted is still asked for, until its report is too old.
