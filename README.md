@@ -28,13 +28,19 @@ fn main() {
   for _ in 0..3 {
     // In each frame, the gateway broadcasts a plan, and each terminal fills its bursts.
     broadcast = scheduler.next_plan().encode()
-    for sent in terminal.fill_bursts(broadcast) {
+
+    // Radios damage and delay things, so a refused plan or report is no reason to stop.
+    transmissions = terminal.fill_bursts(broadcast) catch e {
+      Log.line("{e}")
+      continue
+    }
+
+    for sent in transmissions {
       reassembler.receive(sent.burst.terminal, sent.bytes, packet => {
         Console.print("frame {sent.frame}, carrier {sent.burst.carrier}: {packet.utf8_lossy()}")
       })
     }
 
-    // Radios damage and delay things, so a refused report is no reason to stop.
     if terminal.report() is some(report) {
       _ = scheduler.receive(Report.decode(report.encode())) catch e { Log.line("{e}") }
     }
