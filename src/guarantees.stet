@@ -190,7 +190,6 @@ fn Guarantees.find_room(
   if loads.any(load => load.slots + base > @network.total_slots()) { fail :carriers_full }
   if base > 0 and loads.any(load => load.terminals >= @max_terminals_per_frame) { fail :plan_full }
 
-  proof spread_frames_are_the_cycle()
   proof filter_keeps_distinct(
     spread_frames,
     frame => loads[frame].slots + base < @network.total_slots(),

@@ -169,8 +169,6 @@ pub fn Plan.grants(self) -> List<Grant> {
       or grants[grants.size - 1].slots <= slots_of(@bursts[..at], @bursts[at - 1].terminal)
     invariant at == 0 or grants[grants.size - 1].terminal == @bursts[at - 1].terminal
 
-    prove slots_of(@bursts[..at + 1], burst.terminal)
-      == slots_of(@bursts[..at], burst.terminal) + burst.slots
     prove slots_of(@bursts[..at + 1], burst.terminal) <= slots_of(@bursts, burst.terminal)
     if edit grants.last() is some(last) and last.terminal == burst.terminal {
       last.slots += burst.slots

@@ -246,6 +246,8 @@ fn pack(network: Network, frame: Frame, requests: [Request]) -> Plan {
     invariant plan.network == network
       and plan.idle_slots() == network.total_slots() - requests[..at].sum(each => each.granted())
     invariant every burst in plan.bursts { at > 0 and burst.terminal <= requests[at - 1].terminal }
+
+    // So far, each terminal's bursts hold at least its guarantee, and no more than it wants.
     invariant if every each in requests { each.granted() <= each.wanted } {
       every terminal: TerminalId {
         guaranteed_in(requests[..at], terminal)

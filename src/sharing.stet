@@ -151,7 +151,6 @@ fn line_up(requests: [Request], first_turn: TerminalId) -> List<Size> {
   var line = List<Size>()
   line.reserve(requests.size)
   for at in start..requests.size {
-    invariant every each in line { start <= each < at }
     invariant every each in start..at {
       requests[each].wanted <= requests[each].guaranteed or line.has(each)
     }

@@ -39,11 +39,6 @@ proof fn any_cycle_adds_up(guarantees: Guarantees, terminal: Int) {
   }
 }
 
-proof fn spread_frames_are_the_cycle() {
-  claim spread_frames.all_distinct(frame => frame)
-  claim every frame in spread_frames { 0 <= frame < 64 }
-}
-
 proof fn filter_keeps_distinct(frames: [Int], keep: fn(Int) -> Bool) {
   require frames.all_distinct(frame => frame), every frame in frames { 0 <= frame < 64 }
   claim frames.filter(keep).all_distinct(frame => frame)
@@ -51,7 +46,6 @@ proof fn filter_keeps_distinct(frames: [Int], keep: fn(Int) -> Bool) {
   if frames.last() is some(last) {
     earlier = frames[..frames.size - 1]
     filter_keeps_distinct(earlier, keep)
-    distinct_push(earlier.filter(keep), last, frame => frame)
   }
 }
 
