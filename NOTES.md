@@ -23,13 +23,6 @@
   it's within each frame. While plans are full, terminals take turns in order of id, so a busy one
   gets more if its neighbors ask for little. With five places, it can get 4.6 times what one among
   busy neighbors does. Evening that out would take a running count of each terminal's share.
-- **Do the carriers differ in speed?** The spec doesn't say. Here they're alike, and every terminal
-  can use each of them. Carriers of another speed need a scheduler and terminals of their own.
-- **Does a terminal need time to change carrier?** Here it can hop between one slot and the next,
-  in the guard time that the modem leaves around every slot.
-- **How do reports travel?** Here the host carries them on a signaling channel of its own, since an
-  idle terminal has no burst to put one in.
-- **How small is a small plan?** The operator chooses, with `Network.max_plan_bytes`.
 
 ## Rules that must always hold
 1. Two bursts never overlap on a carrier.
@@ -42,6 +35,13 @@
 7. While there are slots to spare, no terminal waits for ever.
 
 ## Other rules
+- The carriers are alike, and every terminal can use each of them. Carriers of another speed need a
+  scheduler and terminals of their own.
+- A terminal changes carrier within the guard time that the modem leaves around every slot, so it
+  can hop between one slot and the next.
+- The host carries reports, on a signaling channel of its own, since an idle terminal has no burst
+  to put one in.
+- The operator sets the plan's size, with `Network.max_plan_bytes`.
 - A guarantee is in bytes of backlog, which counts 5 to 9 bytes of framing for each packet. It's
   rounded up to whole slots in 64 frames, and is met over any 64 frames in a row in which the
   terminal has uncovered backlog. A rate of less than a slot for each frame has only some frames.

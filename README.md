@@ -65,6 +65,10 @@ it, so the delay needn't be known or steady. The settings are explained in src/n
 wire formats at the top of src/plan_format.stet, src/report.stet and src/framing.stet. Their
 checksums catch damage, but not forgery. NOTES.md has the finer rules.
 
+**A restarted gateway needs `first_frame`,** as in `Scheduler.new(network, first_frame: now)`. It has
+to be later than any frame that was planned before, as it is if you count frames from a clock.
+Without it the count starts again at 0, and terminals refuse every plan until it catches up.
+
 ## The demo
 `stet run examples/islands.stet` runs eight villages over a 24-frame round trip, with and without
 the correction. It begins:

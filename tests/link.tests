@@ -2,7 +2,7 @@
 // passed as bytes, and looks for harm in what's really transmitted.
 
 import random
-import satslots { Network, Reassembler, Report, Scheduler, Terminal, Transmission }
+import satslots { Network, Reassembler, Report, Scheduler, StalePlan, Terminal, Transmission }
 
 // Each slot carries 30 bytes, and a plan has no room to name all the villages.
 const network = Network {
@@ -143,4 +143,16 @@ test "service resumes after the gateway restarts" {
   link.run(80, 0.0)
   expect link.refused_reports > 0
   for village in link.villages { expect village.delivered == village.sent }
+}
+
+test "after a restart without first_frame, plans are refused until the count catches up" {
+  var scheduler = Scheduler.new(network), terminal = Terminal.new(network, 0)
+  for _ in 0..5 { _ = terminal.fill_bursts(scheduler.next_plan().encode()) }
+
+  scheduler = Scheduler.new(network)
+  for _ in 0..5 {
+    expect terminal.fill_bursts(scheduler.next_plan().encode()) fails StalePlan { .. }
+  }
+
+  expect terminal.fill_bursts(scheduler.next_plan().encode()) succeeds
 }
