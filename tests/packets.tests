@@ -1,7 +1,9 @@
 // Packets that carry checksums for their own protocols, over a link that loses and damages slots.
 
 import crc
+import fnv
 import satslots { Network, Reassembler, Scheduler, Terminal, TerminalId }
+import xxh
 
 const small = Network {
   carriers: 1,
@@ -61,5 +63,62 @@ test "a flipped bit doesn't cut off the CRC-32C that a packet ends in" {
   for bit in 0..8 * slot.size {
     delivered = delivered_from(small, 0, with_bit_flipped(slot, bit))
     expect delivered == [] or delivered == [packet]
+  }
+}
+
+type Algorithm = crc32c | crc32 | xxh32 | xxh64 | fnv
+
+// A protocol may start its checksum from the sender's address, which here is the terminal's id.
+data Protocol { algorithm: Algorithm, is_big_endian: Bool, starts_from_id: Bool }
+
+fn Protocol.with_checksum(self, id: TerminalId, bytes: [u8]) -> List<u8> {
+  seed: u32 = if @starts_from_id { id } else { 0 }
+  sum = match @algorithm {
+    :crc32c => crc.crc32c(seed, bytes)
+    :crc32 => crc.crc32(seed, bytes)
+    :xxh32 => xxh.xxh32(bytes, seed)
+    :xxh64 => u32.wrap(xxh.xxh64(bytes, seed))
+    :fnv => fnv.hash_32(bytes)
+  }
+
+  concat([bytes, if @is_big_endian { sum.be_bytes() } else { sum.le_bytes() }])
+}
+
+type Sender = u16 where it < 8
+type PartSize = Int where 1 <= it <= 12
+type Payload = Int where 8 <= it <= 24
+
+// Both packets have a head and a body, each followed by a checksum of all that's before it.
+test "whatever checksums packets carry, no loss or damage delivers one that wasn't sent" (
+  protocol: Protocol,
+  id: Sender,
+  head_size: PartSize,
+  body_size: PartSize,
+  payload: Payload,
+) {
+  set_time_limit(120s)
+  network = Network { ..small, slot_bytes: 2 + payload }
+  packets = ["A", "B"].map(letter => {
+    head = protocol.with_checksum(id, letter.repeat(head_size))
+    protocol.with_checksum(id, concat([head, letter.lower_ascii().repeat(body_size)]))
+  })
+
+  slots = slots_for(network, id, packets)
+  sent = slots.join([])
+  expect delivered_from(network, id, sent) == packets
+
+  // Any set of slots may be lost, any bit flipped, and the first packet's size changed to any
+  // other.
+  with_losses = List.filled_by(1 << slots.size, lost => {
+    List
+      .filled_by(slots.size, at => at)
+      .filter(at => (lost >> at) & 1 == 0)
+      .flat_map(at => slots[at])
+  })
+
+  with_flips = List.filled_by(8 * sent.size, bit => with_bit_flipped(sent, bit))
+  with_sizes = List.filled_by(256, size => concat([sent[..2], [u8(size)], sent[3..]]))
+  for received in with_losses + with_flips + with_sizes {
+    for packet in delivered_from(network, id, received) { expect packets.has(packet) }
   }
 }
