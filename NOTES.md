@@ -1,24 +1,6 @@
 # Notes
 
 ## Open questions about the spec
-- **Is a stronger check on packets worth a new wire format?** Slots have no number or checksum of
-  their own, so rule 6 rests on each packet's CRC-32C. A wrong packet passes that once in 2^32
-  tries, but far more often if packets hold CRC-32Cs themselves. Tests show these four ways, and
-  there may be others:
-  - Lost slots join the start of one packet to the end of another, at just the first one's size.
-    That always passes if both begin with headers of one size that end in their own little-endian
-    CRC-32C.
-  - Two runs of lost slots join a packet's start, bytes in another that look like its ending, and the
-    last byte of a later checksum. That passes once in 256 tries.
-  - A slot's header is damaged, and then points at bytes in a packet that are a valid record of the
-    same terminal.
-  - A packet's size is damaged, and then ends at a big-endian CRC-32C of the bytes before it. That
-    has to start from the terminal's id, so for terminal 0 it's an ordinary one.
-
-  A host rules out the last two by dropping the slots that its modem finds damaged. A number and a
-  checksum in each slot would close all four, and cost bytes. A four-byte hash that isn't a CRC
-  would cost none, and stop all but packets that were made to deceive, but it wouldn't be sure to
-  catch a few flipped bits. Either needs every terminal to be upgraded.
 - **Should spare slots be fair over time, or just within each frame?** The spec doesn't say. Here
   it's within each frame. While plans are full, terminals take turns in order of id, so a busy one
   gets more if its neighbors ask for little. With five places, it can get 4.6 times what one among
@@ -30,8 +12,8 @@
 3. Guaranteed demand is served before anybody's extra demand.
 4. Backlog that an outstanding grant already covers is never granted again.
 5. A broadcast plan never exceeds its byte budget, and a terminal never acts on a damaged one.
-6. A packet arrives exactly as it was sent or not at all, as far as its checksum can tell (see the
-   first question), and it arrives if all its slots do.
+6. A packet arrives exactly as it was sent or not at all, within the limit that README.md gives, and
+   it arrives if all its slots do. One that carries checksums of its own is as safe as any other.
 7. While there are slots to spare, no terminal waits for ever.
 
 ## Other rules
@@ -65,6 +47,5 @@
 - A terminal refuses a plan that isn't newer than the last that it used. It has no clock, so it's
   the host that has to send each burst in its own frame or not at all.
 - After a packet fails its checksum, those that begin later in the same slot are dropped too.
-- A gateway also understands an older terminal, which doesn't mark the middle slots of a record with
-  0xffff, though lost slots can then forge a packet. An older gateway drops the marked slots.
+- A gateway and its terminals are upgraded together. An older terminal's packets are dropped.
 - A lost packet isn't sent again or reported. Empty packets are refused.

@@ -69,6 +69,16 @@ checksums catch damage, but not forgery. NOTES.md has the finer rules.
 to be later than any frame that was planned before, as it is if you count frames from a clock.
 Without it the count starts again at 0, and terminals refuse every plan until it catches up.
 
+## When a wrong packet can arrive
+Each packet has a 32-bit check that no other protocol uses. After a loss or damage, a wrong packet
+passes it only by chance, about once in 2^32 tries, whatever checksums it carries for its own protocol.
+
+That doesn't hold for packets that were made to deceive, or that hold pieces of this link's own
+records, as a capture of the link would. After damage to a slot's header or a packet's size, or when
+two runs of slots are lost, such a piece can be delivered as a packet. Slots have no checksum of
+their own, so **leave out the slots that your modem finds damaged** when you call
+`Reassembler.receive`.
+
 ## The demo
 `stet run examples/islands.stet` runs eight villages over a 24-frame round trip, with and without
 the correction. It begins:
@@ -137,6 +147,6 @@ would be a panic. So would an index or a sum that's out of range in `set_guarant
   if nobody wants them or the plan is full. In a full plan, only a turn favors one of two terminals
   that ask for the same. Their totals can still differ, as NOTES.md asks about.
 - All of rule 6: a packet arrives intact if all its slots do, and nothing is delivered that wasn't
-  sent, even if one run of slots is lost around packets that look like the stream's own records.
-  That rests on a CRC-32C, and NOTES.md begins with ways in which a wrong packet can pass it.
+  sent. That's tried with any slots lost or any bit flipped in packets that carry common checksums,
+  and with one run of slots lost around packets that look like the stream's own records.
 - Over a link that delays and loses plans and reports, every packet arrives and no slot goes empty.

@@ -4,7 +4,8 @@
 //
 //   1 to 5 bytes  the packet's size, in LEB128. No packet is empty, so the first byte isn't zero
 //   the packet
-//   4 bytes       a big-endian CRC-32C of the packet, starting from the terminal's id
+//   4 bytes       the low half of the packet's XXH64, big-endian. Its seed is the eight bytes of
+//                 "satslots" as a big-endian number, with the terminal's id XORed in
 //
 // The stream is cut into slots wherever a slot ends, even inside a size or a checksum:
 //
@@ -18,11 +19,12 @@
 
 must only panic explicitly
 
-import crc
 import leb128
+import xxh
 import ./network { TerminalId }
 
 const checksum_size = 4
+const link_seed: u64 = 0x7361_7473_6c6f_7473
 
 // The header of a slot that's in the middle of a record. No slot has a payload of this size.
 internal const record_goes_on: u16 = 0xffff
@@ -32,9 +34,17 @@ pub fn framed_size(packet_size: Size) -> Int {
   max(u64(packet_size).bit_width().ceil_div(7), 1) + packet_size + checksum_size
 }
 
+// Packets carry checksums for their own protocols, and those mustn't say anything about this one.
+// So it isn't a CRC, which is canceled by a like one inside the packet whatever it starts from, and
+// it has a seed that no other protocol uses.
+fn checksum(terminal: TerminalId, packet: [u8]) -> u32 {
+  u32.wrap(xxh.xxh64(packet, link_seed ^ u64(terminal)))
+}
+
 // A packet as it's laid out in the stream.
 internal spec fn record_of(terminal: TerminalId, packet: [u8]) -> [u8] {
-  leb128.encoding(packet.size) + packet + big_endian_bytes(crc.crc32c_of(terminal, packet), 4)
+  hash = xxh.xxh64_spec(packet, link_seed ^ u64(terminal))
+  leb128.encoding(packet.size) + packet + big_endian_bytes(u32.wrap(hash), 4)
 }
 
 internal fn put_record(edit stream: List<u8>, terminal: TerminalId, packet: [u8]) {
@@ -43,7 +53,7 @@ internal fn put_record(edit stream: List<u8>, terminal: TerminalId, packet: [u8]
 
   leb128.put(edit stream, u64(packet.size))
   stream.extend(packet)
-  stream.put_be32(crc.crc32c(terminal, packet))
+  stream.put_be32(checksum(terminal, packet))
 }
 
 // Where a record's packet lies. The checksum follows it.
@@ -67,5 +77,5 @@ internal fn read_record_start(bytes: [u8], max_packet_bytes: u32) -> RecordStart
 // Returns a whole record's packet, or none if its checksum is wrong.
 internal fn checked_packet(record: [u8], extent: Extent, terminal: TerminalId) -> [u8]? {
   packet = try record.slice(extent.start, extent.end)
-  if record.be32(extent.end) == crc.crc32c(terminal, packet) { packet } else { none }
+  if record.be32(extent.end) == checksum(terminal, packet) { packet } else { none }
 }

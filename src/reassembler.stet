@@ -32,7 +32,7 @@ pub fn Reassembler.new(network: Network) -> Reassembler {
 // Takes a burst, or any of its slots, and calls deliver with each packet that it completes. Pass a
 // terminal's slots once each, in order of time, and leave out those that were lost or that the
 // modem found damaged. A packet with a lost or damaged part is dropped if its checksum shows that,
-// which NOTES.md says more about. A failure changes nothing.
+// which README.md says more about. A failure changes nothing.
 pub fn Reassembler.receive(edit self, terminal: TerminalId, slots: [u8], deliver: fn([u8]))
     fails BurstError {
   if terminal >= @network.terminals { fail :unknown_terminal }

@@ -255,21 +255,33 @@ test "an older terminal, which counts the bytes in a record's middle slots, is u
   expect reassembler.packets_in(slots.join([])) == packets
 }
 
-// The tests from here on show the limits of the format that NOTES.md asks about. In the first two,
-// no reassembler could tell the slots apart.
-test "if two packets' starts have the same CRC, what a loss leaves is another packet's slots" {
-  network = network_with(12)
-  [first, second] = ["head1", "head2"].map(head => concat([
-    head,
-    crc.crc32c(1, head).le_bytes(),
-  ])) else {
-    panic("there are two")
-  }
-
-  slots = slots_for(network, [concat([first, "body 1"]), concat([second, "body 2"])])
-  expect slots[..1] + slots[3..] == slots_for(network, [concat([first, "body 2"])])
+test "a record that ends in a CRC-32C, as an older terminal's does, is dropped" {
+  slot = concat([[u8(0), 0, 6], "talofa", crc.crc32c(1, "talofa").be_bytes()])
+  var reassembler = Reassembler.new(network_with(slot.size))
+  expect reassembler.packets_in(slot) == []
 }
 
+test "two packets whose starts have the same CRC-32C aren't joined by a loss" {
+  network = network_with(12)
+  packets =
+    ["1", "2"].map(n => concat(["head{n}", crc.crc32c(1, "head{n}").le_bytes(), "body {n}"]))
+  slots = slots_for(network, packets)
+  var reassembler = Reassembler.new(network)
+  expect reassembler.packets_in((slots[..1] + slots[3..]).join([])) == []
+}
+
+test "a damaged size that leaves a packet's own CRC at the end doesn't pass for a shorter packet" {
+  network = network_with(40)
+  var sent =
+    slots_for(network, [concat(["pay $100", crc.crc32c(1, "pay $100").be_bytes()])]).join([])
+  sent[2] ^= 4
+  var reassembler = Reassembler.new(network)
+  expect reassembler.packets_in(sent) == []
+}
+
+// The last two tests show the limit that README.md gives, for packets that hold pieces of this
+// link's own records.
+//
 // With two runs lost, only the last byte of the checksum has to match by chance.
 test "a lookalike's bytes and one byte of a later checksum are another packet's slots" {
   network = network_with(12)
@@ -294,13 +306,4 @@ test "a damaged header that points at a lookalike is taken for the end of a lost
   sent[1] ^= 8
   var reassembler = Reassembler.new(network)
   expect reassembler.packets_in(sent) == [copy "forged".bytes]
-}
-
-test "a damaged size that leaves a packet's own CRC at the end passes for a shorter packet" {
-  network = network_with(40)
-  var sent =
-    slots_for(network, [concat(["pay $100", crc.crc32c(1, "pay $100").be_bytes()])]).join([])
-  sent[2] ^= 4
-  var reassembler = Reassembler.new(network)
-  expect reassembler.packets_in(sent) == [copy "pay $100".bytes]
 }

@@ -1,4 +1,4 @@
-import crc
+import xxh
 import ./plan { Grant }
 
 // Each slot carries six bytes.
@@ -26,12 +26,13 @@ test "the format, worked by hand" {
   terminal.enqueue("hi")
   [early, late] = terminal.fill_bursts(broadcast(9, 4)) else { panic("there are two bursts") }
 
-  a = crc.crc32c(1, "talofa").be_bytes()
-  b = crc.crc32c(1, "hi").be_bytes()
+  seed = "satslots".bytes.load_be64(0) ^ 1
+  a = xxh.xxh64("talofa", seed).be_bytes()
+  b = xxh.xxh64("hi", seed).be_bytes()
   expect early.burst == Burst { terminal: 1, carrier: 1, first_slot: 0, slots: 3 }
   expect early.bytes[..8] == [0, 0, 6, 't', 'a', 'l', 'o', 'f']
-  expect early.bytes[8..16] == [0, 5, 'a', a[0], a[1], a[2], a[3], 2]
-  expect early.bytes[16..] == [0, 6, 'h', 'i', b[0], b[1], b[2], b[3]]
+  expect early.bytes[8..16] == [0, 5, 'a', a[4], a[5], a[6], a[7], 2]
+  expect early.bytes[16..] == [0, 6, 'h', 'i', b[4], b[5], b[6], b[7]]
   expect late == Transmission {
     frame: 9,
     burst: Burst { terminal: 1, carrier: 0, first_slot: 3, slots: 1 },
