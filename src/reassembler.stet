@@ -65,9 +65,9 @@ fn read_slot(
   // With nothing unfinished, the continued bytes belong to a record whose start was lost.
   if not unfinished.is_empty() {
     unfinished.extend(payload[..continued])
-    may_end = header != record_goes_on
-    is_over = finish_record(unfinished, may_end, terminal, max_packet_bytes, deliver)
-    if is_over or continued < payload.size { unfinished.clear() }
+    ends_here = header != record_goes_on
+    is_over = finish_record(unfinished, ends_here, terminal, max_packet_bytes, deliver)
+    if is_over or ends_here { unfinished.clear() }
   }
 
   unfinished.extend(read_records(payload[continued..], terminal, max_packet_bytes, deliver))
@@ -80,7 +80,7 @@ fn read_slot(
 // whatever lies beyond its end is never read as a record.
 fn finish_record(
   bytes: [u8],
-  may_end: Bool,
+  ends_here: Bool,
   terminal: TerminalId,
   max_packet_bytes: u32,
   deliver: fn([u8]),
@@ -89,7 +89,7 @@ fn finish_record(
     :cut_short => false
     :impossible => true
     :found(extent) => {
-      if may_end and extent.record_size() == bytes.size {
+      if ends_here and extent.record_size() == bytes.size {
         if checked_packet(bytes, extent, terminal) is some(packet) { deliver(packet) }
       }
 

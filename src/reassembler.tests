@@ -246,13 +246,13 @@ test "whichever run of slots is lost, packets that look like records deceive nob
   }
 }
 
-test "an older terminal, which counts the bytes in a record's middle slots, is understood" {
+test "a header that counts a record's middle bytes, as an older terminal's does, ends it" {
   network = network_with(12)
   packets = packets_of([40, 3])
   var slots = slots_for(network, packets)
   for edit slot in slots[1..4] { (slot[0], slot[1]) = (0, 10) }
   var reassembler = Reassembler.new(network)
-  expect reassembler.packets_in(slots.join([])) == packets
+  expect reassembler.packets_in(slots.join([])) == packets[1..]
 }
 
 test "a record that ends in a CRC-32C, as an older terminal's does, is dropped" {
