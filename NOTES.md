@@ -15,6 +15,8 @@
 6. A packet arrives exactly as it was sent or not at all, within the limit that README.md gives, and
    it arrives if all its slots do. One that carries checksums of its own is as safe as any other.
 7. While there are slots to spare, no terminal waits for ever.
+8. Any 64 frames in a row have guaranteed slots for the lowest rate that was in force during them,
+   however often it changed.
 
 ## Other rules
 - The carriers are alike, and every terminal can use each of them. Carriers of another speed need a
@@ -28,8 +30,9 @@
   rounded up to whole slots in 64 frames, and is met over any 64 frames in a row in which the
   terminal has uncovered backlog. A rate of less than a slot for each frame has only some frames.
 - Guaranteed slots that aren't needed go to the others, and aren't saved up.
-- Raising a rate only adds slots to its frames, and lowering it only removes some. So any 64 frames
-  carry the lowest rate that was set for them, unless it's raised and then lowered within them.
+- Raising a rate adds slots to its frames, and lowering it gives up the newest first.
+- A rate that's lowered and put back before the next plan gets its own frames again. If another
+  terminal has booked them in between, the lower rate counts as having been in force.
 - Bookings are never moved. After rates have been changed, or near the plan's limit, a rate may be
   refused though a fresh calendar would hold it. Lowering a rate always succeeds.
 - If a plan can't name every terminal, guarantees leave one of its places free in each frame.

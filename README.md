@@ -142,7 +142,7 @@ would be a panic. So would an index or a sum that's out of range in `set_guarant
 - A plan reads back the same, and one with a flipped bit or a missing end is refused.
 - While the plan has room, and no rate has been changed, a new one is accepted if the carriers can
   hold it. Lowering a rate always succeeds.
-- The 64 frames around a change of rate carry at least the lower of the two.
+- Rule 8: any 64 frames in a row carry the lowest rate in force, however often it changed.
 - A frame's spare slots are shared equally among the terminals in its plan, and are left idle only
   if nobody wants them or the plan is full. In a full plan, only a turn favors one of two terminals
   that ask for the same. Their totals can still differ, as NOTES.md asks about.

@@ -46,6 +46,9 @@ spec fn Booking.booked_in(self, frame: Int) -> Int {
   @base + Int((@extra_frames >> frame.floor_mod(64)) & 1)
 }
 
+// A terminal's earlier booking, which frames were planned with up to, but not including, `until`.
+type Replaced { booking: Booking, until: Size }
+
 // What's booked in one frame of the calendar.
 type Load { slots: Int = 0, terminals: Int = 0 }
 
@@ -54,8 +57,11 @@ internal type Guarantees {
   pub readonly max_terminals_per_frame: Int,
   bookings: List<Booking>,
   loads: [Load; cycle_frames],
+
+  // For each terminal, those that were recent at its last change, oldest first.
+  replaced: List<List<Replaced>>,
 }
-  claim @bookings.size == @network.terminals
+  claim @bookings.size == @network.terminals and @replaced.size == @network.terminals
 
   // The loads are what the bookings add up to, and no frame is overbooked.
   claim every frame in 0..cycle_frames {
@@ -112,6 +118,7 @@ internal fn Guarantees.new(network: Network) -> Guarantees {
     },
     bookings: List.filled(network.terminals, Booking {}),
     loads: [Load {}; cycle_frames],
+    replaced: List.filled(network.terminals, List<Replaced>()),
   }
 }
 
@@ -121,8 +128,9 @@ internal fn Guarantees.slots_in(self, terminal: TerminalId, frame: Size) -> Int 
   @bookings[terminal].slots_in(frame)
 }
 
-// Replaces a terminal's rate, and leaves the others' frames alone. A failure changes nothing.
-internal fn Guarantees.set(edit self, terminal: TerminalId, bytes_per_frame: u32)
+// Replaces a terminal's rate from the frame `now` on, and leaves the others' frames alone. A
+// failure changes nothing.
+internal fn Guarantees.set(edit self, terminal: TerminalId, bytes_per_frame: u32, now: Size)
     fails GuaranteeError {
   claim if succeeds {
     every first: Size {
@@ -131,7 +139,13 @@ internal fn Guarantees.set(edit self, terminal: TerminalId, bytes_per_frame: u32
   }
 
   claim if fails { identical(self, old self) }
-  claim identical(self, Guarantees { ..old self, bookings: @bookings, loads: @loads })
+  claim identical(self, Guarantees {
+    ..old self,
+    bookings: @bookings,
+    loads: @loads,
+    replaced: @replaced,
+  })
+
   claim every other: TerminalId {
     every frame: Size {
       other == terminal or @booked(other, frame) == (old self).booked(other, frame)
@@ -144,10 +158,25 @@ internal fn Guarantees.set(edit self, terminal: TerminalId, bytes_per_frame: u32
 
   held = @bookings[terminal]
   others = with_booking(@loads, held, -1)
-  booking = @find_room(others, slots_per_cycle, held)
+  recent = recent_bookings(@replaced[terminal], held, now)
+  booking = @find_room(others, slots_per_cycle, held, recent)
   @loads = with_booking(others, booking, 1)
   @bookings[terminal] = booking
+  @replaced[terminal] = recent
   proof any_cycle_adds_up(self, terminal)
+}
+
+// Returns the bookings that the 63 frames before `now` were planned with, oldest first. Those
+// frames share a run of 64 with the ones to come.
+fn recent_bookings(replaced: [Replaced], held: Booking, now: Size) -> List<Replaced> {
+  var recent = replaced.filter(each => now - each.until < cycle_frames - 1)
+
+  // If it was booked since the last plan, no frame has had it.
+  if not recent.any(each => each.until == now) {
+    recent.push(Replaced { booking: held, until: now })
+  }
+
+  recent
 }
 
 // Returns the loads after a booking is added, for a sign of 1, or removed, for -1.
@@ -168,14 +197,16 @@ fn with_booking(loads: [Load; cycle_frames], booking: Booking, sign: Int) -> [Lo
   changed
 }
 
-// Puts the slots that don't divide evenly in frames where they're `held` already, since moving them
-// would leave a gap in the terminal's service. After that, it takes the least loaded frames, to
-// keep the calendar level.
+// Puts the slots that don't divide evenly in the frames that have had them for longest, and then in
+// those where they're `held`. So a lower rate gives up the newest slots first, and in any 64
+// frames, the slots of the lowest rate never move. Moving them would leave a gap in the terminal's
+// service. After that, it takes the least loaded frames, to keep the calendar level.
 fn Guarantees.find_room(
   self,
   loads: [Load; cycle_frames],
   slots_per_cycle: Size,
   held: Booking,
+  recent: [Replaced],
 ) -> Booking fails GuaranteeError {
   claim if succeeds { result.slots_per_cycle() == slots_per_cycle }
   claim if succeeds {
@@ -206,8 +237,9 @@ fn Guarantees.find_room(
   tie_order = if base > 0 { -1 } else { 1 }
   spec unsorted = frames
   frames.sort_by(frame => {
+    last_without = recent.find_last_where(each => each.booking.slots_in(frame) <= base) else -1
     is_new = held.slots_in(frame) <= base
-    (is_new, loads[frame].slots, tie_order * loads[frame].terminals)
+    (last_without, is_new, loads[frame].slots, tie_order * loads[frame].terminals)
   })
 
   proof permutation_distinct(frames, unsorted, frame => frame)

@@ -44,7 +44,8 @@ pub fn Scheduler.new(network: Network, first_frame: Frame = 0) -> Scheduler {
 pub fn Scheduler.next_frame(self) -> Size { @ledger.next_frame }
 
 // Guarantees a terminal this many bytes of backlog for each frame, over any 64 frames in a row. It
-// replaces the terminal's earlier rate, which starts at 0. A failure changes nothing.
+// replaces the terminal's earlier rate, which starts at 0, and 64 frames in which the rate changes
+// carry the lowest. A failure changes nothing.
 pub fn Scheduler.set_guarantee(edit self, terminal: TerminalId, bytes_per_frame: u32)
     fails GuaranteeError {
   claim if succeeds {
@@ -63,7 +64,7 @@ pub fn Scheduler.set_guarantee(edit self, terminal: TerminalId, bytes_per_frame:
   claim if fails { identical(self, old self) }
   claim identical(self, Scheduler { ..old self, guarantees: @guarantees })
 
-  @guarantees.set(terminal, bytes_per_frame)
+  @guarantees.set(terminal, bytes_per_frame, @next_frame())
 }
 
 // Returns how many slots are the terminal's in that frame if it needs them.
