@@ -1,6 +1,7 @@
 // How spare slots are shared over time, while plans can't name everyone who's waiting.
 
-import satslots { Network, Plan, Report, Scheduler }
+import random
+import satslots { Grant, Network, Plan, Report, Scheduler }
 
 // A plan has six places, and a slot carries 126 bytes.
 const four_carriers = Network {
@@ -99,4 +100,93 @@ test "if guarantees leave just one place, it carries all that it can" {
   expect_even(service.spare[5..])
   expect extremes(service.spare[5..]).0 >= 2_100
   expect service.idle_slots == 0
+}
+
+const villages = 40
+
+type Carriers = Int where 1 <= it <= 4
+type Slots = Int where 4 <= it <= 64
+type Budget = Int where 24 <= it <= 28
+
+// What a terminal asks for. One that's restless asks for anything from nothing to two carriers.
+type Habit = stays_busy | small | nearly_busy | restless | silent
+
+fn Habit.backlog(self, carrier: Int, edit rng: random.Rng) -> u32 {
+  match self {
+    :stays_busy => busy
+    :small => 100
+    :nearly_busy => u32(126 * (carrier - 1))
+    :restless => u32(126 * rng.below(2 * carrier))
+    :silent => 0
+  }
+}
+
+// Half of the terminals have the usual habit, and are either together or among the others.
+fn crowd_of(usual: Habit, others: [Habit], edit rng: random.Rng) -> List<Habit> {
+  var crowd = List.filled(villages - others.size, usual) + others
+  if rng.chance(0.5) { rng.shuffle(edit crowd) }
+  crowd
+}
+
+// Gives a terminal up to a quarter of a carrier, and often less than a slot.
+fn guarantee_somebody(edit scheduler: Scheduler, carrier: Int, edit rng: random.Rng) {
+  rate = rng.below(126 * (carrier / 4) + 1) >> rng.below(6)
+  scheduler.set_guarantee(u16(rng.below(villages)), u32(rate))
+}
+
+// Returns the spare slots of those that stay busy. No slot may be idle that the plan could use.
+fn serve_crowd(
+  edit scheduler: Scheduler,
+  crowd: [Habit],
+  carrier: Int,
+  frames: Int,
+  edit rng: random.Rng,
+) -> List<Int> {
+  var spare = [0; villages]
+  for _ in 0..frames {
+    frame = scheduler.next_frame()
+    for id, habit in crowd {
+      backlog = habit.backlog(carrier, edit rng)
+      scheduler.receive(Report { terminal: u16(id), frame: frame - 1, backlog })
+    }
+
+    plan = scheduler.next_plan()
+    for Grant { terminal, slots } in plan.grants() {
+      spare[terminal] += max(slots - scheduler.guaranteed_slots(terminal, frame), 0)
+      expect plan.idle_slots() == 0 or slots == carrier or scheduler.uncovered_slots(terminal) == 0
+    }
+  }
+
+  List.filled_by(villages, id => id).filter(id => crowd[id] is :stays_busy).map(id => spare[id])
+}
+
+test "terminals that stay busy get the same spare slots, whatever their neighbors, rates and past" (
+  carriers: Carriers,
+  carrier: Slots,
+  max_plan_bytes: Budget,
+  earlier: [Habit; villages / 2],
+  later: [Habit; villages / 2],
+  seed: u32,
+) {
+  set_time_limit(120s)
+  network = Network { ..four_carriers, carriers, slots_per_frame: carrier, max_plan_bytes }
+  var scheduler = gateway(network, holders: 0), rng = random.new(seed)
+
+  // In the past, guarantees may have filled the plan, and others were busy.
+  for _ in 0..rng.below(20) {
+    guarantee_somebody(edit scheduler, carrier, edit rng) catch :carriers_full | :plan_full {}
+  }
+
+  _ = serve_crowd(edit scheduler, crowd_of(:small, earlier, edit rng), carrier, 200, edit rng)
+
+  // Now equal totals are possible: guarantees leave more free places than there are carriers, and
+  // room for a fair share.
+  for id in 0..villages { scheduler.set_guarantee(u16(id), 0) }
+  for _ in 0..min(2 * carriers, Plan.max_grants(network) - carriers - 1) {
+    guarantee_somebody(edit scheduler, carrier, edit rng)
+  }
+
+  crowd = crowd_of(:stays_busy, later, edit rng)
+  (least, most) = extremes(serve_crowd(edit scheduler, crowd, carrier, 600, edit rng))
+  expect most - least <= 4 * carrier
 }
