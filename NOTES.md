@@ -1,10 +1,7 @@
 # Notes
 
 ## Open questions about the spec
-- **Should spare slots be fair over time, or just within each frame?** The spec doesn't say. Here
-  it's within each frame. While plans are full, terminals take turns in order of id, so a busy one
-  gets more if its neighbors ask for little. With five places, it can get 4.6 times what one among
-  busy neighbors does. Evening that out would take a running count of each terminal's share.
+There are none.
 
 ## Rules that must always hold
 1. Two bursts never overlap on a carrier.
@@ -17,6 +14,8 @@
 7. While there are slots to spare, no terminal waits for ever.
 8. Any 64 frames in a row have guaranteed slots for the lowest rate that was in force during them,
    however often it changed.
+9. Evening out shares never takes a guaranteed slot, grants the same bytes twice, or leaves a terminal
+   waiting for ever. Nor does it leave a slot idle that somebody in the plan could use.
 
 ## Other rules
 - The carriers are alike, and every terminal can use each of them. Carriers of another speed need a
@@ -36,14 +35,20 @@
 - Bookings are never moved. After rates have been changed, or near the plan's limit, a rate may be
   refused though a fresh calendar would hold it. Lowering a rate always succeeds.
 - If a plan can't name every terminal, guarantees leave one of its places free in each frame.
-- Places in a full plan go by turns. A terminal with guaranteed slots in a frame has a place
-  already, so it shares that frame's spare slots without waiting for a turn.
-- If turns alone would leave slots idle, half of the free places go to the largest demands, counted
-  up to one carrier's worth. Slots can still be idle while somebody waits, but only when the plan is
-  full.
-- In a full plan, ties are drawn by lot: for those places, for slots that don't divide evenly, and
-  for a few spare slots among guaranteed terminals. The frame's number is the seed, so the same
-  calls always give the same plans.
+- A frame whose plan has room for everyone who's waiting is shared equally, whatever came before,
+  and doesn't count toward anybody's total.
+- Otherwise places go by turns, and a turn is worth at least one slot. A terminal with guaranteed
+  slots in a frame has a place already. The other spare slots go to those in the plan that are least
+  far ahead of the least served busy terminal.
+- Being quiet only brings a terminal level with the least served. Nobody owes more than two
+  carriers' worth, or is owed more, so slots that nobody else could use are soon forgotten.
+- If turns alone would put somebody more than two turns' worth ahead, the least served busy terminals
+  get enough places to take all the spare slots. One place and one slot always go by turn.
+- If turns alone would leave slots idle, at least half of the free places go to the largest demands,
+  counted up to one carrier's worth, and the least served first. Slots can still be idle while
+  somebody waits, but only when the plan is full.
+- In a full plan, ties are drawn by lot, for those places and for slots that don't divide evenly.
+  The frame's number is the seed, so the same calls always give the same plans.
 - A terminal gets at most one carrier's worth of slots in a frame, and nothing until it reports.
 - A report counts for `max_report_age` frames, 128 by default. After that its terminal gets no more
   slots until it reports again. A report from before the scheduler's first frame is refused.

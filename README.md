@@ -53,7 +53,7 @@ That's examples/first.stet, and it prints `frame 1, carrier 0: Talofa from the c
 |-|-|
 | `Scheduler.set_guarantee` | Books a rate for a terminal, or refuses one that couldn't be kept. |
 | `Scheduler.receive` | Takes a report, which may be late, repeated or out of order. |
-| `Scheduler.next_plan` | Plans a frame: guaranteed demand first, and then equal shares of the rest. |
+| `Scheduler.next_plan` | Plans a frame: guaranteed demand first, and then fair shares of the rest. |
 | `Plan.encode`, `Plan.decode` | The broadcast, of at most `max_plan_bytes`. `Plan.max_grants` says how many terminals one can serve. |
 | `Plan.bursts`, `Plan.bursts_of` | Who transmits on which carrier and when, for the gateway's receivers. |
 | `Terminal.enqueue`, `Terminal.report` | Queue a packet, and say what's waiting. Report after every plan if you can. |
@@ -68,6 +68,22 @@ checksums catch damage, but not forgery. NOTES.md has the finer rules.
 **A restarted gateway needs `first_frame`,** as in `Scheduler.new(network, first_frame: now)`. It has
 to be later than any frame that was planned before, as it is if you count frames from a clock.
 Without it the count starts again at 0, and terminals refuse every plan until it catches up.
+
+## How spare slots are shared
+Spare slots are those beyond a terminal's guarantee. A terminal is busy while its uncovered backlog
+would fill a carrier for a frame. If a plan has room for everyone who's waiting, that frame's spare
+slots are shared equally. While plans can't name everyone, terminals that stay busy get about the
+same total, whatever their ids, neighbors or guarantees, and small demands still get their turns.
+
+Totals can still differ:
+- **By a few carriers' worth,** since a terminal gets its slots in lumps.
+- **When there are too few free places.** A place carries at most one carrier's worth, and one always
+  goes by turn, even to a small demand. With no more free places than carriers, what they can't carry
+  goes to the terminals that have places by their guarantees. That leaves them no lasting debt.
+- **When there's only one free place, or one spare slot, in a frame.** It goes by turn, so a terminal
+  gets what's spare when its turn comes.
+- **When a guarantee fills most of a terminal's carrier,** so that a fair share doesn't fit beside it.
+- **While a terminal isn't busy,** as when its reports are lost. What it misses isn't made up later.
 
 ## When a wrong packet can arrive
 Each packet has a 32-bit check that no other protocol uses. After a loss or damage, a wrong packet
@@ -143,9 +159,8 @@ would be a panic. So would an index or a sum that's out of range in `set_guarant
 - While the plan has room, and no rate has been changed, a new one is accepted if the carriers can
   hold it. Lowering a rate always succeeds.
 - Rule 8: any 64 frames in a row carry the lowest rate in force, however often it changed.
-- A frame's spare slots are shared equally among the terminals in its plan, and are left idle only
-  if nobody wants them or the plan is full. In a full plan, only a turn favors one of two terminals
-  that ask for the same. Their totals can still differ, as NOTES.md asks about.
+- Spare slots are shared as described above, both within a frame and over time. They're left idle
+  only if nobody in the plan can use them, and either nobody else wants them or the plan is full.
 - All of rule 6: a packet arrives intact if all its slots do, and nothing is delivered that wasn't
   sent. That's tried with any slots lost or any bit flipped in packets that carry common checksums,
   and with one run of slots lost around packets that look like the stream's own records.

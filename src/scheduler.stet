@@ -1,6 +1,7 @@
 // The gateway's scheduler: reports go in, and a plan comes out for each frame.
 
 import ./guarantees { GuaranteeError, Guarantees, carries_rate, never_overbooked }
+import ./leads { Leads }
 import ./ledger { Ledger, ReportError, is_just_enough, total_overflows }
 import ./network { Frame, Network, TerminalId, max_frame }
 import ./plan { Grant, Plan, fits_budget, places_in, slots_of }
@@ -10,6 +11,7 @@ import ./sharing { Request, are_in_order, extra_places, extra_slots, share_spare
 pub type Scheduler {
   ledger: Ledger,
   guarantees: Guarantees,
+  leads: Leads,
   max_grants: Int,
   first_turn: TerminalId = 0,
 }
@@ -36,6 +38,7 @@ pub fn Scheduler.new(network: Network, first_frame: Frame = 0) -> Scheduler {
   Scheduler {
     ledger: Ledger.new(network, first_frame),
     guarantees: Guarantees.new(network),
+    leads: Leads.new(network),
     max_grants: Plan.max_grants(network),
   }
 }
@@ -203,7 +206,15 @@ pub fn Scheduler.next_plan(edit self) -> Plan {
   spare_places = @max_grants - requests.count(request => request.guaranteed > 0)
   prove (spare_slots > 0) == @has_spare_slots()
   prove every request in requests { request.guaranteed > 0 or spare_places > 0 }
-  @first_turn = share_spare(edit requests, spare_slots, spare_places, @first_turn, @next_frame())
+  @first_turn = share_spare(
+    edit requests,
+    edit @leads,
+    spare_slots,
+    spare_places,
+    names_everyone: requests.size <= @max_grants,
+    first_turn: @first_turn,
+    frame: @next_frame(),
+  )
 
   prove every request in requests {
     request.granted() > 0
@@ -295,6 +306,7 @@ fn Scheduler.requests(self) -> List<Request> {
   }
 
   var requests = List<Request>()
+  requests.reserve(@ledger.network.terminals)
   for id in 0..@ledger.network.terminals {
     invariant are_in_order(requests) and requests.size <= id
     invariant every request in requests { request.terminal < id }

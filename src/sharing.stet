@@ -3,10 +3,15 @@
 // Two things can run out: slots, and places in the broadcast plan. Terminals take turns at both,
 // and those that get a turn share the slots equally, up to what each wants (max-min fairness).
 //
-// While places are short, the turn moves on only as they're handed out, so it can't also settle
-// other ties: it would favor the same terminals in frame after frame. Those are drawn by lot.
+// While places are short, that isn't enough: a turn is worth more beside small demands, and a
+// terminal with a guarantee has a place without one. So then the shares are evened out over time,
+// by the counts in leads.stet. The turn moves on only as places are handed out, so it can't also
+// settle ties: it would favor the same terminals in frame after frame. Those are drawn by lot.
 
 import random { Rng }
+import sorted
+import ./leads { Leads }
+import ./leveling { Had, deal }
 import ./network { Frame, SlotCount, TerminalId }
 
 // `wanted` is the terminal's whole demand in this frame, of which `guaranteed` is already met.
@@ -67,18 +72,15 @@ spec fn is_in_turn_order(requests: [Request], line: [Size], first_turn: Int) -> 
   }
 }
 
-// Whether `at` is the first of these positions, and isn't repeated.
-spec fn begins_with_only(positions: [Size], at: Int) -> Bool {
-  positions.size > 0 and positions[0] == at and every i in 1..positions.size { positions[i] != at }
-}
-
 // Sets each request's `extra`, and returns whose turn is first in the next frame. The requests are
 // in order of terminal. One with guaranteed slots has its place in the plan already. The frame only
 // seeds the lots.
 internal fn share_spare(
   edit requests: [Request],
+  edit leads: Leads,
   slots: Size,
   places: Size,
+  names_everyone: Bool,
   first_turn: TerminalId,
   frame: Frame,
 ) -> TerminalId {
@@ -99,22 +101,41 @@ internal fn share_spare(
   }
 
   line = line_up(requests, first_turn)
-  var lots = random.new(frame)
-  var sharers = choose_in_turn(requests, line, slots, places, edit lots)
-
-  // If the plan fills up with small demands, slots go idle while large ones wait.
-  if sharers.size < line.size and sharers.sum(at => requests[at].extra_wanted()) < slots {
-    sharers = choose_half_by_demand(requests, line, places, edit lots)
+  if names_everyone {
+    sharers = line.first_items(slots)
+    share_out(edit requests, sharers, List.filled(sharers.size, Had(0)), slots, lot: 0)
+  } else {
+    share_over_time(edit requests, leads, line, slots, places, frame)
+    leads.record(requests)
   }
-
-  // The next turn will be for one that's left out, so it won't even out the odd slots.
-  if sharers.size < min(line.size, slots) { lots.shuffle(edit sharers) }
-
-  share_equally(edit requests, sharers, slots)
 
   // The front of the line is always served, so the turn moves on toward those behind it.
   prove if slots > 0 and places > 0 and line.size > 0 { requests[line[0]].extra > 0 }
   next_turn(requests, line, first_turn)
+}
+
+// Shares a frame whose plan can't name everyone. Each turn is worth a slot, and the rest go to
+// those in the plan that have the smallest leads.
+fn share_over_time(
+  edit requests: [Request],
+  leads: Leads,
+  line: [Size],
+  slots: Size,
+  places: Size,
+  frame: Frame,
+) {
+  var turns = count_turns(requests, line, slots, places), lots = random.new(frame)
+  var sharers = with_places(requests, line, turns)
+  by_need = places_by_need(requests, leads, sharers, line[turns..], slots, places)
+  if by_need > 0 {
+    turns = count_turns(requests, line[..turns], slots - by_need, places - by_need)
+    sharers = with_places(requests, sharers, turns)
+    sharers.append(neediest(requests, leads, line[turns..], by_need, edit lots))
+  }
+
+  for at in line[..turns] { requests[at].extra = 1 }
+  had = sharers.map(at => Had(leads.of(requests[at]) + requests[at].extra))
+  share_out(edit requests, sharers, had, slots - turns, lot: lots.below(1 << 48))
 }
 
 // Returns the first in line of those that got least and want more. So the turn never passes a
@@ -167,143 +188,112 @@ fn line_up(requests: [Request], first_turn: TerminalId) -> List<Size> {
   line
 }
 
-// Chooses from the front of the line, for as long as each can have a slot and a place. If the
-// places run out first, those further back that have one already draw lots for the remaining slots.
-fn choose_in_turn(
-  requests: [Request],
-  line: [Size],
-  slots: Size,
-  places: Size,
-  edit lots: Rng,
-) -> List<Size> {
-  proved require want_more(requests, line)
-  claim want_more(requests, result) and result.size <= line.size
-  claim places_needed(requests, result) <= places
-  claim if places > 0 and slots > 0 and line.size > 0 and begins_with_only(line, line[0]) {
-    begins_with_only(result, line[0])
-  }
-
-  var chosen = List<Size>(), places_left = places
-  for i, at in line {
-    invariant chosen.size <= i
-    invariant places_left >= 0 and places_needed(requests, chosen) + places_left == places
-
-    if chosen.size == slots { break }
+// Returns how many from the front of the line can each have a slot and a place.
+fn count_turns(requests: [Request], line: [Size], slots: Size, places: Size) -> Size {
+  var places_left = places
+  for turns, at in line {
+    if turns == slots { return turns }
     if requests[at].guaranteed == 0 {
-      if places_left == 0 { break }
+      if places_left == 0 { return turns }
       places_left -= 1
     }
-
-    chosen.push(at)
   }
 
-  var placed = line[chosen.size..].filter(at => requests[at].guaranteed > 0)
-  lots.shuffle(edit placed)
-  chosen.extend(placed.first_items(slots - chosen.size))
-  chosen
+  line.size
 }
 
-// Gives half of the places by turn, so that small demands are still served, and the other half to
-// the largest demands, with ties drawn by lot.
-fn choose_half_by_demand(
+// Returns those that have a turn, and then those further back that have a place without one.
+fn with_places(requests: [Request], line: [Size], turns: Size) -> List<Size> {
+  line[..turns] + line[turns..].filter(at => requests[at].guaranteed > 0)
+}
+
+// Returns how many places should go by need, if turns alone would share the slots among `sharers`
+// and leave the `rest` waiting. It's never all of them, so that small demands are still served.
+fn places_by_need(
   requests: [Request],
+  leads: Leads,
+  sharers: [Size],
+  rest: [Size],
+  slots: Size,
+  places: Size,
+) -> Size {
+  if slots == 0 or places == 0 { return 0 }
+
+  // Among equals, turns alone never put anybody two turns' worth ahead.
+  fair_lead = 2 * min(slots.ceil_div(places), leads.carrier)
+  var wanted = 0, deserved = 0
+  for at in sharers {
+    wanted += requests[at].extra_wanted()
+    deserved += (fair_lead - leads.of(requests[at])).clamp(0, requests[at].extra_wanted())
+  }
+
+  // If these would, the least served need enough places to take all the slots instead.
+  enough = min(slots.ceil_div(leads.carrier), min(slots, places) - 1)
+  to_even_out = if deserved < min(wanted, slots) {
+    count_busy(requests, leads, rest, up_to: enough)
+  } else {
+    min(leads.count_behind(), enough)
+  }
+
+  // If the plan fills up with small demands, slots go idle while large ones wait.
+  max(to_even_out, if wanted < slots { places / 2 } else { 0 })
+}
+
+// Counts the busy terminals in the line that need a place.
+fn count_busy(requests: [Request], leads: Leads, line: [Size], up_to: Size) -> Size {
+  var busy = 0
+  for at in line {
+    if busy == up_to { break }
+    busy += Int(requests[at].guaranteed == 0 and leads.is_busy(requests[at]))
+  }
+
+  busy
+}
+
+// A request's position, and how it ranks for a place. The lowest rank is the best.
+type Candidate { at: Size, rank: Int }
+
+// Chooses among those in the line that need a place: the largest demands first, then the smallest
+// leads, and then by lot. Sorting a long line would take more time than all the rest of planning.
+fn neediest(
+  requests: [Request],
+  leads: Leads,
   line: [Size],
   places: Size,
   edit lots: Rng,
 ) -> List<Size> {
-  proved require want_more(requests, line)
-  claim want_more(requests, result) and result.size <= line.size
-  claim places_needed(requests, result) <= places
-  claim if places > 0 and line.size > 0 and begins_with_only(line, line[0]) {
-    begins_with_only(result, line[0])
-  }
+  var best = List<Candidate>(), cutoff = Int.max_value()
+  best.reserve(2 * places + 8)
+  for at in line {
+    request = requests[at]
 
-  var chosen = List<Size>(), waiting = List<Size>(), turns_left = places - places / 2
-  for i, at in line {
-    invariant if places > 0 and i > 0 and begins_with_only(line, line[0]) {
-      begins_with_only(chosen, line[0]) and not waiting.has(line[0])
-    }
-
-    invariant want_more(requests, chosen)
-      and want_more(requests, waiting)
-      and chosen.size + waiting.size == i
-    invariant turns_left >= 0
-      and places_needed(requests, chosen) + turns_left == places - places / 2
-
-    if requests[at].guaranteed > 0 {
-      chosen.push(at)
-    } else if turns_left > 0 {
-      turns_left -= 1
-      chosen.push(at)
-    } else {
-      waiting.push(at)
+    // A lead takes 20 bits of the rank, and the lot takes the lowest 22.
+    need = ((leads.carrier - request.wanted) << 42) + (Int(leads.of(request)) << 22)
+    if need >= cutoff or request.guaranteed > 0 { continue }
+    rank = need + Int(lots.next() >> 42)
+    if rank >= cutoff { continue }
+    best.push(Candidate { at, rank })
+    if best.size == 2 * places + 8 {
+      keep_best(edit best, places)
+      cutoff = best[places - 1].rank
     }
   }
 
-  lots.shuffle(edit waiting)
-  waiting.sort_by_int(at => -requests[at].wanted)
-  chosen.extend(waiting.first_items(places / 2))
-  chosen
+  if best.size > places { keep_best(edit best, places) }
+  best.map(candidate => candidate.at)
 }
 
-// Slots that don't divide evenly go to the first sharers that can use them.
-fn share_equally(edit requests: [Request], sharers: [Size], slots: Size) {
-  proved require want_more(requests, sharers) and sharers.size <= 65_536
-  claim never panics
-  claim only_adds_wanted_slots(old requests, requests)
-  claim extra_slots(requests) <= extra_slots(old requests) + slots
-  claim extra_places(requests) <= extra_places(old requests) + places_needed(old requests, sharers)
-  claim if slots > 0 and sharers.size > 0 and begins_with_only(sharers, sharers[0]) {
-    requests[sharers[0]].extra > 0
-  }
-
-  claim if sharers.size <= slots {
-    every at in sharers { requests[at].extra > 0 }
-  }
-
-  demands = sharers.map(at => u16(requests[at].extra_wanted()))
-  level = fair_level(demands, slots)
-
-  var left = slots - slots_at_level(demands, level)
-  for i, at in sharers {
-    invariant left >= 0
-    invariant i > 0 or level > 0 or left == slots
-    invariant if slots > 0 and i > 0 and begins_with_only(sharers, sharers[0]) {
-      requests[sharers[0]].extra > 0
-    }
-
-    invariant if level > 0 {
-      every each in sharers[..i] { requests[each].extra > 0 }
-    }
-
-    invariant only_adds_wanted_slots(old requests, requests)
-    invariant extra_slots(requests) + left + demands[i..].sum(demand => Int(min(demand, level)))
-      <= extra_slots(old requests) + slots
-    invariant extra_places(requests)
-      <= extra_places(old requests) + places_needed(old requests, sharers[..i])
-
-    has_one_more = demands[i] > level and left > 0
-    left -= Int(has_one_more)
-    requests[at].extra = if has_one_more { level + 1 } else { min(demands[i], level) }
-  }
+// The worst of those that are kept comes last.
+fn keep_best(edit candidates: List<Candidate>, count: Size) {
+  sorted.select_nth(edit candidates, count - 1, (a, b) => a.rank < b.rank)
+  candidates.truncate(count)
 }
 
-// Returns the highest limit on each demand at which they all fit, by binary search.
-fn fair_level(demands: [u16], slots: Size) -> u16 {
-  claim demands.sum(demand => Int(min(demand, result))) <= slots
-  claim if 0 < demands.size <= slots and demands[0] > 0 { result > 0 }
-
-  var low = u16(0), high = demands.max() else 0
-  while low < high {
-    invariant if 0 < demands.size <= slots and demands[0] > 0 { high > 0 }
-
-    middle = high - (high - low) / 2
-    if slots_at_level(demands, middle) <= slots { low = middle } else { high = middle - 1 }
+// Adds these slots to the sharers' `extra`, so that they come out as level as they can.
+fn share_out(edit requests: [Request], sharers: [Size], had: [Had], slots: Size, lot: Size) {
+  wants = sharers.map(at => u16(requests[at].wanted - requests[at].granted()))
+  for i, share in deal(had, wants, slots, lot) {
+    edit request = requests[sharers[i]]
+    request.extra = u16(request.extra_wanted() - (wants[i] - share))
   }
-
-  low
-}
-
-fn slots_at_level(demands: [u16], level: u16) -> Int {
-  demands.sum(demand => Int(min(demand, level)))
 }

@@ -1,3 +1,13 @@
+import ./network { Network }
+
+const six_terminals = Network {
+  carriers: 8,
+  slots_per_frame: 12,
+  slot_bytes: 12,
+  terminals: 6,
+  max_plan_bytes: 24,
+}
+
 // Each pair is what a terminal wants, and how much of that is guaranteed.
 fn requests_for(demands: [(Int, Int)]) -> List<Request> {
   List.filled_by(demands.size, i => {
@@ -7,7 +17,9 @@ fn requests_for(demands: [(Int, Int)]) -> List<Request> {
 
 fn shared_out(demands: [(Int, Int)], slots: Size, places: Size, turn: u16) -> (List<Int>, Int) {
   var requests = requests_for(demands)
-  next_turn = share_spare(edit requests, slots, places, turn, frame: 0)
+  var leads = Leads.new(six_terminals)
+  names_everyone = demands.count(((_, guaranteed)) => guaranteed == 0) <= places
+  next_turn = share_spare(edit requests, edit leads, slots, places, names_everyone, turn, frame: 0)
   (requests.map(request => Int(request.extra)), next_turn)
 }
 
@@ -75,4 +87,27 @@ test "however tight the frame, a waiting terminal is served within one round" (
   }
 
   expect served > 0
+}
+
+test "places by need go to the largest demands, and then to the smallest leads" (
+  crowd: List<(Few, Few, Bool)>,
+  few: Few,
+  seed: u32,
+) {
+  if crowd.is_empty() { return }
+
+  // The first frame leaves each terminal with a lead, since the last one is busy and gets nothing.
+  var leads = Leads.new(Network { ..six_terminals, terminals: crowd.size + 1 })
+  var earlier = requests_for(List.filled(crowd.size + 1, (12, 0)))
+  for at, (_, lead, _) in crowd { earlier[at].extra = u16(lead) }
+  leads.record(earlier)
+
+  requests = requests_for(crowd.map(((more, _, has_place)) => (2 + more, Int(has_place))))
+  line = List.filled_by(crowd.size, at => Size(at))
+  var lots = random.new(seed)
+  chosen = neediest(requests, leads, line, 1 + few, edit lots)
+  needs = crowd.map(((more, lead, _)) => (-more, lead))
+  expected = line.filter(at => not crowd[at].2).map(at => needs[at]).sorted()
+  expect chosen.map(at => needs[at]).sorted() == expected.first_items(1 + few)
+  expect Set.of(chosen).size == chosen.size and chosen.all(at => not crowd[at].2)
 }

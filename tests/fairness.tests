@@ -102,6 +102,42 @@ test "if guarantees leave just one place, it carries all that it can" {
   expect service.idle_slots == 0
 }
 
+test "a terminal has no lasting debt for a full plan's slots that nobody else could use" {
+  var scheduler = gateway(four_carriers, holders: 5)
+  _ = serve(edit scheduler, List.filled(60, busy))
+  for id in 1..5 { scheduler.set_guarantee(u16(id), 0) }
+  expect_even(serve(edit scheduler, List.filled(60, busy), frames: 500).spare)
+}
+
+test "a busy terminal gains nothing by going quiet in every other frame" {
+  var scheduler = gateway(four_carriers, holders: 1), spare = List.filled(60, 0)
+  for frame in 0..2_000 {
+    backlogs = List.filled_by(60, id => if id == 9 and frame % 2 == 0 { 0 } else { busy })
+    for id, slots in serve(edit scheduler, backlogs, frames: 1).spare { spare[id] += slots }
+  }
+
+  expect spare[9] <= spare[10] + 2 * 64
+}
+
+test "a terminal with a whole carrier guaranteed doesn't upset the others' shares" {
+  var scheduler = gateway(four_carriers, holders: 1)
+  scheduler.set_guarantee(59, 126 * 64)
+  expect_even(serve(edit scheduler, List.filled(60, busy)).spare[..59])
+}
+
+test "a terminal makes up for turns that it misses while its guarantee fills its carrier" {
+  var scheduler = gateway(Network { ..four_carriers, slots_per_frame: 1 }, holders: 0)
+  scheduler.set_guarantee(7, 63)
+  expect_even(serve(edit scheduler, List.filled(16, busy)).spare)
+}
+
+test "a plan with room for everyone is shared equally, whoever was ahead" {
+  var scheduler = gateway(four_carriers, holders: 5)
+  _ = serve(edit scheduler, List.filled(60, busy))
+  service = serve(edit scheduler, List.filled(6, busy) + List.filled(54, u32(0)), frames: 1)
+  expect extremes(service.spare[..6]) == (41, 42)
+}
+
 const villages = 40
 
 type Carriers = Int where 1 <= it <= 4
