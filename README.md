@@ -144,6 +144,9 @@ The numbers are those of the rules in NOTES.md.
 - **Nobody waits for ever (7).** A terminal with uncovered backlog is served within as many frames
   as there are terminals, however demands and guarantees change. That counts only the frames that
   have a slot beyond the guaranteed demand, and lasts while its report counts.
+- **Evening out (9).** The rules above on guarantees, granting twice and waiting hold for every plan,
+  however shares are evened out. What the scheduler counts as a terminal's debt or credit is never
+  more than two carriers' worth. That totals come out even is only tested.
 - **No crashes.** No bytes can crash `Plan.decode` or `Report.decode`, or put an index out of range
   in the reassembler. `Plan.encode` can't panic. Nor can `Scheduler.receive` or `next_plan`, until
   the frame numbers run out or a terminal's slots come to 2^63.

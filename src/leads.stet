@@ -12,7 +12,16 @@ internal type Leads { pub readonly carrier: SlotCount, pub readonly by_terminal:
   claim every lead in @by_terminal { -2 * @carrier <= lead <= 2 * @carrier }
 
 internal fn Leads.new(network: Network) -> Leads {
+  claim result.carrier == network.slots_per_frame and result.by_terminal.size == network.terminals
+
   Leads { carrier: network.slots_per_frame, by_terminal: List.filled(network.terminals, i32(0)) }
+}
+
+// Whether these are all requests that terminals on its network could make.
+internal spec fn Leads.covers(self, requests: [Request]) -> Bool {
+  every request in requests {
+    request.terminal < @by_terminal.size and request.wanted <= @carrier
+  }
 }
 
 internal fn Leads.of(self, request: Request) -> i32 { @by_terminal[request.terminal] }
@@ -26,12 +35,27 @@ internal fn Leads.count_behind(self) -> Int { @by_terminal.count(lead => lead < 
 // Counts a frame's spare slots, and then measures from the least served busy terminal that went
 // short. One with a whole carrier doesn't count as that, since it may never be able to catch up.
 internal fn Leads.record(edit self, requests: [Request]) {
+  proved require are_in_order(requests) and @covers(requests)
+  proved require every request in requests { request.extra <= request.wanted }
+  claim never panics
+  claim @carrier == old @carrier and @by_terminal.size == old @by_terminal.size
+
   carrier = i32(@carrier)
   edit leads = @by_terminal[..]
 
   // If nobody busy goes short, they all move on by a carrier's worth, and old leads run out.
   var least = carrier, on_whole_carriers = List<(TerminalId, i32)>()
-  for request in requests {
+  for at, request in requests {
+    invariant -2 * carrier <= least <= carrier
+    invariant every terminal, lead in leads {
+      -2 * carrier <= lead <= 3 * carrier
+        and (lead <= 2 * carrier or (at > 0 and terminal <= requests[at - 1].terminal))
+    }
+
+    invariant every each in on_whole_carriers {
+      each.0 < leads.size and -2 * carrier <= each.1 <= 3 * carrier
+    }
+
     lead = leads[request.terminal] + request.extra
     leads[request.terminal] = lead
     if request.granted() == carrier {

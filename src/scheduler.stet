@@ -16,6 +16,8 @@ pub type Scheduler {
   first_turn: TerminalId = 0,
 }
   claim @guarantees.network == @ledger.network
+  claim @leads.carrier == @ledger.network.slots_per_frame
+  claim @leads.by_terminal.size == @ledger.network.terminals
   claim fits_budget(@ledger.network, @max_grants)
   claim @first_turn < @ledger.network.terminals
 

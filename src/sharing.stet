@@ -9,7 +9,6 @@
 // settle ties: it would favor the same terminals in frame after frame. Those are drawn by lot.
 
 import random { Rng }
-import sorted
 import ./leads { Leads }
 import ./leveling { Had, deal }
 import ./network { Frame, SlotCount, TerminalId }
@@ -53,9 +52,11 @@ internal spec fn extra_places(requests: [Request]) -> Int {
   requests.count(request => request.guaranteed == 0 and request.extra > 0)
 }
 
-// How many of the requests at these positions would need a place.
+// How many of the requests at these positions have no slot yet, and so would need a place.
 spec fn places_needed(requests: [Request], positions: [Size]) -> Int {
-  positions.count(at => at < requests.size and requests[at].guaranteed == 0)
+  positions.count(
+    at => at < requests.size and requests[at].guaranteed == 0 and requests[at].extra == 0
+  )
 }
 
 // How many ids have their turns before this terminal does, when there are `ids` of them.
@@ -86,7 +87,10 @@ internal fn share_spare(
 ) -> TerminalId {
   proved require are_in_order(requests) and requests.size <= 65_536
   proved require every request in requests { request.extra == 0 }
+  proved require leads.covers(requests) and places <= 65_536
+  proved require if names_everyone { requests.count(request => request.guaranteed == 0) <= places }
   claim never panics
+  claim leads.carrier == old leads.carrier and leads.by_terminal.size == old leads.by_terminal.size
   claim only_adds_wanted_slots(old requests, requests)
   claim extra_slots(requests) <= slots and extra_places(requests) <= places
   claim result == first_turn or any request in requests { request.terminal == result }
@@ -124,6 +128,13 @@ fn share_over_time(
   places: Size,
   frame: Frame,
 ) {
+  proved require want_more(requests, line) and line.size <= 65_536 and places <= 65_536
+  proved require leads.covers(requests) and every request in requests { request.extra == 0 }
+  claim never panics
+  claim only_adds_wanted_slots(old requests, requests)
+  claim extra_slots(requests) <= slots and extra_places(requests) <= places
+  claim if slots > 0 and places > 0 and line.size > 0 { requests[line[0]].extra > 0 }
+
   var turns = count_turns(requests, line, slots, places), lots = random.new(frame)
   var sharers = with_places(requests, line, turns)
   by_need = places_by_need(requests, leads, sharers, line[turns..], slots, places)
@@ -133,7 +144,7 @@ fn share_over_time(
     sharers.append(neediest(requests, leads, line[turns..], by_need, edit lots))
   }
 
-  for at in line[..turns] { requests[at].extra = 1 }
+  give_one_each(edit requests, line[..turns])
   had = sharers.map(at => Had(leads.of(requests[at]) + requests[at].extra))
   share_out(edit requests, sharers, had, slots - turns, lot: lots.below(1 << 48))
 }
@@ -190,8 +201,18 @@ fn line_up(requests: [Request], first_turn: TerminalId) -> List<Size> {
 
 // Returns how many from the front of the line can each have a slot and a place.
 fn count_turns(requests: [Request], line: [Size], slots: Size, places: Size) -> Size {
+  proved require want_more(requests, line)
+  claim never panics
+  claim result <= line.size
+    and result <= slots
+    and places_needed(requests, line[..result]) <= places
+  claim if slots > 0 and places > 0 and line.size > 0 { result > 0 }
+
   var places_left = places
   for turns, at in line {
+    invariant turns <= slots and places_left >= 0 and (turns > 0 or places_left == places)
+    invariant places_needed(requests, line[..turns]) + places_left <= places
+
     if turns == slots { return turns }
     if requests[at].guaranteed == 0 {
       if places_left == 0 { return turns }
@@ -204,6 +225,13 @@ fn count_turns(requests: [Request], line: [Size], slots: Size, places: Size) -> 
 
 // Returns those that have a turn, and then those further back that have a place without one.
 fn with_places(requests: [Request], line: [Size], turns: Size) -> List<Size> {
+  proved require want_more(requests, line) and turns <= line.size
+  claim never panics
+  claim want_more(requests, result) and turns <= result.size <= line.size
+  claim every i, at in result {
+    if i < turns { at == line[i] } else { requests[at].guaranteed > 0 }
+  }
+
   line[..turns] + line[turns..].filter(at => requests[at].guaranteed > 0)
 }
 
@@ -217,6 +245,13 @@ fn places_by_need(
   slots: Size,
   places: Size,
 ) -> Size {
+  proved require want_more(requests, sharers)
+    and want_more(requests, rest)
+    and leads.covers(requests)
+  proved require sharers.size <= 65_536
+  claim never panics
+  claim result == 0 or (result < places and result < slots)
+
   if slots == 0 or places == 0 { return 0 }
 
   // Among equals, turns alone never put anybody two turns' worth ahead.
@@ -236,11 +271,15 @@ fn places_by_need(
   }
 
   // If the plan fills up with small demands, slots go idle while large ones wait.
-  max(to_even_out, if wanted < slots { places / 2 } else { 0 })
+  max(to_even_out, if wanted < slots { min(slots, places) / 2 } else { 0 })
 }
 
 // Counts the busy terminals in the line that need a place.
 fn count_busy(requests: [Request], leads: Leads, line: [Size], up_to: Size) -> Size {
+  proved require want_more(requests, line)
+  claim never panics
+  claim result <= up_to
+
   var busy = 0
   for at in line {
     if busy == up_to { break }
@@ -262,9 +301,15 @@ fn neediest(
   places: Size,
   edit lots: Rng,
 ) -> List<Size> {
+  proved require want_more(requests, line) and leads.covers(requests) and 0 < places <= 65_536
+  claim never panics
+  claim want_more(requests, result) and result.size <= places
+
   var best = List<Candidate>(), cutoff = Int.max_value()
-  best.reserve(2 * places + 8)
+  best.reserve(2 * places)
   for at in line {
+    invariant every candidate in best { line.has(candidate.at) }
+
     request = requests[at]
 
     // A lead takes 20 bits of the rank, and the lot takes the lowest 22.
@@ -273,7 +318,7 @@ fn neediest(
     rank = need + Int(lots.next() >> 42)
     if rank >= cutoff { continue }
     best.push(Candidate { at, rank })
-    if best.size == 2 * places + 8 {
+    if best.size == 2 * places {
       keep_best(edit best, places)
       cutoff = best[places - 1].rank
     }
@@ -285,15 +330,64 @@ fn neediest(
 
 // The worst of those that are kept comes last.
 fn keep_best(edit candidates: List<Candidate>, count: Size) {
-  sorted.select_nth(edit candidates, count - 1, (a, b) => a.rank < b.rank)
+  proved require 0 < count <= candidates.size
+  claim candidates.size == count
+    and every candidate in candidates { (old candidates).has(candidate) }
+
+  candidates.sort_by_int(candidate => candidate.rank)
   candidates.truncate(count)
+}
+
+fn give_one_each(edit requests: [Request], positions: [Size]) {
+  proved require want_more(requests, positions)
+  claim never panics
+  claim only_adds_wanted_slots(old requests, requests)
+  claim every at in positions { requests[at].extra == 1 }
+  claim extra_slots(requests) <= extra_slots(old requests) + positions.size
+  claim extra_places(requests)
+    <= extra_places(old requests) + places_needed(old requests, positions)
+
+  for i, at in positions {
+    invariant only_adds_wanted_slots(old requests, requests)
+    invariant every each, request in requests {
+      request.extra == 1 or request.extra == (old requests)[each].extra
+    }
+
+    invariant every each in positions[..i] { requests[each].extra == 1 }
+    invariant extra_slots(requests) <= extra_slots(old requests) + i
+    invariant extra_places(requests)
+      <= extra_places(old requests) + places_needed(old requests, positions[..i])
+
+    requests[at].extra = 1
+  }
 }
 
 // Adds these slots to the sharers' `extra`, so that they come out as level as they can.
 fn share_out(edit requests: [Request], sharers: [Size], had: [Had], slots: Size, lot: Size) {
+  proved require want_more(requests, sharers) and had.size == sharers.size and had.size <= 1 << 17
+  proved require every at in sharers { requests[at].granted() <= requests[at].wanted }
+  claim never panics
+  claim only_adds_wanted_slots(old requests, requests)
+  claim every at, request in requests { request.extra >= (old requests)[at].extra }
+  claim extra_slots(requests) <= extra_slots(old requests) + slots
+  claim extra_places(requests) <= extra_places(old requests) + places_needed(old requests, sharers)
+  claim if 0 < sharers.size <= slots and every each in had { each == 0 } {
+    requests[sharers[0]].extra > 0
+  }
+
   wants = sharers.map(at => u16(requests[at].wanted - requests[at].granted()))
-  for i, share in deal(had, wants, slots, lot) {
-    edit request = requests[sharers[i]]
-    request.extra = u16(request.extra_wanted() - (wants[i] - share))
+  shares = deal(had, wants, slots, lot)
+  for i, share in shares {
+    invariant only_adds_wanted_slots(old requests, requests)
+    invariant every at, request in requests { request.extra >= (old requests)[at].extra }
+    invariant extra_slots(requests) <= extra_slots(old requests) + shares[..i].sum()
+    invariant extra_places(requests)
+      <= extra_places(old requests) + places_needed(old requests, sharers[..i])
+    invariant if i > 0 and sharers.size <= slots and every each in had { each == 0 } {
+      requests[sharers[0]].extra > 0
+    }
+
+    at = sharers[i]
+    requests[at].extra = u16(requests[at].extra_wanted() - (wants[i] - share))
   }
 }
