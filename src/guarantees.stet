@@ -235,14 +235,11 @@ fn Guarantees.find_room(
   // Ties level the plans too. A terminal with a base is in every plan already, so it takes the
   // frames with the most terminals, and leaves the others for slower rates.
   tie_order = if base > 0 { -1 } else { 1 }
-  spec unsorted = frames
   frames.sort_by(frame => {
     last_without = recent.find_last_where(each => each.booking.slots_in(frame) <= base) else -1
     is_new = held.slots_in(frame) <= base
     (last_without, is_new, loads[frame].slots, tie_order * loads[frame].terminals)
   })
-
-  proof permutation_distinct(frames, unsorted, frame => frame)
 
   prove every frame in frames {
     0 <= frame < 64

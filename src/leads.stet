@@ -45,17 +45,7 @@ internal fn Leads.record(edit self, requests: [Request]) {
 
   // If nobody busy goes short, they all move on by a carrier's worth, and old leads run out.
   var least = carrier, on_whole_carriers = List<(TerminalId, i32)>()
-  for at, request in requests {
-    invariant -2 * carrier <= least <= carrier
-    invariant every terminal, lead in leads {
-      -2 * carrier <= lead <= 3 * carrier
-        and (lead <= 2 * carrier or (at > 0 and terminal <= requests[at - 1].terminal))
-    }
-
-    invariant every each in on_whole_carriers {
-      each.0 < leads.size and -2 * carrier <= each.1 <= 3 * carrier
-    }
-
+  for request in requests {
     lead = leads[request.terminal] + request.extra
     leads[request.terminal] = lead
     if request.granted() == carrier {

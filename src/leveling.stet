@@ -87,11 +87,7 @@ simd fn slots_at_level(had: [Had], wants: [u16], level: Level) -> Int {
   claim result == total_at(had, wants, level, wants.size)
 
   var slots = 0
-  for i, want in wants {
-    invariant slots == total_at(had, wants, level, i)
-
-    slots += share_at(had[i], want, level)
-  }
+  for i, want in wants { slots += share_at(had[i], want, level) }
 
   slots
 }

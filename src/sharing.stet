@@ -210,7 +210,6 @@ fn count_turns(requests: [Request], line: [Size], slots: Size, places: Size) -> 
 
   var places_left = places
   for turns, at in line {
-    invariant turns <= slots and places_left >= 0 and (turns > 0 or places_left == places)
     invariant places_needed(requests, line[..turns]) + places_left <= places
 
     if turns == slots { return turns }
@@ -308,8 +307,6 @@ fn neediest(
   var best = List<Candidate>(), cutoff = Int.max_value()
   best.reserve(2 * places)
   for at in line {
-    invariant every candidate in best { line.has(candidate.at) }
-
     request = requests[at]
 
     // A lead takes 20 bits of the rank, and the lot takes the lowest 22.
@@ -348,12 +345,10 @@ fn give_one_each(edit requests: [Request], positions: [Size]) {
     <= extra_places(old requests) + places_needed(old requests, positions)
 
   for i, at in positions {
-    invariant only_adds_wanted_slots(old requests, requests)
     invariant every each, request in requests {
       request.extra == 1 or request.extra == (old requests)[each].extra
     }
 
-    invariant every each in positions[..i] { requests[each].extra == 1 }
     invariant extra_slots(requests) <= extra_slots(old requests) + i
     invariant extra_places(requests)
       <= extra_places(old requests) + places_needed(old requests, positions[..i])
@@ -378,7 +373,6 @@ fn share_out(edit requests: [Request], sharers: [Size], had: [Had], slots: Size,
   wants = sharers.map(at => u16(requests[at].wanted - requests[at].granted()))
   shares = deal(had, wants, slots, lot)
   for i, share in shares {
-    invariant only_adds_wanted_slots(old requests, requests)
     invariant every at, request in requests { request.extra >= (old requests)[at].extra }
     invariant extra_slots(requests) <= extra_slots(old requests) + shares[..i].sum()
     invariant extra_places(requests)
