@@ -42,6 +42,29 @@ fn every_backlog_is_granted_once() {
   confirm(granted.all(slots => slots == 65_540), "a backlog wasn't granted exactly once")
 }
 
+// A plan names 286 of the terminals, and 10 have a place in every one. In the smallest slots, all
+// the backlogs outlast the run.
+fn busy_terminals_stay_level() {
+  network = Network { ..largest, slot_bytes: 3, max_plan_bytes: 1_000 }
+  var scheduler = Scheduler.new(network), spare = List.filled(network.terminals, 0)
+  for id in 0..10 { scheduler.set_guarantee(u16(id), 1) }
+  _ = scheduler.next_plan()
+  for frame in 0..1_000 {
+    for id in 0..if frame % 100 == 0 { network.terminals } else { 0 } {
+      scheduler.receive(Report { terminal: u16(id), frame, backlog: 0xffff_ffff })
+    }
+
+    plan = scheduler.next_plan()
+    confirm(plan.idle_slots() == 0, "a slot was left idle")
+    for grant in plan.grants() {
+      spare[grant.terminal] += grant.slots - Int(grant.terminal < 10)
+    }
+  }
+
+  mean = spare.sum() / spare.size
+  confirm(spare.all(slots => (slots - mean).abs() <= 65_535), "a terminal's total is uneven")
+}
+
 fn a_huge_packet_arrives() {
   network = Network { ..largest, max_packet_bytes: 0xffff_ffff }
   var scheduler = Scheduler.new(network), reassembler = Reassembler.new(network)
@@ -61,5 +84,6 @@ fn a_huge_packet_arrives() {
 
 fn main() {
   every_backlog_is_granted_once()
+  busy_terminals_stay_level()
   a_huge_packet_arrives()
 }
