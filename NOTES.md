@@ -14,8 +14,8 @@ There are none.
 7. While there are slots to spare, no terminal waits for ever.
 8. Any 64 frames in a row have guaranteed slots for the lowest rate that was in force during them,
    however often it changed.
-9. Evening out shares never takes a guaranteed slot, grants the same bytes twice, or leaves a terminal
-   waiting for ever. Nor does it leave a slot idle that somebody in the plan could use.
+9. Evening out shares never takes a guaranteed slot, grants the same bytes twice, or leaves a
+   terminal waiting for ever. Nor does it leave a slot idle that somebody in the plan could use.
 
 ## Other rules
 - The carriers are alike, and every terminal can use each of them. Carriers of another speed need a
@@ -42,8 +42,8 @@ There are none.
   far ahead of the least served busy terminal.
 - Being quiet only brings a terminal level with the least served. Nobody owes more than two
   carriers' worth, or is owed more, so slots that nobody else could use are soon forgotten.
-- If turns alone would put somebody more than two turns' worth ahead, the least served busy terminals
-  get enough places to take all the spare slots. One place and one slot always go by turn.
+- If turns alone would put somebody more than two turns' worth ahead, the least served busy
+  terminals get enough places to take all the spare slots. One place and one slot always go by turn.
 - If turns alone would leave slots idle, at least half of the free places go to the largest demands,
   counted up to one carrier's worth, and the least served first. Slots can still be idle while
   somebody waits, but only when the plan is full.

@@ -65,8 +65,8 @@ it, so the delay needn't be known or steady. The settings are explained in src/n
 wire formats at the top of src/plan_format.stet, src/report.stet and src/framing.stet. Their
 checksums catch damage, but not forgery. NOTES.md has the finer rules.
 
-**A restarted gateway needs `first_frame`,** as in `Scheduler.new(network, first_frame: now)`. It has
-to be later than any frame that was planned before, as it is if you count frames from a clock.
+**A restarted gateway needs `first_frame`,** as in `Scheduler.new(network, first_frame: now)`. It
+has to be later than any frame that was planned before, as it is if you count frames from a clock.
 Without it the count starts again at 0, and terminals refuse every plan until it catches up.
 
 ## How spare slots are shared
@@ -77,17 +77,20 @@ same total, whatever their ids, neighbors or guarantees, and small demands still
 
 Totals can still differ:
 - **By a few carriers' worth,** since a terminal gets its slots in lumps.
-- **When there are too few free places.** A place carries at most one carrier's worth, and one always
-  goes by turn, even to a small demand. With no more free places than carriers, what they can't carry
-  goes to the terminals that have places by their guarantees. That leaves them no lasting debt.
-- **When there's only one free place, or one spare slot, in a frame.** It goes by turn, so a terminal
-  gets what's spare when its turn comes.
-- **When a guarantee fills most of a terminal's carrier,** so that a fair share doesn't fit beside it.
+- **When there are too few free places.** A place carries at most one carrier's worth, and one
+  always goes by turn, even to a small demand. With no more free places than carriers, what they
+  can't carry goes to the terminals that have places by their guarantees. That leaves them no
+  lasting debt.
+- **When there's only one free place, or one spare slot, in a frame.** It goes by turn, so a
+  terminal gets what's spare when its turn comes.
+- **When a guarantee fills most of a terminal's carrier,** so that a fair share doesn't fit beside
+  it.
 - **While a terminal isn't busy,** as when its reports are lost. What it misses isn't made up later.
 
 ## When a wrong packet can arrive
 Each packet has a 32-bit check that no other protocol uses. After a loss or damage, a wrong packet
-passes it only by chance, about once in 2^32 tries, whatever checksums it carries for its own protocol.
+passes it only by chance, about once in 2^32 tries, whatever checksums it carries for its own
+protocol.
 
 That doesn't hold for packets that were made to deceive, or that hold pieces of this link's own
 records, as a capture of the link would. After damage to a slot's header or a packet's size, or when
@@ -115,10 +118,10 @@ frame of an overloaded network in which every terminal reports.
 | Terminals | Carriers × slots | Taking reports | Planning and encoding | The plan |
 |-:|-:|-:|-:|-|
 | 250 | 4 × 128 | 1 µs | 9 µs | 208 grants in 108 bytes |
-| 5,000 | 16 × 512 | 18 µs | 87 µs | 877 grants in 980 bytes |
-| 65,536 | 255 × 65,535 | 0.3 ms | 2.3 ms | 51,898 grants in 73 KB |
+| 5,000 | 16 × 512 | 20 µs | 110 µs | 877 grants in 980 bytes |
+| 65,536 | 255 × 65,535 | 0.3 ms | 2.4 ms | 51,898 grants in 73 KB |
 
-The largest takes about 80 MB. Packets go through a terminal and the reassembler at 1 to 2 GB/s.
+The largest takes about 80 MB. Packets go through a terminal and the reassembler at 0.6 to 1.7 GB/s.
 
 ## What's proved
 The numbers are those of the rules in NOTES.md.
@@ -144,9 +147,9 @@ The numbers are those of the rules in NOTES.md.
 - **Nobody waits for ever (7).** A terminal with uncovered backlog is served within as many frames
   as there are terminals, however demands and guarantees change. That counts only the frames that
   have a slot beyond the guaranteed demand, and lasts while its report counts.
-- **Evening out (9).** The rules above on guarantees, granting twice and waiting hold for every plan,
-  however shares are evened out. What the scheduler counts as a terminal's debt or credit is never
-  more than two carriers' worth. That totals come out even is only tested.
+- **Evening out (9).** The rules above on guarantees, granting twice and waiting hold for every
+  plan, however shares are evened out. What the scheduler counts as a terminal's debt or credit is
+  never more than two carriers' worth. That totals come out even is only tested.
 - **No crashes.** No bytes can crash `Plan.decode` or `Report.decode`, or put an index out of range
   in the reassembler. `Plan.encode` can't panic. Nor can `Scheduler.receive` or `next_plan`, until
   the frame numbers run out or a terminal's slots come to 2^63.
