@@ -145,6 +145,10 @@ fn share_over_time(
   }
 
   give_one_each(edit requests, line[..turns])
+
+  // The turns have taken their places, and only those chosen by need still lack one.
+  prove extra_places(requests) <= places - by_need
+  prove places_needed(requests, sharers) <= by_need
   had = sharers.map(at => Had(leads.of(requests[at]) + requests[at].extra))
   share_out(edit requests, sharers, had, slots - turns, lot: lots.below(1 << 48))
 }
