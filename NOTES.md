@@ -7,15 +7,20 @@ There are none.
 1. Two bursts never overlap on a carrier.
 2. No terminal is scheduled on two carriers at once.
 3. Guaranteed demand is served before anybody's extra demand.
-4. Backlog that an outstanding grant already covers is never granted again.
+4. Backlog of either class that an outstanding grant already covers is never granted again.
 5. A broadcast plan never exceeds its byte budget, and a terminal never acts on a damaged one.
-6. A packet arrives exactly as it was sent or not at all, within the limit that README.md gives, and
-   it arrives if all its slots do. One that carries checksums of its own is as safe as any other.
+6. Within the limit that README.md gives, a packet arrives exactly as it was sent, in its own class
+   and in that class's order, or not at all. It arrives if all its slots do, unless the host passes
+   on a damaged slot of the other class while it's under way. One that carries checksums of its own
+   is as safe as any other.
 7. While there are slots to spare, no terminal waits for ever.
 8. Any 64 frames in a row have guaranteed slots for the lowest rate that was in force during them,
    however often it changed.
 9. Evening out shares never takes a guaranteed slot, grants the same bytes twice, or leaves a
    terminal waiting for ever. Nor does it leave a slot idle that somebody in the plan could use.
+10. No slot carries ordinary bytes while its terminal has urgent ones waiting.
+11. Urgency never takes a guaranteed slot, more than a terminal's allowance, or more than half of
+    the spare slots.
 
 ## Other rules
 - The carriers are alike, and every terminal can use each of them. Carriers of another speed need a
@@ -28,6 +33,7 @@ There are none.
 - A guarantee is in bytes of backlog, which counts 5 to 9 bytes of framing for each packet. It's
   rounded up to whole slots in 64 frames, and is met over any 64 frames in a row in which the
   terminal has uncovered backlog. A rate of less than a slot for each frame has only some frames.
+  Slots of either class count toward it, full or not.
 - Guaranteed slots that aren't needed go to the others, and aren't saved up.
 - Raising a rate adds slots to its frames, and lowering it gives up the newest first.
 - A rate that's lowered and put back before the next plan gets its own frames again. If another
@@ -35,7 +41,20 @@ There are none.
 - Bookings are never moved. After rates have been changed, or near the plan's limit, a rate may be
   refused though a fresh calendar would hold it. Lowering a rate always succeeds.
 - If a plan can't name every terminal, guarantees leave one of its places free in each frame.
-- A frame whose plan has room for everyone who's waiting is shared equally, whatever came before,
+- A terminal needs each class's backlog in whole slots, added together. Outstanding grants cover its
+  urgent slots first.
+- After the guarantees, each terminal claims its uncovered urgent slots beyond them, up to its
+  allowance. An allowance books nothing and isn't saved up, and any size is accepted.
+- Claims together get at most half of the spare slots. If the plan can't name everyone who's
+  waiting, they also get at most half of its free places. Both are rounded down. A terminal with
+  guaranteed slots in the frame needs no other place.
+- Within those limits all claims are met, or else claimants share equally, up to their claims. They
+  take turns at places and, separately, at odd slots. Each goes to whoever has gone longest without
+  a turn at it, and a turn is only used up in a frame that hasn't enough to go around.
+- The rest of the frame is shared among all remaining demand of both classes, by the rules below.
+  There, slots that met a claim are like guaranteed ones: they give their terminal a place, and
+  don't count toward its total.
+- If a plan has room for everyone who's waiting, that rest is shared equally, whatever came before,
   and doesn't count toward anybody's total.
 - Otherwise places go by turns, and a turn is worth at least one slot. A terminal with guaranteed
   slots in a frame has a place already. The other spare slots go to those in the plan that are least
@@ -52,8 +71,12 @@ There are none.
 - A terminal gets at most one carrier's worth of slots in a frame, and nothing until it reports.
 - A report counts for `max_report_age` frames, 128 by default. After that its terminal gets no more
   slots until it reports again. A report from before the scheduler's first frame is refused.
+- Each class has a terminal's whole queue limit to itself.
+- A slot carries one class, whatever it was granted for, so the last urgent slot may be part empty.
+  Urgent bytes interrupt an ordinary packet, which resumes afterward.
+- A slot has at most 32,000 bytes.
 - A terminal refuses a plan that isn't newer than the last that it used. It has no clock, so it's
   the host that has to send each burst in its own frame or not at all.
 - After a packet fails its checksum, those that begin later in the same slot are dropped too.
-- A gateway and its terminals are upgraded together. An older terminal's packets are dropped.
+- A gateway and its terminals are upgraded together. An older terminal's reports are refused.
 - A lost packet isn't sent again or reported. Empty packets are refused.
