@@ -1,9 +1,10 @@
 // A terminal's side: it queues packets, reports its backlog, and fills the bursts that it's
 // granted.
 
-import ./framing { framed_size, put_record, read_record_start, record_goes_on, record_of }
+import ./framing { framed_size, record_of }
 import ./network { Frame, Network, SlotCount, TerminalId }
 import ./plan { Burst, Plan, PlanError, slots_in, slots_of }
+import ./queue { Queue }
 import ./report { Report }
 
 pub type Terminal {
@@ -13,17 +14,12 @@ pub type Terminal {
 
   // The frame of the newest plan that was used.
   frame: Frame? = none,
-
-  // The packets as records. Those before `sent` have gone, and the first that hasn't begun is at
-  // next_record.
-  stream: List<u8> = [],
-  sent: Size = 0,
-  next_record: Size = 0,
+  queue: Queue = Queue.new(),
 }
-  claim @sent <= @stream.size and @stream.size - @sent <= @max_backlog
+  claim @queue.waiting().size <= @max_backlog
 
 // The bytes that haven't been sent yet.
-spec fn Terminal.waiting(self) -> [u8] { @stream[@sent..] }
+spec fn Terminal.waiting(self) -> [u8] { @queue.waiting() }
 
 // Whether nothing has changed but the queue and the frame.
 spec fn Terminal.is_set_up_as(self, other: Terminal) -> Bool {
@@ -68,7 +64,7 @@ pub fn Terminal.backlog(self) -> u32 {
   claim never panics
   claim result == @waiting().size
 
-  u32(@stream.size - @sent)
+  @queue.backlog()
 }
 
 // A failure changes nothing.
@@ -89,7 +85,7 @@ pub fn Terminal.enqueue(edit self, packet: [u8]) fails QueueError {
   if packet.size > @network.max_packet_bytes { fail :packet_too_large }
   if framed_size(packet.size) + @backlog() > @max_backlog { fail :queue_full }
 
-  put_record(edit @stream, @id, packet)
+  @queue.push(@id, packet)
 }
 
 // Returns none until a plan has been heard, since a report has to say which plans it allows for.
@@ -145,7 +141,7 @@ pub fn Terminal.fill_bursts(edit self, broadcast: [u8]) -> List<Transmission>
     transmissions.push(Transmission { frame: plan.frame, burst, bytes: @fill_slots(burst.slots) })
   }
 
-  @forget_sent()
+  @queue.forget_sent()
   transmissions
 }
 
@@ -161,44 +157,8 @@ fn Terminal.fill_slots(edit self, slots: SlotCount) -> List<u8> {
   for filled in 0..slots {
     invariant bytes.size == filled * @network.slot_bytes
 
-    @fill_slot(edit bytes)
+    @queue.fill_slot(edit bytes, @network)
   }
 
   bytes
-}
-
-fn Terminal.fill_slot(edit self, edit bytes: List<u8>) {
-  spec carried = min((old self).waiting().size, (old @network).slot_bytes - 2)
-
-  claim identical(self, Terminal { ..old self, sent: @sent, next_record: @next_record })
-  claim @sent == old @sent + carried and bytes.size == old bytes.size + @network.slot_bytes
-
-  // After its header, the slot has the very bytes that leave the backlog.
-  claim appears_at(bytes, (old self).waiting()[..carried], old bytes.size + 2)
-
-  room = @network.payload_bytes()
-  size = min(Int(@backlog()), room)
-  continued = @next_record - @sent
-  bytes.put_be16(if continued > room { record_goes_on } else { u16(continued) })
-  bytes.extend(@stream[@sent..@sent + size])
-  bytes.grow_by(room - size, 0)
-
-  @sent += size
-  while @next_record < @sent {
-    :found(extent) = read_record_start(@stream[@next_record..], @network.max_packet_bytes) else {
-      panic("the stream holds only whole records")
-    }
-
-    @next_record += extent.record_size()
-  }
-}
-
-// Waits until half of the stream has gone, so that it moves no more bytes than were sent.
-fn Terminal.forget_sent(edit self) {
-  claim @is_set_up_as(old self) and @frame == old @frame and @waiting() == (old self).waiting()
-
-  if @sent < @backlog() { return }
-  @stream.remove_range(0, @sent)
-  @next_record -= @sent
-  @sent = 0
 }

@@ -93,6 +93,6 @@ test "each slot takes exactly its payload off the backlog" (steps: List<(u8, Slo
     expect terminal.backlog() == backlog
 
     // What was sent doesn't pile up.
-    expect terminal.stream.size <= 2 * backlog
+    expect terminal.queue.stream.size <= 2 * backlog
   }
 }
