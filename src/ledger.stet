@@ -4,7 +4,7 @@
 // each recent frame. A report of n slots after frame f is covered once the total is n more than it
 // was after f. So a report takes constant time however late it is, and it needn't follow the one
 // before. If a terminal misses a plan, its next report still has those bytes, and they're granted
-// afresh.
+// afresh. A terminal sends its urgent bytes first, so their slots are the first of the n.
 
 import ./network { Frame, Network, ReportAge, TerminalId }
 import ./plan { Burst, Plan, slots_of }
@@ -24,8 +24,15 @@ ReportError is Shown {
 
 type Total = Int where it >= 0
 
-// A terminal's newest report, and the total of granted slots that covers it.
-type Account { frame: Frame = 0, backlog: u32 = 0, covered_at: Total = 0 }
+// A terminal's newest report, and the totals of granted slots that cover its urgent backlog and
+// then all of it.
+type Account {
+  frame: Frame = 0,
+  backlog: u32 = 0,
+  urgent_backlog: u32 = 0,
+  urgent_covered_at: Total = 0,
+  covered_at: Total = 0,
+}
 
 internal type Ledger {
   pub readonly network: Network,
@@ -45,10 +52,11 @@ internal spec fn Ledger.remembers(self, frame: Int) -> Bool {
   @next_frame - @history.size <= frame < @next_frame
 }
 
-// The frame and backlog of the newest report that was taken from a terminal, or zeros.
-internal spec fn Ledger.newest_report(self, terminal: Int) -> (Int, Int) {
-  if terminal < 0 or terminal >= @accounts.size { return (0, 0) }
-  (@accounts[terminal].frame, @accounts[terminal].backlog)
+// The frame and the two backlogs of the newest report that was taken from a terminal, or zeros.
+internal spec fn Ledger.newest_report(self, terminal: Int) -> (Int, Int, Int) {
+  if terminal < 0 or terminal >= @accounts.size { return (0, 0, 0) }
+  account = @accounts[terminal]
+  (account.frame, account.backlog, account.urgent_backlog)
 }
 
 // The slots that a terminal was granted after a frame, which its report for that frame can't know
@@ -65,10 +73,18 @@ internal spec fn is_just_enough(slots: Int, outstanding: Int, backlog: Int, payl
     and (slots == 0 or (outstanding + slots - 1) * payload < backlog)
 }
 
+// A slot carries one class, so the urgent bytes take up whole slots, however few they are.
+internal spec fn room_needed(report: Report, payload: Int) -> Int {
+  if payload <= 0 { return 0 }
+  Int(report.urgent_backlog).ceil_div(payload) * payload + report.backlog
+}
+
 internal fn Ledger.new(network: Network, first_frame: Frame) -> Ledger {
   claim result.network == network and result.next_frame == first_frame
   claim every terminal: TerminalId {
-    if terminal < network.terminals { result.uncovered_slots(terminal) == 0 }
+    if terminal < network.terminals {
+      result.uncovered_slots(terminal) == 0 and result.uncovered_urgent_slots(terminal) == 0
+    }
   }
 
   Ledger {
@@ -83,18 +99,27 @@ internal fn Ledger.new(network: Network, first_frame: Frame) -> Ledger {
 // The oldest frame whose reports still count.
 fn Ledger.oldest_frame(self) -> Int { @next_frame - @history.size }
 
-// Returns how many more slots the terminal needs for the backlog that it last reported.
+// Returns how many more slots the terminal needs for the backlogs that it last reported.
 internal fn Ledger.uncovered_slots(self, terminal: TerminalId) -> Int {
   account = @accounts[terminal]
   if account.frame < @oldest_frame() { return 0 }
   max(account.covered_at - @totals[terminal], 0)
 }
 
+// Returns how many of those are for urgent bytes.
+internal fn Ledger.uncovered_urgent_slots(self, terminal: TerminalId) -> Int {
+  account = @accounts[terminal]
+  if account.frame < @oldest_frame() { return 0 }
+  max(account.urgent_covered_at - @totals[terminal], 0)
+}
+
 // Returns false, and changes nothing, for a report that's repeated or was overtaken by a newer one.
 internal fn Ledger.record_report(edit self, report: Report) -> Bool fails ReportError {
   claim succeeds == (report.terminal < @network.terminals and (old self).remembers(report.frame))
   claim if succeeds {
-    result == ((report.frame, report.backlog) > (old self).newest_report(report.terminal))
+    result
+      == ((report.frame, report.backlog, report.urgent_backlog)
+        > (old self).newest_report(report.terminal))
   }
 
   claim if fails or not result { identical(self, old self) }
@@ -104,7 +129,17 @@ internal fn Ledger.record_report(edit self, report: Report) -> Bool fails Report
     is_just_enough(
       @uncovered_slots(report.terminal),
       @outstanding(report.terminal, report.frame),
-      report.backlog,
+      room_needed(report, @network.slot_bytes - 2),
+      @network.slot_bytes - 2,
+    )
+  }
+
+  // Those grants cover the urgent backlog first.
+  claim if succeeds and result {
+    is_just_enough(
+      @uncovered_urgent_slots(report.terminal),
+      @outstanding(report.terminal, report.frame),
+      report.urgent_backlog,
       @network.slot_bytes - 2,
     )
   }
@@ -114,18 +149,24 @@ internal fn Ledger.record_report(edit self, report: Report) -> Bool fails Report
     other == report.terminal or @accounts[other] == (old @accounts)[other]
   }
 
-  Report { terminal, frame, backlog } = report
+  Report { terminal, frame, backlog, urgent_backlog } = report
   if terminal >= @network.terminals { fail :unknown_terminal }
   if frame >= @next_frame { fail :from_the_future }
   if frame < @oldest_frame() { fail :too_old }
 
-  // A backlog only grows between two plans, so of two reports for one frame, the larger is newer.
+  // Each backlog only grows between two plans, so of two reports for one frame, the one with more
+  // of either is newer.
   newest = @accounts[terminal]
-  if (frame, backlog) <= (newest.frame, newest.backlog) { return false }
+  if (frame, backlog, urgent_backlog) <= (newest.frame, newest.backlog, newest.urgent_backlog) {
+    return false
+  }
 
   total_then = @history[frame - @oldest_frame()][terminal]
-  covered_at = total_then.checked_add(@network.slots_for(backlog)) else total_overflows()
-  @accounts[terminal] = Account { frame, backlog, covered_at }
+  urgent_slots = @network.slots_for(urgent_backlog)
+  covered_at =
+    total_then.checked_add(urgent_slots + @network.slots_for(backlog)) else total_overflows()
+  urgent_covered_at = total_then + urgent_slots
+  @accounts[terminal] = Account { frame, backlog, urgent_backlog, urgent_covered_at, covered_at }
   true
 }
 
@@ -153,6 +194,18 @@ internal fn Ledger.record_plan(edit self, plan: Plan) {
           0
         } else {
           max((old self).uncovered_slots(terminal) - slots_of(plan.bursts, terminal), 0)
+        }
+    }
+  }
+
+  // The urgent slots are the first to be covered.
+  claim every terminal: TerminalId {
+    if terminal < @network.terminals {
+      @uncovered_urgent_slots(terminal)
+        == if @accounts[terminal].frame < @next_frame - @history.size {
+          0
+        } else {
+          max((old self).uncovered_urgent_slots(terminal) - slots_of(plan.bursts, terminal), 0)
         }
     }
   }

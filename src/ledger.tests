@@ -20,8 +20,8 @@ fn Ledger.grant(edit self, sizes: [Int]) {
   @record_plan(plan)
 }
 
-fn Ledger.hear(edit self, frame: Frame, backlog: u32) -> Bool {
-  @record_report(Report { terminal: 0, frame, backlog })
+fn Ledger.hear(edit self, frame: Frame, backlog: u32, urgent_backlog: u32 = 0) -> Bool {
+  @record_report(Report { terminal: 0, frame, backlog, urgent_backlog })
 }
 
 test "grants that a report couldn't know of are taken off its backlog" {
@@ -54,6 +54,14 @@ test "a repeated or overtaken report changes nothing" {
   expect ledger.uncovered_slots(0) == 3
 }
 
+test "of two reports for one frame, the one with more of either class is newer" {
+  var ledger = Ledger.new(small, 0)
+  ledger.grant([])
+  expect ledger.hear(0, 1, 1) and ledger.hear(0, 1, 11) and ledger.hear(0, 2, 11)
+  expect not ledger.hear(0, 1, 1) and not ledger.hear(0, 1, 11) and not ledger.hear(0, 2, 11)
+  expect ledger.uncovered_slots(0) == 3 and ledger.uncovered_urgent_slots(0) == 2
+}
+
 test "a report counts for max_report_age frames" {
   var ledger = Ledger.new(small, 0)
   for _ in 0..4 { ledger.grant([]) }
@@ -78,7 +86,7 @@ test "a report is refused if its outstanding grants can't be known" {
 
 type Slots = Int where 0 <= it <= 8
 type Age = Int where 1 <= it <= 4
-type Step = plan(Slots, Slots) | report(Bool, Age, u8)
+type Step = plan(Slots, Slots) | report(Bool, Age, u8, u8)
 
 test "it agrees with adding up every grant since the newest report" (steps: List<Step>) {
   var ledger = Ledger.new(small, 0), plans = List<[Int; 2]>(), reports = List<Report>()
@@ -88,8 +96,14 @@ test "it agrees with adding up every grant since the newest report" (steps: List
         ledger.grant([first, second])
         plans.push([first, second])
       }
-      :report(is_second, age, backlog) => if age <= plans.size {
-        report = Report { terminal: u16(Int(is_second)), frame: plans.size - age, backlog }
+      :report(is_second, age, backlog, urgent_backlog) => if age <= plans.size {
+        report = Report {
+          terminal: u16(Int(is_second)),
+          frame: plans.size - age,
+          backlog,
+          urgent_backlog,
+        }
+
         _ = ledger.record_report(report)
         reports.push(report)
       }
@@ -97,12 +111,16 @@ test "it agrees with adding up every grant since the newest report" (steps: List
 
     for terminal in 0..2 {
       live = reports.filter(r => r.terminal == terminal and plans.size - r.frame <= 4)
-      var bytes = 0
-      if live.max_by(r => (r.frame, r.backlog)) is some(newest) {
-        bytes = Int(newest.backlog) - 10 * plans[newest.frame + 1..].sum(plan => plan[terminal])
+      var ordinary = 0, urgent = 0
+      if live.max_by(r => (r.frame, r.backlog, r.urgent_backlog)) is some(newest) {
+        (ordinary, urgent) = (Int(newest.backlog), Int(newest.urgent_backlog))
+        for _ in 0..plans[newest.frame + 1..].sum(plan => plan[terminal]) {
+          if urgent > 0 { urgent = max(urgent - 10, 0) } else { ordinary = max(ordinary - 10, 0) }
+        }
       }
 
-      expect ledger.uncovered_slots(u16(terminal)) == (max(bytes, 0) + 9) / 10
+      expect ledger.uncovered_urgent_slots(u16(terminal)) == (urgent + 9) / 10
+      expect ledger.uncovered_slots(u16(terminal)) == (urgent + 9) / 10 + (ordinary + 9) / 10
     }
   }
 }

@@ -1,19 +1,21 @@
-// A terminal's report of its backlog. It's sent as 16 bytes, with each number big-endian:
+// A terminal's report of its backlogs. It's sent as 20 bytes, with each number big-endian:
 //
 //   2 bytes  the terminal
 //   6 bytes  the frame
-//   4 bytes  the backlog
+//   4 bytes  the ordinary backlog
+//   4 bytes  the urgent backlog
 //   4 bytes  a CRC-32C of the bytes above
 
 import crc
 import ./network { Frame, TerminalId, max_frame }
 
-const body_size = 12
-const report_size = 16
+const body_size = 16
+const report_size = 20
 
-// Says that `backlog` bytes were still waiting after the terminal had filled its bursts of `frame`.
-// It knows nothing of the grants in later frames, which may already be on their way.
-pub data Report { terminal: TerminalId, frame: Frame, backlog: u32 }
+// Says that `backlog` ordinary bytes and `urgent_backlog` urgent ones were still waiting after the
+// terminal had filled its bursts of `frame`. It knows nothing of the grants in later frames, which
+// may already be on their way.
+pub data Report { terminal: TerminalId, frame: Frame, backlog: u32, urgent_backlog: u32 = 0 }
 
 pub data DamagedReport {}
 
@@ -26,6 +28,7 @@ pub fn Report.encode(self) -> List<u8> {
   encoded.reserve(report_size)
   encoded.put_be64((u64(@terminal) << 48) | u64(@frame))
   encoded.put_be32(@backlog)
+  encoded.put_be32(@urgent_backlog)
   encoded.put_be32(crc.crc32c(0, encoded))
   encoded
 }
@@ -37,7 +40,12 @@ pub fn Report.decode(encoded: [u8]) -> Report fails DamagedReport {
   if encoded.load_be32(body_size) != crc.crc32c(0, encoded[..body_size]) { fail DamagedReport {} }
 
   head = encoded.load_be64(0)
-  Report { terminal: u16(head >> 48), frame: Int(head & max_frame), backlog: encoded.load_be32(8) }
+  Report {
+    terminal: u16(head >> 48),
+    frame: Int(head & max_frame),
+    backlog: encoded.load_be32(8),
+    urgent_backlog: encoded.load_be32(12),
+  }
 }
 
 pub proof fn a_report_reads_back(report: Report) { claim Report.decode(report.encode()) == report }

@@ -2,7 +2,7 @@
 
 import ./guarantees { GuaranteeError, Guarantees, carries_rate, never_overbooked }
 import ./leads { Leads }
-import ./ledger { Ledger, ReportError, is_just_enough, total_overflows }
+import ./ledger { Ledger, ReportError, is_just_enough, room_needed, total_overflows }
 import ./network { Frame, Network, TerminalId, max_frame }
 import ./plan { Grant, Plan, fits_budget, places_in, slots_of }
 import ./report { Report }
@@ -30,12 +30,14 @@ pub type Scheduler {
 pub fn Scheduler.new(network: Network, first_frame: Frame = 0) -> Scheduler {
   claim result.ledger.network == network and result.next_frame() == first_frame
   claim every terminal: TerminalId {
-    if terminal < network.terminals { result.uncovered_slots(terminal) == 0 }
+    if terminal < network.terminals {
+      result.uncovered_slots(terminal) == 0 and result.uncovered_urgent_slots(terminal) == 0
+    }
   }
 
   // It can't know what was granted before it started, so no report from then counts.
   claim every frame: Int { not result.ledger.remembers(frame) }
-  claim every terminal: TerminalId { result.ledger.newest_report(terminal) == (0, 0) }
+  claim every terminal: TerminalId { result.ledger.newest_report(terminal) == (0, 0, 0) }
 
   Scheduler {
     ledger: Ledger.new(network, first_frame),
@@ -80,11 +82,19 @@ pub fn Scheduler.guaranteed_slots(self, terminal: TerminalId, frame: Size) -> In
   @guarantees.slots_in(terminal, frame)
 }
 
-// Returns how many slots of the terminal's reported backlog no plan has granted yet.
+// Returns how many slots of the terminal's reported backlog, of both classes, no plan has granted
+// yet.
 pub fn Scheduler.uncovered_slots(self, terminal: TerminalId) -> Int {
   require terminal < @ledger.network.terminals
 
   @ledger.uncovered_slots(terminal)
+}
+
+// Returns how many of those slots are urgent. Outstanding grants cover the urgent ones first.
+pub fn Scheduler.uncovered_urgent_slots(self, terminal: TerminalId) -> Int {
+  require terminal < @ledger.network.terminals
+
+  @ledger.uncovered_urgent_slots(terminal)
 }
 
 // Reports may come late, twice, out of order or not at all. This returns false for one that's no
@@ -96,18 +106,30 @@ pub fn Scheduler.receive(edit self, report: Report) -> ignorable Bool fails Repo
   claim succeeds
     == (report.terminal < @ledger.network.terminals and (old @ledger).remembers(report.frame))
   claim if succeeds {
-    result == ((report.frame, report.backlog) > (old @ledger).newest_report(report.terminal))
+    result
+      == ((report.frame, report.backlog, report.urgent_backlog)
+        > (old @ledger).newest_report(report.terminal))
   }
 
   // Backlog that an outstanding grant covers isn't counted as new, and all the rest is.
   claim if succeeds and result {
-    @ledger.newest_report(report.terminal) == (report.frame, report.backlog)
+    @ledger.newest_report(report.terminal) == (report.frame, report.backlog, report.urgent_backlog)
       and is_just_enough(
         @uncovered_slots(report.terminal),
         (old @ledger).outstanding(report.terminal, report.frame),
-        report.backlog,
+        room_needed(report, @ledger.network.slot_bytes - 2),
         @ledger.network.slot_bytes - 2,
       )
+  }
+
+  // Those grants cover the urgent backlog first.
+  claim if succeeds and result {
+    is_just_enough(
+      @uncovered_urgent_slots(report.terminal),
+      (old @ledger).outstanding(report.terminal, report.frame),
+      report.urgent_backlog,
+      @ledger.network.slot_bytes - 2,
+    )
   }
 
   // Nothing else changes: no other terminal's backlog, no outstanding grant, and nobody's turn.
@@ -122,7 +144,8 @@ pub fn Scheduler.receive(edit self, report: Report) -> ignorable Bool fails Repo
   claim every terminal: TerminalId {
     if terminal < @ledger.network.terminals {
       (terminal == report.terminal
-          or @uncovered_slots(terminal) == (old self).uncovered_slots(terminal))
+          or (@uncovered_slots(terminal) == (old self).uncovered_slots(terminal)
+            and @uncovered_urgent_slots(terminal) == (old self).uncovered_urgent_slots(terminal)))
         and every frame: Frame {
           @ledger.outstanding(terminal, frame) == (old @ledger).outstanding(terminal, frame)
         }
@@ -188,6 +211,18 @@ pub fn Scheduler.next_plan(edit self) -> Plan {
         and @ledger.remembers(@ledger.newest_report(terminal).0) {
       @uncovered_slots(terminal)
         == (old self).uncovered_slots(terminal) - slots_of(result.bursts, terminal)
+    }
+  }
+
+  // A grant covers the urgent slots first, so they can't be claimed again.
+  claim every terminal: TerminalId {
+    if terminal < result.network.terminals {
+      @uncovered_urgent_slots(terminal)
+        == if @ledger.remembers(@ledger.newest_report(terminal).0) {
+          max((old self).uncovered_urgent_slots(terminal) - slots_of(result.bursts, terminal), 0)
+        } else {
+          0
+        }
     }
   }
 
