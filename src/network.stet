@@ -11,7 +11,7 @@ pub type TerminalId = u16
 
 pub type CarrierCount = Int where 1 <= it <= 255
 pub type SlotCount = Int where 1 <= it <= 65_535
-pub type SlotBytes = Int where slot_header_size < it <= 65_535
+pub type SlotBytes = Int where slot_header_size < it <= 32_000
 pub type TerminalCount = Int where 1 <= it <= 65_536
 
 // The smallest budget holds a plan of two grants on the largest network.

@@ -5,7 +5,7 @@ import satslots { Network, Plan, Reassembler, Report, Scheduler, Terminal }
 const largest = Network {
   carriers: 255,
   slots_per_frame: 65_535,
-  slot_bytes: 65_535,
+  slot_bytes: 32_000,
   terminals: 65_536,
   max_plan_bytes: 1 << 20,
 }
@@ -21,8 +21,8 @@ fn every_backlog_is_granted_once() {
   for id in 0..largest.terminals { scheduler.set_guarantee(u16(id), u32(id * 200)) }
   _ = scheduler.next_plan()
 
-  // Each of the 65,536 backlogs takes 65,540 slots, which comes to just over 257 full frames.
-  for frame in 0..260 {
+  // Each of the 65,536 backlogs takes 134,227 slots, which comes to just over 526 full frames.
+  for frame in 0..530 {
     for id, slots in granted {
       backlog = u32(max(0xffff_ffff - slots * largest.payload_bytes(), 0))
       if frame % 50 == 0 {
@@ -31,7 +31,7 @@ fn every_backlog_is_granted_once() {
     }
 
     plan = scheduler.next_plan()
-    confirm(frame >= 257 or plan.idle_slots() == 0, "a slot was left idle")
+    confirm(frame >= 526 or plan.idle_slots() == 0, "a slot was left idle")
     if frame % 50 == 0 {
       confirm(Plan.decode(largest, plan.encode()) == plan, "a plan changed")
     }
@@ -39,7 +39,7 @@ fn every_backlog_is_granted_once() {
     for burst in plan.bursts { granted[burst.terminal] += burst.slots }
   }
 
-  confirm(granted.all(slots => slots == 65_540), "a backlog wasn't granted exactly once")
+  confirm(granted.all(slots => slots == 134_227), "a backlog wasn't granted exactly once")
 }
 
 // A plan names 286 of the terminals, and 10 have a place in every one. In the smallest slots, all
