@@ -40,6 +40,7 @@ pub type QueueError = terminal.QueueError
 pub type StalePlan = terminal.StalePlan
 
 // What passes between them.
+pub type PacketClass = framing.PacketClass
 pub type Plan = plan.Plan
 pub type Burst = plan.Burst
 pub type Grant = plan.Grant

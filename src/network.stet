@@ -38,7 +38,7 @@ pub data Network {
   // keeps eight bytes for each terminal.
   max_report_age: ReportAge = 128,
 
-  // The gateway may hold an unfinished packet of this size for each terminal.
+  // The gateway may hold an unfinished packet of this size for each terminal and class.
   max_packet_bytes: PacketBytes = 65_535,
 }
 

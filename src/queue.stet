@@ -1,7 +1,10 @@
-// The packets that are waiting at a terminal, as a stream of records that's cut into slots.
+// One class of a terminal's waiting packets, as a stream of records that's cut into slots.
 
-import ./framing { framed_size, put_record, read_record_start, record_goes_on, record_of }
-import ./network { Network, TerminalId }
+import ./framing {
+  Flow, PacketClass, SlotHeader, framed_size, put_record, read_record_start, record_goes_on,
+  record_of,
+}
+import ./network { Network }
 
 // The bytes before `sent` have gone, and the first record that hasn't begun is at next_record.
 internal type Queue { pub readonly stream: List<u8>, sent: Size, next_record: Size }
@@ -23,28 +26,30 @@ internal fn Queue.backlog(self) -> u32 {
   u32(@stream.size - @sent)
 }
 
-internal fn Queue.push(edit self, terminal: TerminalId, packet: [u8]) {
+internal fn Queue.push(edit self, flow: Flow, packet: [u8]) {
   proved require @backlog() + framed_size(packet.size) <= 0xffff_ffff
-  claim @waiting() == (old self).waiting() + record_of(terminal, packet)
+  claim @waiting() == (old self).waiting() + record_of(flow, packet)
   claim @backlog() == (old self).backlog() + framed_size(packet.size)
 
-  put_record(edit @stream, terminal, packet)
+  put_record(edit @stream, flow, packet)
 }
 
 // Adds one slot to `bytes`.
-internal fn Queue.fill_slot(edit self, edit bytes: List<u8>, network: Network) {
+internal fn Queue.fill_slot(edit self, edit bytes: List<u8>, class: PacketClass, network: Network) {
   spec carried = min((old self).waiting().size, network.slot_bytes - 2)
 
   claim @waiting() == (old self).waiting()[carried..]
   claim bytes.size == old bytes.size + network.slot_bytes
 
-  // After its header, the slot has the very bytes that leave the backlog.
+  // The header names the class, and then the slot has the very bytes that leave the backlog.
+  claim (bytes[old bytes.size] >= 0x80) == (class is :urgent)
   claim appears_at(bytes, (old self).waiting()[..carried], old bytes.size + 2)
 
   room = network.payload_bytes()
   size = min(Int(@backlog()), room)
-  continued = @next_record - @sent
-  bytes.put_be16(if continued > room { record_goes_on } else { u16(continued) })
+  unfinished = @next_record - @sent
+  continued = if unfinished > room { record_goes_on } else { unfinished }
+  bytes.put_be16(SlotHeader { class, continued }.encode())
   bytes.extend(@stream[@sent..@sent + size])
   bytes.grow_by(room - size, 0)
 

@@ -128,7 +128,7 @@ test "noise takes bounded memory, and doesn't harm what follows" (noise: List<[u
   var reassembler = Reassembler.new(network)
   for i, payload in noise {
     _ = reassembler.packets_in(concat([[u8(0), u8(if i % 3 == 0 { i % 8 } else { 6 })], payload]))
-    expect reassembler.unfinished[1].size < 320
+    expect reassembler.unfinished[1].all(record => record.size < 320)
   }
 
   packets = packets_of([20, 1])
@@ -137,16 +137,17 @@ test "noise takes bounded memory, and doesn't harm what follows" (noise: List<[u
 
 test "a record that never ends isn't kept" {
   var reassembler = Reassembler.new(network_with(4))
-  start: List<u8> = each([0, 0, 0xff, 0xff], [0, 0, 0xac, 0x02])
-  middle: List<u8> = each([0, 2, 0xff, 0xff], [0xff, 0xff, 0xff, 0xff])
+  class_bit: u8 = each(0, 0x80)
+  start: List<u8> = each([class_bit, 0, 0xff, 0xff], [class_bit, 0, 0xac, 0x02])
+  middle: List<u8> = each([class_bit, 2, 0xff, 0xff], [class_bit | 0x7f, 0xff, 0xff, 0xff])
   expect reassembler.packets_in(start + List.filled(200, middle).join([])).is_empty()
-  expect reassembler.unfinished[1].is_empty()
+  expect reassembler.unfinished[1].all(record => record.is_empty())
 }
 
 // Returns a record that would pass as one of terminal 1's, to hide inside a packet.
 fn lookalike(packet: [u8]) -> List<u8> {
   var record = List<u8>()
-  put_record(edit record, 1, packet)
+  put_record(edit record, Flow { terminal: 1, class: :ordinary }, packet)
   record
 }
 

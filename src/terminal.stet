@@ -1,7 +1,7 @@
-// A terminal's side: it queues packets, reports its backlog, and fills the bursts that it's
-// granted.
+// A terminal's side: it queues packets, reports its backlogs, and fills the bursts that it's
+// granted, with urgent bytes first.
 
-import ./framing { framed_size, record_of }
+import ./framing { Flow, PacketClass, framed_size, record_of }
 import ./network { Frame, Network, SlotCount, TerminalId }
 import ./plan { Burst, Plan, PlanError, slots_in, slots_of }
 import ./queue { Queue }
@@ -14,14 +14,26 @@ pub type Terminal {
 
   // The frame of the newest plan that was used.
   frame: Frame? = none,
-  queue: Queue = Queue.new(),
+  ordinary: Queue = Queue.new(),
+  urgent: Queue = Queue.new(),
 }
-  claim @queue.waiting().size <= @max_backlog
+  claim @ordinary.waiting().size <= @max_backlog and @urgent.waiting().size <= @max_backlog
 
-// The bytes that haven't been sent yet.
-spec fn Terminal.waiting(self) -> [u8] { @queue.waiting() }
+// The bytes of a class that haven't been sent yet.
+spec fn Terminal.waiting(self, class: PacketClass) -> [u8] {
+  if class is :urgent { @urgent.waiting() } else { @ordinary.waiting() }
+}
 
-// Whether nothing has changed but the queue and the frame.
+// Whether it's `earlier` after this many slots. Each takes exactly its payload off the front of one
+// backlog, while there is any, and the ordinary one has only the slots that the urgent one leaves.
+spec fn Terminal.has_sent(self, slots: Int, earlier: Terminal) -> Bool {
+  payload = @network.slot_bytes - 2
+  ordinary_slots = slots - earlier.waiting(:urgent).size.ceil_div(payload)
+  @waiting(:urgent) == without_first(earlier.waiting(:urgent), slots * payload)
+    and @waiting(:ordinary) == without_first(earlier.waiting(:ordinary), ordinary_slots * payload)
+}
+
+// Whether nothing has changed but the queues and the frame.
 spec fn Terminal.is_set_up_as(self, other: Terminal) -> Bool {
   @network == other.network and @id == other.id and @max_backlog == other.max_backlog
 }
@@ -36,7 +48,7 @@ QueueError is Shown {
     match self {
       :empty_packet => "the packet is empty"
       :packet_too_large => "the packet is larger than Network.max_packet_bytes"
-      :queue_full => "the packet would take the backlog over the terminal's max_backlog"
+      :queue_full => "the packet would take its class's backlog over the terminal's max_backlog"
     }
   }
 }
@@ -50,31 +62,40 @@ StalePlan is Shown {
   }
 }
 
-// By default, the backlog may grow to the most that a report can state.
+// Each class has the whole of max_backlog to itself. By default, that's the most that a report can
+// state.
 pub fn Terminal.new(network: Network, id: TerminalId, max_backlog: u32 = 0xffff_ffff) -> Terminal {
   require id < network.terminals
   claim result.network == network and result.id == id and result.max_backlog == max_backlog
-  claim result.waiting().size == 0 and result.frame is none
+  claim result.waiting(:ordinary).size == 0 and result.waiting(:urgent).size == 0
+  claim result.frame is none
 
   Terminal { network, id, max_backlog }
 }
 
-// Returns how many bytes are waiting, counting each packet's size and checksum.
-pub fn Terminal.backlog(self) -> u32 {
+// Returns how many bytes of a class are waiting, counting each packet's size and checksum.
+pub fn Terminal.backlog(self, class: PacketClass = :ordinary) -> u32 {
   claim never panics
-  claim result == @waiting().size
+  claim result == @waiting(class).size
 
-  @queue.backlog()
+  if class is :urgent { @urgent.backlog() } else { @ordinary.backlog() }
 }
 
-// A failure changes nothing.
-pub fn Terminal.enqueue(edit self, packet: [u8]) fails QueueError {
+// Queues a packet behind the others of its class. A failure changes nothing.
+pub fn Terminal.enqueue(edit self, packet: [u8], class: PacketClass = :ordinary) fails QueueError {
   claim succeeds
     == (0 < packet.size <= @network.max_packet_bytes
-      and (old self).backlog() + framed_size(packet.size) <= @max_backlog)
-  claim if succeeds { @waiting() == (old self).waiting() + record_of(@id, packet) }
+      and (old self).backlog(class) + framed_size(packet.size) <= @max_backlog)
   claim if succeeds {
-    @backlog() == (old self).backlog() + framed_size(packet.size)
+    @waiting(class) == (old self).waiting(class) + record_of(Flow { terminal: @id, class }, packet)
+  }
+
+  claim if succeeds {
+    @backlog(class) == (old self).backlog(class) + framed_size(packet.size)
+  }
+
+  claim every other: PacketClass {
+    other == class or @waiting(other) == (old self).waiting(other)
   }
 
   claim if fails { identical(self, old self) }
@@ -83,23 +104,32 @@ pub fn Terminal.enqueue(edit self, packet: [u8]) fails QueueError {
   // On the air, an empty packet would look like the padding at the end of a slot.
   if packet.is_empty() { fail :empty_packet }
   if packet.size > @network.max_packet_bytes { fail :packet_too_large }
-  if framed_size(packet.size) + @backlog() > @max_backlog { fail :queue_full }
+  if framed_size(packet.size) + @backlog(class) > @max_backlog { fail :queue_full }
 
-  @queue.push(@id, packet)
+  edit queue = if class is :urgent { @urgent } else { @ordinary }
+  queue.push(Flow { terminal: @id, class }, packet)
 }
 
 // Returns none until a plan has been heard, since a report has to say which plans it allows for.
 pub fn Terminal.report(self) -> Report? {
   claim (result is none) == (@frame is none)
   claim if result is some(report) {
-    report.terminal == @id and report.frame == @frame and report.backlog == @waiting().size
+    report.terminal == @id
+      and report.frame == @frame
+      and report.backlog == @waiting(:ordinary).size
+      and report.urgent_backlog == @waiting(:urgent).size
   }
 
-  Report { terminal: @id, frame: try @frame, backlog: @backlog() }
+  Report {
+    terminal: @id,
+    frame: try @frame,
+    backlog: @backlog(:ordinary),
+    urgent_backlog: @backlog(:urgent),
+  }
 }
 
 // Reads a broadcast plan, and returns this terminal's bursts in order of time, filled from its
-// queue. Call it with every plan, as late before the frame as you can. A failure changes nothing.
+// queues. Call it with every plan, as late before the frame as you can. A failure changes nothing.
 pub fn Terminal.fill_bursts(edit self, broadcast: [u8]) -> List<Transmission>
     fails PlanError | StalePlan {
   // It acts on every plan that decodes and is newer than the last, and on nothing else.
@@ -117,13 +147,12 @@ pub fn Terminal.fill_bursts(edit self, broadcast: [u8]) -> List<Transmission>
       }
   }
 
-  // Each granted slot takes exactly its payload off the front of the backlog, while there is any.
   claim if succeeds and Plan.decode(@network, broadcast) returns heard {
-    @waiting() == without_first(
-      (old self).waiting(),
-      slots_of(heard.bursts, @id) * (@network.slot_bytes - 2),
-    )
+    @has_sent(slots_of(heard.bursts, @id), old self)
   }
+
+  // No ordinary byte leaves while an urgent one is left waiting.
+  claim @waiting(:urgent).size == 0 or @waiting(:ordinary) == (old self).waiting(:ordinary)
 
   plan = Plan.decode(@network, broadcast)
   if @frame is some(newest_frame) and plan.frame <= newest_frame {
@@ -134,14 +163,14 @@ pub fn Terminal.fill_bursts(edit self, broadcast: [u8]) -> List<Transmission>
   var transmissions = List<Transmission>()
   bursts = plan.bursts_of(@id)
   for at, burst in bursts {
-    invariant @waiting()
-      == without_first((old self).waiting(), slots_in(bursts[..at]) * (@network.slot_bytes - 2))
+    invariant @has_sent(slots_in(bursts[..at]), old self)
     invariant transmissions.map(each => each.burst) == bursts[..at]
 
     transmissions.push(Transmission { frame: plan.frame, burst, bytes: @fill_slots(burst.slots) })
   }
 
-  @queue.forget_sent()
+  @ordinary.forget_sent()
+  @urgent.forget_sent()
   transmissions
 }
 
@@ -150,15 +179,33 @@ spec fn without_first(bytes: [u8], count: Int) -> [u8] { bytes[count.clamp(0, by
 fn Terminal.fill_slots(edit self, slots: SlotCount) -> List<u8> {
   claim @is_set_up_as(old self) and @frame == old @frame
   claim result.size == slots * @network.slot_bytes
-  claim @waiting() == without_first((old self).waiting(), slots * (@network.slot_bytes - 2))
+  claim @has_sent(slots, old self)
 
   var bytes = List<u8>()
   bytes.reserve(slots * @network.slot_bytes)
   for filled in 0..slots {
     invariant bytes.size == filled * @network.slot_bytes
 
-    @queue.fill_slot(edit bytes, @network)
+    @fill_slot(edit bytes)
   }
 
   bytes
+}
+
+fn Terminal.fill_slot(edit self, edit bytes: List<u8>) {
+  spec class = if (old self).backlog(:urgent) > 0 { PacketClass.urgent } else { :ordinary }
+  spec carried = min((old self).waiting(class).size, (old @network).slot_bytes - 2)
+
+  claim @is_set_up_as(old self) and @frame == old @frame
+  claim @has_sent(1, old self) and bytes.size == old bytes.size + @network.slot_bytes
+
+  // If any urgent bytes are waiting, the slot says that it's urgent, and those are what it carries.
+  claim (bytes[old bytes.size] >= 0x80) == (class is :urgent)
+  claim appears_at(bytes, (old self).waiting(class)[..carried], old bytes.size + 2)
+
+  if @urgent.backlog() > 0 {
+    @urgent.fill_slot(edit bytes, :urgent, @network)
+  } else {
+    @ordinary.fill_slot(edit bytes, :ordinary, @network)
+  }
 }

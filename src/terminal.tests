@@ -44,7 +44,23 @@ test "a slot's header says whether a record that fills it ends there" {
   var terminal = Terminal.new(small, 1)
   terminal.enqueue("thirteen byte")
   bytes = terminal.fill_bursts(broadcast(9, 4))[0].bytes
-  expect bytes.chunks(8).map(slot => slot.load_be16(0)) == [0, 0xffff, 6]
+  expect bytes.chunks(8).map(slot => slot.load_be16(0)) == [0, 0x7fff, 6]
+}
+
+test "an urgent packet in the middle of an ordinary one, worked by hand" {
+  var terminal = Terminal.new(small, 1)
+  terminal.enqueue("talofa")
+  _ = terminal.fill_bursts(broadcast(8, 1))
+  terminal.enqueue("tsunami!", :urgent)
+  bytes = terminal.fill_bursts(broadcast(9, 4)).flat_map(sent => sent.bytes)
+
+  seed = "satslots".bytes.load_be64(0) ^ 1
+  a = xxh.xxh64("talofa", seed).be_bytes()
+  b = xxh.xxh64("tsunami!", seed ^ 0x10000).be_bytes()
+  expect bytes[..8] == [0x80, 0, 8, 't', 's', 'u', 'n', 'a']
+  expect bytes[8..16] == [0xff, 0xff, 'm', 'i', '!', b[4], b[5], b[6]]
+  expect bytes[16..24] == [0x80, 1, b[7], 0, 0, 0, 0, 0]
+  expect bytes[24..] == [0, 5, 'a', a[4], a[5], a[6], a[7], 0]
 }
 
 test framed_size {
@@ -84,15 +100,24 @@ test "a packet is refused if it's empty, too large or over the backlog's limit" 
 
 type Slots = Int where 0 <= it <= 4
 
-test "each slot takes exactly its payload off the backlog" (steps: List<(u8, Slots)>) {
-  var terminal = Terminal.new(small, 1), backlog = 0
-  for frame, (size, slots) in steps {
-    terminal.enqueue(List.filled(1 + Int(size), size))
-    _ = terminal.fill_bursts(broadcast(frame, slots))
-    backlog = max(backlog + framed_size(1 + Int(size)) - 6 * slots, 0)
-    expect terminal.backlog() == backlog
+test "each slot takes exactly its payload off one backlog, the urgent one first" (
+  steps: List<(u8, PacketClass, Slots)>,
+) {
+  var terminal = Terminal.new(small, 1), ordinary = 0, urgent = 0
+  for frame, (size, class, slots) in steps {
+    terminal.enqueue(List.filled(1 + Int(size), size), class)
+    added = framed_size(1 + Int(size))
+    if class is :urgent { urgent += added } else { ordinary += added }
+    bytes = terminal.fill_bursts(broadcast(frame, slots)).flat_map(sent => sent.bytes)
+    for slot in 0..slots {
+      expect (bytes[8 * slot] >= 0x80) == (urgent > 0)
+      if urgent > 0 { urgent = max(urgent - 6, 0) } else { ordinary = max(ordinary - 6, 0) }
+    }
+
+    expect terminal.backlog() == ordinary and terminal.backlog(:urgent) == urgent
 
     // What was sent doesn't pile up.
-    expect terminal.queue.stream.size <= 2 * backlog
+    expect terminal.ordinary.stream.size <= 2 * ordinary
+      and terminal.urgent.stream.size <= 2 * urgent
   }
 }
