@@ -82,3 +82,122 @@ test "each class has the whole queue limit to itself" {
   expect terminal.enqueue("a", :urgent) fails :queue_full
   expect terminal.backlog() == 1_006 and terminal.backlog(:urgent) == 1_006
 }
+
+test "a lost slot costs only the packet that had bytes in it" {
+  slots = interrupted_upload()
+  for lost in 0..19 {
+    survivor = if lost is 8 | 9 { upload } else { call }
+    expect delivered_from(slots[..lost] + slots[lost + 1..]) == [survivor]
+  }
+}
+
+fn with_bit_flipped(slots: [List<u8>], at: Size, bit: Size) -> List<List<u8>> {
+  var damaged = copy slots
+  damaged[at][bit / 8] ^= u8(1) << (bit % 8)
+  damaged
+}
+
+test "no flipped bit delivers another packet, or one in the wrong class" {
+  slots = interrupted_upload()
+  for at in 0..19 {
+    for bit in 0..8 * 64 {
+      delivered = delivered_from(with_bit_flipped(slots, at, bit))
+      expect delivered == [call, upload].filter(packet => delivered.has(packet))
+    }
+  }
+}
+
+test "a packet that fits in one slot doesn't change class when the slot's header does" {
+  var scheduler = Scheduler.new(small), terminal = Terminal.new(small, 3)
+  _ = next_slots(edit scheduler, edit terminal)
+  terminal.enqueue("talofa", each(PacketClass.all))
+  send_report(terminal, edit scheduler)
+  slots = next_slots(edit scheduler, edit terminal)
+  expect delivered_from(slots).size == 1
+  expect delivered_from(with_bit_flipped(slots, 0, 7)) == []
+}
+
+// A packet, and the positions of the slots that have its bytes.
+data Sent { packet: Packet, slots: List<Int> = [] }
+
+type Payload = Int where 1 <= it <= 24
+type Pause = Int where 0 <= it <= 3
+
+// Queues each packet and then fills a few slots, and at the end fills all that are needed. Which
+// packets a slot should hold is worked out from the rules in NOTES.md, a byte at a time.
+fn send_all(network: Network, steps: [(PacketClass, u8, Pause)]) -> (List<Sent>, List<List<u8>>) {
+  var scheduler = Scheduler.new(network), terminal = Terminal.new(network, 3)
+  var sent = List<Sent>(), slots = next_slots(edit scheduler, edit terminal, network)
+  var urgent_bytes = Deque<Int>(), ordinary_bytes = Deque<Int>()
+  for number, (class, size, pause) in steps {
+    packet = Packet { class, bytes: List.filled(1 + size % 30, u8(1 + number)) }
+    terminal.enqueue(packet.bytes, class)
+    sent.push(Sent { packet })
+    for _ in 0..packet.bytes.size + 5 {
+      if class is :urgent {
+        urgent_bytes.push_back(number)
+      } else {
+        ordinary_bytes.push_back(number)
+      }
+    }
+
+    for _ in 0..if number == steps.size - 1 { Int.max_value() } else { pause } {
+      edit waiting = if urgent_bytes.is_empty() { ordinary_bytes } else { urgent_bytes }
+      if waiting.is_empty() { break }
+      for _ in 0..network.payload_bytes() {
+        if waiting.pop_front() is some(owner) { sent[owner].slots.push_unique(slots.size) }
+      }
+
+      send_report(terminal, edit scheduler)
+      slots.append(next_slots(edit scheduler, edit terminal, network))
+    }
+  }
+
+  expect terminal.backlog() == 0 and terminal.backlog(:urgent) == 0
+  (sent, slots)
+}
+
+// Expects just packets that were sent, each in its class's order, and all that have to survive.
+fn expect_delivery(delivered: [Packet], sent: [Sent], has_to_survive: fn(Sent) -> Bool) {
+  for class in PacketClass.all {
+    expected = sent.filter(
+      one => one.packet.class == class and (has_to_survive(one) or delivered.has(one.packet))
+    )
+    expect delivered.filter(packet => packet.class == class) == expected.map(one => one.packet)
+  }
+}
+
+test "however the classes are mixed, lost slots cost only the packets that had bytes in them" (
+  payload: Payload,
+  steps: [(PacketClass, u8, Pause); 6],
+  losses: List<u8>,
+) {
+  network = Network { ..small, slots_per_frame: 1, slot_bytes: 2 + payload }
+  (sent, slots) = send_all(network, steps)
+  lost = losses.first_items(4).map(at => Int(at) % slots.size)
+  heard = List.filled_by(slots.size, at => at).filter(at => not lost.has(at)).map(at => slots[at])
+  expect_delivery(
+    delivered_from(heard, network),
+    sent,
+    one => not one.slots.any(at => lost.has(at)),
+  )
+}
+
+test "a damaged slot costs only its own packets, and one of the other class that's under way" (
+  payload: Payload,
+  steps: [(PacketClass, u8, Pause); 6],
+  position: u8,
+) {
+  set_time_limit(120s)
+  network = Network { ..small, slots_per_frame: 1, slot_bytes: 2 + payload }
+  (sent, slots) = send_all(network, steps)
+  at = Int(position) % slots.size
+  for bit in 0..8 * network.slot_bytes {
+    delivered = delivered_from(with_bit_flipped(slots, at, bit), network)
+    expect_delivery(
+      delivered,
+      sent,
+      one => not (one.slots[0] <= at <= one.slots[one.slots.size - 1]),
+    )
+  }
+}
