@@ -14,6 +14,7 @@ import ./src/reassembler
 import ./src/report
 import ./src/scheduler
 import ./src/terminal
+import ./src/urgency
 
 // The settings that everyone shares, and the ranges of their numbers.
 pub type Network = network.Network
@@ -30,6 +31,7 @@ pub type TerminalId = network.TerminalId
 // The gateway.
 pub type Scheduler = scheduler.Scheduler
 pub type GuaranteeError = guarantees.GuaranteeError
+pub type AllowanceError = urgency.AllowanceError
 pub type ReportError = ledger.ReportError
 pub type Reassembler = reassembler.Reassembler
 pub type BurstError = reassembler.BurstError

@@ -7,15 +7,18 @@ import ./network { Frame, Network, TerminalId, max_frame }
 import ./plan { Grant, Plan, fits_budget, places_in, slots_of }
 import ./report { Report }
 import ./sharing { Request, are_in_order, extra_places, extra_slots, share_spare, turns_before }
+import ./urgency { AllowanceError, Urgency }
 
 pub type Scheduler {
   ledger: Ledger,
   guarantees: Guarantees,
+  urgency: Urgency,
   leads: Leads,
   max_grants: Int,
   first_turn: TerminalId = 0,
 }
   claim @guarantees.network == @ledger.network
+  claim @urgency.allowances.size == @ledger.network.terminals
   claim @leads.carrier == @ledger.network.slots_per_frame
   claim @leads.by_terminal.size == @ledger.network.terminals
   claim fits_budget(@ledger.network, @max_grants)
@@ -42,6 +45,7 @@ pub fn Scheduler.new(network: Network, first_frame: Frame = 0) -> Scheduler {
   Scheduler {
     ledger: Ledger.new(network, first_frame),
     guarantees: Guarantees.new(network),
+    urgency: Urgency.new(network),
     leads: Leads.new(network),
     max_grants: Plan.max_grants(network),
   }
@@ -72,6 +76,15 @@ pub fn Scheduler.set_guarantee(edit self, terminal: TerminalId, bytes_per_frame:
   claim identical(self, Scheduler { ..old self, guarantees: @guarantees })
 
   @guarantees.set(terminal, bytes_per_frame, @next_frame())
+}
+
+// Lets a terminal claim up to this many slots in each frame for urgent backlog, beyond its
+// guarantee and ahead of the others' ordinary demand. It replaces the earlier allowance, which
+// starts at 0. It books nothing, and what isn't used in a frame isn't saved up. A failure changes
+// nothing.
+pub fn Scheduler.set_urgent_allowance(edit self, terminal: TerminalId, slots_per_frame: u32)
+    fails AllowanceError {
+  @urgency.set_allowance(terminal, slots_per_frame)
 }
 
 // Returns how many slots are the terminal's in that frame if it needs them.
@@ -239,8 +252,13 @@ pub fn Scheduler.next_plan(edit self) -> Plan {
 
   network = @ledger.network
   var requests = @requests()
-  spare_slots = network.total_slots() - requests.sum(request => Int(request.guaranteed))
-  spare_places = @max_grants - requests.count(request => request.guaranteed > 0)
+  names_everyone = requests.size <= @max_grants
+  if requests.any(request => request.claimed > 0) {
+    (slots, places) = @spare_beside(requests)
+    @urgency.meet_claims(edit requests, slots, places, names_everyone, @next_frame())
+  }
+
+  (spare_slots, spare_places) = @spare_beside(requests)
   prove (spare_slots > 0) == @has_spare_slots()
   prove every request in requests { request.guaranteed > 0 or spare_places > 0 }
   @first_turn = share_spare(
@@ -248,7 +266,7 @@ pub fn Scheduler.next_plan(edit self) -> Plan {
     edit @leads,
     spare_slots,
     spare_places,
-    names_everyone: requests.size <= @max_grants,
+    names_everyone,
     first_turn: @first_turn,
     frame: @next_frame(),
   )
@@ -266,6 +284,14 @@ pub fn Scheduler.next_plan(edit self) -> Plan {
   plan = pack(network, @next_frame(), requests)
   @ledger.record_plan(plan)
   plan
+}
+
+// Returns the slots, and the places in the plan, that the requests' guaranteed slots leave.
+fn Scheduler.spare_beside(self, requests: [Request]) -> (Int, Int) {
+  (
+    @ledger.network.total_slots() - requests.sum(request => Int(request.guaranteed)),
+    @max_grants - requests.count(request => request.guaranteed > 0),
+  )
 }
 
 fn pack(network: Network, frame: Frame, requests: [Request]) -> Plan {
@@ -373,7 +399,14 @@ fn Scheduler.requests(self) -> List<Request> {
     wanted = min(@ledger.uncovered_slots(terminal), @ledger.network.slots_per_frame)
     if wanted > 0 {
       guaranteed = min(wanted, @guarantees.slots_in(terminal, @next_frame()))
-      requests.push(Request { terminal, wanted, guaranteed: u16(guaranteed) })
+      urgent = min(wanted, @ledger.uncovered_urgent_slots(terminal))
+      claimed = (urgent - guaranteed).clamp(0, @urgency.allowances[terminal])
+      requests.push(Request {
+        terminal,
+        wanted,
+        guaranteed: u16(guaranteed),
+        claimed: u16(claimed),
+      })
     }
   }
 

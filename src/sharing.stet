@@ -1,4 +1,4 @@
-// Shares out what's left of a frame once the guarantees are met.
+// Shares out what's left of a frame once the guarantees and the urgent claims are met.
 //
 // Two things can run out: slots, and places in the broadcast plan. Terminals take turns at both,
 // and those that get a turn share the slots equally, up to what each wants (max-min fairness).
@@ -14,7 +14,15 @@ import ./leveling { Had, deal }
 import ./network { Frame, SlotCount, TerminalId }
 
 // `wanted` is the terminal's whole demand in this frame, of which `guaranteed` is already met.
-internal data Request { terminal: TerminalId, wanted: SlotCount, guaranteed: u16, extra: u16 = 0 }
+// `claimed` is its urgent claim beyond its guarantee. The slots that meet that are added to
+// `guaranteed`, since they count the same here.
+internal data Request {
+  terminal: TerminalId,
+  wanted: SlotCount,
+  guaranteed: u16,
+  claimed: u16 = 0,
+  extra: u16 = 0,
+}
 
 internal fn Request.granted(self) -> Int { Int(@guaranteed) + @extra }
 
