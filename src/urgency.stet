@@ -16,7 +16,7 @@ AllowanceError is Shown {
 }
 
 // The frame of a terminal's last turn, and its position in that frame's line. The earliest is next.
-type LastTurn { frame: Frame = 0, position: Size = 0 }
+type LastTurn { frame: Frame, position: Size }
 
 LastTurn is Ordered
 
@@ -31,10 +31,13 @@ internal fn Urgency.new(network: Network) -> Urgency {
   claim result.allowances.size == network.terminals
   claim every allowance in result.allowances { allowance == 0 }
 
+  // Both lines start in order of terminal.
+  line = List.filled_by(network.terminals, id => LastTurn { frame: 0, position: id })
+
   Urgency {
     allowances: List.filled(network.terminals, u32(0)),
-    last_places: List.filled(network.terminals, LastTurn {}),
-    last_odd_slots: List.filled(network.terminals, LastTurn {}),
+    last_places: line,
+    last_odd_slots: line,
   }
 }
 
