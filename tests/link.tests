@@ -2,7 +2,9 @@
 // passed as bytes, and looks for harm in what's really transmitted.
 
 import random
-import satslots { Network, Reassembler, Report, Scheduler, StalePlan, Terminal, Transmission }
+import satslots {
+  Network, PacketClass, Reassembler, Report, Scheduler, StalePlan, Terminal, Transmission,
+}
 
 // Each slot carries 30 bytes, and a plan has no room to name all the villages.
 const network = Network {
@@ -18,11 +20,15 @@ const villages = 10
 // Each loss is a probability. A report takes up to `delay` frames, so some overtake others.
 data Weather { delay: Int, plan_loss: F64 = 0.0, report_loss: F64 = 0.0, burst_loss: F64 = 0.0 }
 
-type Village { terminal: Terminal, sent: List<List<u8>> = [], delivered: List<List<u8>> = [] }
+// The packets of one class.
+type Traffic { sent: List<List<u8>> = [], delivered: List<List<u8>> = [] }
+
+type Village { terminal: Terminal, by_class: [Traffic; 2] = [Traffic {}, Traffic {}] }
 
 type Link {
   weather: Weather,
   rng: random.Rng,
+  has_urgent_packets: Bool = false,
   scheduler: Scheduler = Scheduler.new(network),
   reassembler: Reassembler = Reassembler.new(network),
   villages: List<Village> =
@@ -39,9 +45,16 @@ fn Link.run(edit self, frames: Int, packet_chance: F64) {
     for edit village in @villages {
       if not @rng.chance(packet_chance) { continue }
       size = 2 + @rng.below(200)
-      packet = concat([[u8(village.sent.size)], @rng.bytes(size)])
-      village.terminal.enqueue(packet)
-      village.sent.push(packet)
+      class: PacketClass = if @has_urgent_packets and @rng.chance(0.4) {
+        :urgent
+      } else {
+        :ordinary
+      }
+
+      edit sent = village.by_class[Int(class)].sent
+      packet = concat([[u8(sent.size)], @rng.bytes(size)])
+      village.terminal.enqueue(packet, class)
+      sent.push(packet)
     }
 
     @run_gateway()
@@ -68,11 +81,13 @@ fn Link.run_terminals(edit self, broadcast: [u8]) {
   var on_air = List<Transmission>()
   for edit village in @villages {
     if not @rng.chance(@weather.plan_loss) {
-      backlog = Int(village.terminal.backlog())
+      (ordinary, urgent) = (village.terminal.backlog(), village.terminal.backlog(:urgent))
       transmissions = village.terminal.fill_bursts(broadcast)
 
       // If any bytes had been granted twice, a slot would have nothing to carry.
-      expect 30 * (transmissions.sum(sent => Int(sent.burst.slots)) - 1) < backlog
+      expect transmissions.sum(sent => Int(sent.burst.slots))
+        <= Int(ordinary).ceil_div(30) + Int(urgent).ceil_div(30)
+      expect village.terminal.backlog(:urgent) == 0 or village.terminal.backlog() == ordinary
       on_air.append(transmissions)
     }
 
@@ -86,9 +101,13 @@ fn Link.run_terminals(edit self, broadcast: [u8]) {
   for sent in on_air {
     if @rng.chance(@weather.burst_loss) { continue }
     edit village = @villages[sent.burst.terminal]
-    @reassembler.receive(sent.burst.terminal, sent.bytes, packet => village.delivered.push(packet))
+    @reassembler.receive_with_class(sent.burst.terminal, sent.bytes, (packet, class) => {
+      village.by_class[Int(class)].delivered.push(packet)
+    })
   }
 }
+
+fn Link.traffic(self) -> List<Traffic> { @villages.flat_map(village => village.by_class) }
 
 fn expect_no_collisions(on_air: [Transmission]) {
   var taken = Set<(Int, Int)>(), busy = Set<(u16, Int)>()
@@ -107,30 +126,41 @@ test "every packet arrives and no slot is wasted, though plans and reports are l
   seed: u32,
   delay: Delay,
   is_stormy: Bool,
+  has_urgent_packets: Bool,
 ) {
   set_time_limit(120s)
   loss = if is_stormy { 0.3 } else { 0.0 }
   var link = Link {
     weather: Weather { delay, plan_loss: loss, report_loss: loss },
     rng: random.new(seed),
+    has_urgent_packets,
   }
 
   link.scheduler.set_guarantee(3, 100)
   link.scheduler.set_guarantee(7, 5)
+  for id in 2..8 { link.scheduler.set_urgent_allowance(u16(id), u32(id)) }
   link.run(25, 0.6)
   link.weather = Weather { delay }
   link.run(110, 0.0)
   expect link.refused_reports == 0
-  for village in link.villages { expect village.delivered == village.sent }
+  for traffic in link.traffic() { expect traffic.delivered == traffic.sent }
 }
 
-test "when bursts are lost, what arrives is intact and in order" (seed: u32) {
+test "when bursts are lost, what arrives is intact and in order" (
+  seed: u32,
+  has_urgent_packets: Bool,
+) {
   set_time_limit(120s)
-  var link = Link { weather: Weather { delay: 3, burst_loss: 0.2 }, rng: random.new(seed) }
+  var link = Link {
+    weather: Weather { delay: 3, burst_loss: 0.2 },
+    rng: random.new(seed),
+    has_urgent_packets,
+  }
+
   link.run(40, 0.4)
-  expect link.villages.any(village => not village.delivered.is_empty())
-  for village in link.villages {
-    expect village.delivered == village.sent.filter(packet => village.delivered.has(packet))
+  expect link.traffic().any(traffic => not traffic.delivered.is_empty())
+  for traffic in link.traffic() {
+    expect traffic.delivered == traffic.sent.filter(packet => traffic.delivered.has(packet))
   }
 }
 
@@ -142,7 +172,7 @@ test "service resumes after the gateway restarts" {
   link.scheduler = Scheduler.new(network, link.scheduler.next_frame())
   link.run(80, 0.0)
   expect link.refused_reports > 0
-  for village in link.villages { expect village.delivered == village.sent }
+  for traffic in link.traffic() { expect traffic.delivered == traffic.sent }
 }
 
 test "after a restart without first_frame, plans are refused until the count catches up" {

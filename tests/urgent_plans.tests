@@ -1,5 +1,6 @@
 // How the gateway counts urgent backlog, and what it grants for it.
 
+import random
 import satslots { Network, Plan, Report, Scheduler }
 
 // A slot carries 62 bytes.
@@ -112,4 +113,82 @@ test "six callers take turns at half of a full plan's places, and the busy stay 
 
   totals = List.filled_by(60, id => frames.sum(slots => slots[id])).sorted()
   expect 10 * totals[0] >= 9 * totals[59]
+}
+
+test "a busy terminal's calls don't count against its share of the rest" {
+  network = Network {
+    carriers: 2,
+    slots_per_frame: 64,
+    slot_bytes: 128,
+    terminals: 200,
+    max_plan_bytes: 24,
+  }
+
+  var scheduler = gateway(network), totals = List.filled(60, 0)
+  scheduler.set_urgent_allowance(9, 2)
+  for _ in 0..2_000 {
+    hear(edit scheduler, List.filled(60, (u32(1_000_000_000), u32(1_000))))
+    for id, slots in next_grants(edit scheduler, 60) {
+      totals[id] += slots - if id == 9 { 2 } else { 0 }
+    }
+  }
+
+  totals.sort()
+  expect 10 * totals[0] >= 9 * totals[59]
+}
+
+type Tight = Int where 1 <= it <= 12
+
+// The first villages call everything urgent, and have any allowance. The others have none.
+test "no flood of urgent packets takes a guarantee, idles a slot or keeps anybody waiting a round" (
+  carriers: Tight,
+  slots_per_frame: Tight,
+  flooders: Tight,
+  is_crowded: Bool,
+  seed: u32,
+) {
+  set_time_limit(120s)
+  villages = 16
+  network = Network {
+    carriers,
+    slots_per_frame,
+    slot_bytes: 12,
+    terminals: if is_crowded { 600 } else { villages },
+    max_plan_bytes: 24,
+  }
+
+  ids = List.filled_by(villages, id => u16(id))
+  var scheduler = gateway(network), rng = random.new(seed), waits = List.filled(villages, 0)
+  for frame in 1..80 {
+    scheduler.set_urgent_allowance(u16(rng.below(flooders)), u32(1 << rng.below(32)))
+    rate = rng.below(10 * slots_per_frame + 1) >> rng.below(8)
+    if rng.chance(0.2) {
+      scheduler.set_guarantee(u16(rng.below(villages)), u32(rate)) catch :carriers_full
+        | :plan_full {}
+    }
+
+    hear(edit scheduler, ids.map(id => {
+      bytes = u32(1 + rng.below(if rng.chance(0.5) { 20 } else { 500 }))
+      if id < flooders { (u32(0), bytes) } else { (bytes, u32(0)) }
+    }))
+
+    wanted = ids.map(id => min(scheduler.uncovered_slots(id), slots_per_frame))
+    guaranteed = ids.map(id => min(wanted[id], scheduler.guaranteed_slots(id, frame)))
+    granted = next_grants(edit scheduler, villages)
+    is_plan_full = granted.count(slots => slots > 0) == Plan.max_grants(network)
+    for id in ids {
+      expect guaranteed[id] <= granted[id] <= wanted[id]
+      if granted.sum() < network.total_slots() {
+        expect granted[id] == wanted[id] or (granted[id] == 0 and is_plan_full)
+      }
+
+      waits[id] = if granted[id] > 0 {
+        0
+      } else {
+        waits[id] + Int(guaranteed.sum() < network.total_slots())
+      }
+
+      expect waits[id] < villages
+    }
+  }
 }
