@@ -52,13 +52,15 @@ That's examples/first.stet, and it prints `frame 1, carrier 0: Talofa from the c
 | Call | What it does |
 |-|-|
 | `Scheduler.set_guarantee` | Books a rate for a terminal, or refuses one that couldn't be kept. |
+| `Scheduler.set_urgent_allowance` | Lets a terminal's urgent backlog go ahead of the others' ordinary demand. |
 | `Scheduler.receive` | Takes a report, which may be late, repeated or out of order. |
-| `Scheduler.next_plan` | Plans a frame: guaranteed demand first, and then fair shares of the rest. |
+| `Scheduler.uncovered_slots`, `uncovered_urgent_slots` | How many slots a terminal still needs, and how many of those are urgent. |
+| `Scheduler.next_plan` | Plans a frame: guaranteed demand first, then urgent claims, and then fair shares of the rest. |
 | `Plan.encode`, `Plan.decode` | The broadcast, of at most `max_plan_bytes`. `Plan.max_grants` says how many terminals one can serve. |
 | `Plan.bursts`, `Plan.bursts_of` | Who transmits on which carrier and when, for the gateway's receivers. |
-| `Terminal.enqueue`, `Terminal.report` | Queue a packet, and say what's waiting. Report after every plan if you can. |
+| `Terminal.enqueue`, `Terminal.report` | Queue a packet, ordinary unless you say `:urgent`, and say what's waiting. Report after every plan if you can. |
 | `Terminal.fill_bursts` | Reads a broadcast plan, and returns the bytes to send in each burst. |
-| `Reassembler.receive` | Turns received slots back into packets. |
+| `Reassembler.receive`, `receive_with_class` | Turn received slots back into packets, of both classes. The second says which. |
 
 Each report names the last plan that its terminal used, and the gateway takes every later grant off
 it, so the delay needn't be known or steady. The settings are explained in src/network.stet, and the
@@ -69,11 +71,93 @@ checksums catch damage, but not forgery. NOTES.md has the finer rules.
 has to be later than any frame that was planned before, as it is if you count frames from a clock.
 Without it the count starts again at 0, and terminals refuse every plan until it catches up.
 
+## A call beside an upload
+A packet is ordinary or urgent. Each class keeps its own order, and has the terminal's whole
+`max_backlog` to itself. A terminal puts urgent bytes in every slot that it gets while any are
+waiting, even in the middle of an ordinary packet, which resumes afterward.
+
+```stet
+import satslots { Network, Reassembler, Scheduler, Terminal, framed_size }
+
+const network = Network {
+  carriers: 1,
+  slots_per_frame: 8,
+  slot_bytes: 64,
+  terminals: 8,
+  max_plan_bytes: 48,
+}
+
+fn main() {
+  var scheduler = Scheduler.new(network), reassembler = Reassembler.new(network)
+  var terminal = Terminal.new(network, 3)
+
+  // A call sends 80 bytes in each frame, which takes two slots.
+  voice = List.filled(80, u8(1))
+  call_slots = network.slots_for(u32(framed_size(voice.size)))
+  scheduler.set_urgent_allowance(3, slots_per_frame: u32(call_slots))
+
+  // The call lasts for three frames, in the middle of an upload.
+  terminal.enqueue(List.filled(1_400, u8(0)))
+  for frame in 0..6 {
+    if 2 <= frame <= 4 { terminal.enqueue(voice, :urgent) }
+    transmissions = terminal.fill_bursts(scheduler.next_plan().encode()) catch e {
+      Log.line("{e}")
+      continue
+    }
+
+    for sent in transmissions {
+      reassembler.receive_with_class(sent.burst.terminal, sent.bytes, (packet, class) => {
+        Console.print("frame {sent.frame}: {packet.size} {class.name} bytes")
+      })
+    }
+
+    if terminal.report() is some(report) {
+      _ = scheduler.receive(report) catch e { Log.line("{e}") }
+    }
+  }
+}
+```
+That's examples/call.stet, and it prints:
+
+    frame 2: 80 urgent bytes
+    frame 3: 80 urgent bytes
+    frame 4: 80 urgent bytes
+    frame 5: 1400 ordinary bytes
+
+**A village's ordinary packets wait for as long as its own urgent ones take all its slots,** even
+guaranteed ones. Nothing limits that wait, so mark only small, steady traffic as urgent.
+
+`Terminal.backlog()` and `Report.backlog` count just the ordinary bytes. The urgent ones are in
+`Terminal.backlog(:urgent)` and `Report.urgent_backlog`.
+
+### Choosing an allowance
+Without an allowance, a village sends its urgent packets first, but gets no more slots for them than
+for any others. With one, it can claim that many slots in each frame beyond its guarantee, before
+the rest is shared.
+
+- **Allow what its calls send in a frame.** Add up `framed_size` for those packets, and round up to
+  whole slots, as above. Take off any slots that it's guaranteed in every frame. An allowance isn't
+  saved up, so go by the busiest frame, and add a slot to catch up after lost plans or reports.
+- **Keep the allowances that are used at once within half of the spare slots.** Claims never get
+  more than that together, and beyond it they share equally. An allowance costs nothing while it
+  isn't used, but a village that marks everything urgent gets all of it on top of a fair share.
+- **Leave two free places in the plan for each village that's calling,** if plans can't name
+  everyone. Claims get at most half of those places, rounded down, and beyond that they take turns.
+  A village with guaranteed slots in a frame has its place already.
+- **An allowance books nothing.** If guarantees leave just one spare slot, claims get none. A rate
+  that has to be kept needs a guarantee.
+
+An allowance doesn't shorten the round trip. Unless slots are already on their way, an urgent packet
+still waits for its report to reach the gateway and for a plan to come back.
+
 ## How spare slots are shared
-Spare slots are those beyond a terminal's guarantee. A terminal is busy while its uncovered backlog
-would fill a carrier for a frame. If a plan has room for everyone who's waiting, that frame's spare
-slots are shared equally. While plans can't name everyone, terminals that stay busy get about the
-same total, whatever their ids, neighbors or guarantees, and small demands still get their turns.
+Spare slots are those beyond a terminal's guarantee. Those that meet an urgent claim are like
+guaranteed ones here: they give their terminal a place, and don't count toward its total.
+
+A terminal is busy while its uncovered backlog would fill a carrier for a frame. If a plan has room
+for everyone who's waiting, that frame's spare slots are shared equally. While plans can't name
+everyone, terminals that stay busy get about the same total, whatever their ids, neighbors or
+guarantees, and small demands still get their turns.
 
 Totals can still differ:
 - **By a few carriers' worth,** since a terminal gets its slots in lumps.
@@ -88,15 +172,16 @@ Totals can still differ:
 - **While a terminal isn't busy,** as when its reports are lost. What it misses isn't made up later.
 
 ## When a wrong packet can arrive
-Each packet has a 32-bit check that no other protocol uses. After a loss or damage, a wrong packet
-passes it only by chance, about once in 2^32 tries, whatever checksums it carries for its own
-protocol.
+Each packet has a 32-bit check that no other protocol uses. After a loss or damage, a wrong packet,
+or one in the wrong class, passes it only by chance, about once in 2^32 tries, whatever checksums it
+carries for its own protocol.
 
 That doesn't hold for packets that were made to deceive, or that hold pieces of this link's own
 records, as a capture of the link would. After damage to a slot's header or a packet's size, or when
 two runs of slots are lost, such a piece can be delivered as a packet. Slots have no checksum of
 their own, so **leave out the slots that your modem finds damaged** when you call
-`Reassembler.receive`.
+`Reassembler.receive`. A lost slot costs only the packets that had bytes in it, but a damaged one
+that you pass on may also cost a packet of the other class that's under way.
 
 ## The demo
 `stet run examples/islands.stet` runs eight villages over a 24-frame round trip, with and without
