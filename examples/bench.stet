@@ -26,10 +26,15 @@ const largest = Network {
   max_plan_bytes: 100_000,
 }
 
-// Every terminal reports in every frame, 24 frames late, and a quarter of them have guarantees.
-fn time_gateway(network: Network, frames: Int) {
+// Every terminal reports in every frame, 24 frames late, and a quarter of them have guarantees. In
+// a flood, they all have allowances and as much again of urgent backlog.
+fn time_gateway(network: Network, frames: Int, is_flood: Bool = false) {
   var scheduler = Scheduler.new(network), rng = random.new(1)
   for id in 0..network.terminals by 4 { scheduler.set_guarantee(u16(id), 30) }
+  for id in 0..if is_flood { network.terminals } else { 0 } {
+    scheduler.set_urgent_allowance(u16(id), 200)
+  }
+
   for _ in 0..24 { _ = scheduler.next_plan() }
 
   fair_share = network.total_slots() * network.payload_bytes() / network.terminals
@@ -39,7 +44,12 @@ fn time_gateway(network: Network, frames: Int) {
     start = Clock.monotonic()
     frame = scheduler.next_frame() - 24
     for id, backlog in backlogs {
-      scheduler.receive(Report { terminal: u16(id), frame, backlog })
+      scheduler.receive(Report {
+        terminal: u16(id),
+        frame,
+        backlog,
+        urgent_backlog: if is_flood { backlog } else { 0 },
+      })
     }
 
     reported = Clock.monotonic()
@@ -53,8 +63,9 @@ fn time_gateway(network: Network, frames: Int) {
     plan_bytes += broadcast.size
   }
 
+  kind = if is_flood { "flooding terminals" } else { "terminals" }
   Console.print(
-    "{network.terminals} terminals, {grants / frames} grants in {plan_bytes / frames} bytes"
+    "{network.terminals} {kind}, {grants / frames} grants in {plan_bytes / frames} bytes"
   )
   Console.print(
     "  reports {reporting / frames}, plan {planning / frames}, decode {decoding / frames}"
@@ -85,6 +96,8 @@ fn main() {
   time_gateway(islands, 100_000)
   time_gateway(ocean, 5_000)
   time_gateway(largest, 300)
+  time_gateway(ocean, 1_000, is_flood: true)
+  time_gateway(largest, 100, is_flood: true)
   time_packets(40)
   time_packets(1_400)
 }

@@ -162,7 +162,9 @@ internal fn Ledger.record_report(edit self, report: Report) -> Bool fails Report
   }
 
   total_then = @history[frame - @oldest_frame()][terminal]
-  urgent_slots = @network.slots_for(urgent_backlog)
+
+  // Most reports have nothing urgent, and a division is much of what one costs.
+  urgent_slots = if urgent_backlog == 0 { 0 } else { @network.slots_for(urgent_backlog) }
   covered_at =
     total_then.checked_add(urgent_slots + @network.slots_for(backlog)) else total_overflows()
   urgent_covered_at = total_then + urgent_slots

@@ -399,8 +399,14 @@ fn Scheduler.requests(self) -> List<Request> {
     wanted = min(@ledger.uncovered_slots(terminal), @ledger.network.slots_per_frame)
     if wanted > 0 {
       guaranteed = min(wanted, @guarantees.slots_in(terminal, @next_frame()))
-      urgent = min(wanted, @ledger.uncovered_urgent_slots(terminal))
-      claimed = (urgent - guaranteed).clamp(0, @urgency.allowances[terminal])
+      allowance = @urgency.allowances[terminal]
+      urgent = if allowance == 0 {
+        0
+      } else {
+        min(wanted, @ledger.uncovered_urgent_slots(terminal))
+      }
+
+      claimed = (urgent - guaranteed).clamp(0, allowance)
       requests.push(Request {
         terminal,
         wanted,
