@@ -44,6 +44,7 @@ internal type Ledger {
   history: Deque<List<Total>>,
 }
   claim @accounts.size == @network.terminals and @totals.size == @network.terminals
+  claim every account in @accounts { account.urgent_covered_at <= account.covered_at }
   claim @history.size <= @network.max_report_age
   claim every i in 0..@history.size { @history[i].size == @network.terminals }
 
@@ -108,6 +109,8 @@ internal fn Ledger.uncovered_slots(self, terminal: TerminalId) -> Int {
 
 // Returns how many of those are for urgent bytes.
 internal fn Ledger.uncovered_urgent_slots(self, terminal: TerminalId) -> Int {
+  claim 0 <= result <= @uncovered_slots(terminal)
+
   account = @accounts[terminal]
   if account.frame < @oldest_frame() { return 0 }
   max(account.urgent_covered_at - @totals[terminal], 0)

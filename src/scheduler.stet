@@ -7,7 +7,7 @@ import ./network { Frame, Network, TerminalId, max_frame }
 import ./plan { Grant, Plan, fits_budget, places_in, slots_of }
 import ./report { Report }
 import ./sharing { Request, are_in_order, extra_places, extra_slots, share_spare, turns_before }
-import ./urgency { AllowanceError, Urgency }
+import ./urgency { AllowanceError, Urgency, guaranteed_places, guaranteed_slots }
 
 pub type Scheduler {
   ledger: Ledger,
@@ -37,6 +37,8 @@ pub fn Scheduler.new(network: Network, first_frame: Frame = 0) -> Scheduler {
       result.uncovered_slots(terminal) == 0 and result.uncovered_urgent_slots(terminal) == 0
     }
   }
+
+  claim every allowance in result.urgency.allowances { allowance == 0 }
 
   // It can't know what was granted before it started, so no report from then counts.
   claim every frame: Int { not result.ledger.remembers(frame) }
@@ -84,6 +86,14 @@ pub fn Scheduler.set_guarantee(edit self, terminal: TerminalId, bytes_per_frame:
 // nothing.
 pub fn Scheduler.set_urgent_allowance(edit self, terminal: TerminalId, slots_per_frame: u32)
     fails AllowanceError {
+  claim succeeds == (terminal < @ledger.network.terminals)
+  claim every id, allowance in @urgency.allowances {
+    allowance == if id == terminal { slots_per_frame } else { (old @urgency.allowances)[id] }
+  }
+
+  claim if fails { identical(self, old self) }
+  claim identical(self, Scheduler { ..old self, urgency: @urgency })
+
   @urgency.set_allowance(terminal, slots_per_frame)
 }
 
@@ -173,7 +183,7 @@ pub fn Scheduler.next_plan(edit self) -> Plan {
   require @next_frame() <= max_frame
   claim never panics except [total_overflows]
   claim result.frame == (old self).next_frame() and @next_frame() == result.frame + 1
-  claim identical(@guarantees, old @guarantees)
+  claim identical(@guarantees, old @guarantees) and @urgency.allowances == old @urgency.allowances
 
   // The broadcast is within its budget.
   claim result.network == @ledger.network
@@ -229,14 +239,28 @@ pub fn Scheduler.next_plan(edit self) -> Plan {
 
   // A grant covers the urgent slots first, so they can't be claimed again.
   claim every terminal: TerminalId {
-    if terminal < result.network.terminals {
+    if terminal < result.network.terminals
+        and @ledger.remembers(@ledger.newest_report(terminal).0) {
       @uncovered_urgent_slots(terminal)
-        == if @ledger.remembers(@ledger.newest_report(terminal).0) {
-          max((old self).uncovered_urgent_slots(terminal) - slots_of(result.bursts, terminal), 0)
-        } else {
-          0
-        }
+        == max((old self).uncovered_urgent_slots(terminal) - slots_of(result.bursts, terminal), 0)
     }
+  }
+
+  // When the rest is shared, nobody has had more beyond its guarantee than its claim, which is
+  // within its allowance.
+  claim before share_spare(requests: met) {
+    every request in met {
+      request.guaranteed
+        <= (old self).guaranteed_demand(request.terminal)
+          + (old self).urgent_claim(request.terminal)
+    }
+  }
+
+  // And at least half of the spare slots are still there to share.
+  claim before share_spare(slots: rest) {
+    2 * rest
+      >= (old @ledger.network).total_slots()
+        - (old self).guaranteed_demands(old @ledger.network.terminals)
   }
 
   // A terminal that's left waiting never moves back in the line, and moves up if any slot was
@@ -288,6 +312,11 @@ pub fn Scheduler.next_plan(edit self) -> Plan {
 
 // Returns the slots, and the places in the plan, that the requests' guaranteed slots leave.
 fn Scheduler.spare_beside(self, requests: [Request]) -> (Int, Int) {
+  proved require requests.size <= 65_536
+  claim never panics
+  claim result.0 == @ledger.network.total_slots() - guaranteed_slots(requests)
+  claim result.1 == @max_grants - guaranteed_places(requests)
+
   (
     @ledger.network.total_slots() - requests.sum(request => Int(request.guaranteed)),
     @max_grants - requests.count(request => request.guaranteed > 0),
@@ -347,6 +376,12 @@ fn Scheduler.requests(self) -> List<Request> {
     request.extra == 0
       and request.guaranteed <= request.wanted <= @ledger.network.slots_per_frame
       and request.terminal < @ledger.network.terminals
+  }
+
+  claim every request in result {
+    request.guaranteed == @guaranteed_demand(request.terminal)
+      and request.claimed == @urgent_claim(request.terminal)
+      and request.guaranteed + request.claimed <= request.wanted
   }
 
   claim every terminal: TerminalId {
@@ -424,6 +459,13 @@ fn Scheduler.requests(self) -> List<Request> {
 spec fn Scheduler.guaranteed_demand(self, terminal: TerminalId) -> Int {
   if terminal >= @ledger.network.terminals { return 0 }
   min(@uncovered_slots(terminal), @guarantees.booked(terminal, @next_frame()))
+}
+
+// Its uncovered urgent slots beyond those, up to its allowance and the rest of a carrier.
+spec fn Scheduler.urgent_claim(self, terminal: TerminalId) -> Int {
+  if terminal >= @ledger.network.terminals { return 0 }
+  urgent = min(@uncovered_urgent_slots(terminal), @ledger.network.slots_per_frame)
+  min(max(urgent - @guaranteed_demand(terminal), 0), @urgency.allowances[terminal])
 }
 
 // The guaranteed demand of the first few terminals together.

@@ -166,7 +166,9 @@ pub fn Terminal.fill_bursts(edit self, broadcast: [u8]) -> List<Transmission>
     invariant @has_sent(slots_in(bursts[..at]), old self)
     invariant transmissions.map(each => each.burst) == bursts[..at]
 
+    spec earlier = self
     transmissions.push(Transmission { frame: plan.frame, burst, bytes: @fill_slots(burst.slots) })
+    proof slots_add_up(old self, earlier, self, slots_in(bursts[..at]), burst.slots)
   }
 
   @ordinary.forget_sent()
@@ -175,6 +177,22 @@ pub fn Terminal.fill_bursts(edit self, broadcast: [u8]) -> List<Transmission>
 }
 
 spec fn without_first(bytes: [u8], count: Int) -> [u8] { bytes[count.clamp(0, bytes.size)..] }
+
+proof fn slots_add_up(
+  first: Terminal,
+  second: Terminal,
+  third: Terminal,
+  some_slots: Int,
+  more: Int,
+) {
+  require second.is_set_up_as(first) and third.is_set_up_as(first) and some_slots >= 0 and more >= 0
+  require second.has_sent(some_slots, first) and third.has_sent(more, second)
+  claim third.has_sent(some_slots + more, first)
+
+  spec payload = first.network.slot_bytes - 2
+  spec urgent_slots = first.waiting(:urgent).size.ceil_div(payload)
+  prove second.waiting(:urgent).size.ceil_div(payload) == max(urgent_slots - some_slots, 0)
+}
 
 fn Terminal.fill_slots(edit self, slots: SlotCount) -> List<u8> {
   claim @is_set_up_as(old self) and @frame == old @frame

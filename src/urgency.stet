@@ -43,8 +43,48 @@ internal fn Urgency.new(network: Network) -> Urgency {
 
 internal fn Urgency.set_allowance(edit self, terminal: TerminalId, slots: u32)
     fails AllowanceError {
+  claim succeeds == (terminal < old @allowances.size)
+  claim @allowances.size == old @allowances.size and every id, allowance in @allowances {
+    allowance == if id == terminal { slots } else { (old @allowances)[id] }
+  }
+
+  claim if fails { identical(self, old self) }
+
   if terminal >= @allowances.size { fail :unknown_terminal }
   @allowances[terminal] = slots
+}
+
+// The slots, and the places in the plan, that these requests have so far.
+internal spec fn guaranteed_slots(requests: [Request]) -> Int {
+  requests.sum(request => Int(request.guaranteed))
+}
+
+internal spec fn guaranteed_places(requests: [Request]) -> Int {
+  requests.count(request => request.guaranteed > 0)
+}
+
+// Whether all that has changed is that requests have gained slots, and none more than it claimed.
+internal spec fn only_meets_claims(before: [Request], after: [Request]) -> Bool {
+  after.size == before.size and every i, request in after {
+    request.terminal == before[i].terminal
+      and request.wanted == before[i].wanted
+      and request.claimed == before[i].claimed
+      and request.extra == before[i].extra
+      and before[i].guaranteed <= request.guaranteed <= before[i].guaranteed + request.claimed
+  }
+}
+
+// A request that has a claim, as it was before any were met, and its position among the requests.
+type Claimant { at: Size, request: Request }
+
+spec fn are_among(claimants: [Claimant], requests: [Request]) -> Bool {
+  every claimant in claimants {
+    claimant.at < requests.size and claimant.request == requests[claimant.at]
+  }
+}
+
+spec fn places_needed(claimants: [Claimant]) -> Int {
+  claimants.count(claimant => claimant.request.guaranteed == 0)
 }
 
 // Adds the slots that meet each request's claim to its guaranteed ones. The spare slots and the
@@ -57,43 +97,92 @@ internal fn Urgency.meet_claims(
   names_everyone: Bool,
   frame: Frame,
 ) {
-  var placed = List<Size>(), unplaced = List<Size>()
-  for at, request in requests {
-    if request.claimed == 0 { continue }
-    if request.guaranteed > 0 { placed.push(at) } else { unplaced.push(at) }
+  proved require requests.size <= 65_536 and every request in requests {
+    request.terminal < @allowances.size and request.guaranteed + request.claimed <= request.wanted
   }
 
+  claim never panics
+  claim @allowances == old @allowances
+  claim only_meets_claims(old requests, requests)
+  claim guaranteed_slots(requests) <= guaranteed_slots(old requests) + spare_slots / 2
+  claim names_everyone
+    or guaranteed_places(requests) <= guaranteed_places(old requests) + free_places / 2
+
+  placed = claimants_among(requests, has_place: true)
+  var unplaced = claimants_among(requests, has_place: false)
   places = if names_everyone { free_places } else { free_places / 2 }
   lacks_places = unplaced.size > places
   if lacks_places {
-    unplaced.sort_by(at => @last_places[requests[at].terminal])
+    unplaced.sort_by(claimant => @last_places[claimant.request.terminal])
     unplaced.truncate(places)
   }
 
   var sharers = placed + unplaced
-  sharers.sort_by(at => @last_odd_slots[requests[at].terminal])
-  wants = sharers.map(at => requests[at].claimed)
+  prove places_needed(sharers) <= places
+  sharers.sort_by(claimant => @last_odd_slots[claimant.request.terminal])
+  prove places_needed(sharers) <= places
+  prove are_among(sharers, requests)
+  wants = sharers.map(claimant => claimant.request.claimed)
   shares = deal(List.filled(sharers.size, Had(0)), wants, spare_slots / 2, lot: 0)
+  add_shares(edit requests, sharers, shares)
 
   level = even_share(wants, shares)
-  for position, at in sharers {
-    requests[at].guaranteed += shares[position]
+  for position, claimant in sharers {
     if shares[position] > level {
-      @last_odd_slots[requests[at].terminal] = LastTurn { frame, position }
+      @last_odd_slots[claimant.request.terminal] = LastTurn { frame, position }
     }
   }
 
   // One whose place came with no slot hasn't had its turn.
-  for position, at in unplaced {
-    if lacks_places and requests[at].guaranteed > 0 {
-      @last_places[requests[at].terminal] = LastTurn { frame, position }
+  for position, claimant in unplaced {
+    if lacks_places and requests[claimant.at].guaranteed > 0 {
+      @last_places[claimant.request.terminal] = LastTurn { frame, position }
     }
+  }
+}
+
+// Returns the claimants that have a place by their guarantees, or else those that haven't.
+fn claimants_among(requests: [Request], has_place: Bool) -> List<Claimant> {
+  claim never panics
+  claim result.size <= requests.size and are_among(result, requests)
+  claim every claimant in result { (claimant.request.guaranteed > 0) == has_place }
+
+  var claimants = List<Claimant>()
+  for at, request in requests {
+    if request.claimed > 0 and (request.guaranteed > 0) == has_place {
+      claimants.push(Claimant { at, request })
+    }
+  }
+
+  claimants
+}
+
+fn add_shares(edit requests: [Request], sharers: [Claimant], shares: [u16]) {
+  proved require are_among(sharers, requests) and shares.size == sharers.size
+  proved require every i, share in shares { share <= sharers[i].request.claimed }
+  proved require every request in requests {
+    request.guaranteed + request.claimed <= request.wanted
+  }
+
+  claim never panics
+  claim only_meets_claims(old requests, requests)
+  claim guaranteed_slots(requests) <= guaranteed_slots(old requests) + shares.sum()
+  claim guaranteed_places(requests) <= guaranteed_places(old requests) + places_needed(sharers)
+
+  for i, claimant in sharers {
+    invariant only_meets_claims(old requests, requests)
+    invariant guaranteed_slots(requests) <= guaranteed_slots(old requests) + shares[..i].sum()
+    invariant guaranteed_places(requests)
+      <= guaranteed_places(old requests) + places_needed(sharers[..i])
+
+    requests[claimant.at].guaranteed = claimant.request.guaranteed + shares[i]
   }
 }
 
 // Returns the least that anybody who wants more was dealt. Any share above it has an odd slot.
 fn even_share(wants: [u16], shares: [u16]) -> u16 {
   proved require wants.size == shares.size
+  claim never panics
 
   var least = u16.max_value()
   for i, share in shares {
