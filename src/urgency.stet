@@ -5,6 +5,8 @@
 // evenly. Each has a line of its own: with one for both, a claimant would keep its position among
 // those that it shares a plan with, and the same ones would get the odd slots every time.
 
+part proofs/claims
+
 import ./leveling { Had, deal }
 import ./network { Frame, Network, TerminalId }
 import ./sharing { Request }
@@ -87,6 +89,18 @@ spec fn places_needed(claimants: [Claimant]) -> Int {
   claimants.count(claimant => claimant.request.guaranteed == 0)
 }
 
+spec fn slots_claimed(claimants: [Claimant]) -> Int {
+  claimants.sum(claimant => Int(claimant.request.claimed))
+}
+
+spec fn is_claimant(request: Request, has_place: Bool) -> Bool {
+  request.claimed > 0 and (request.guaranteed > 0) == has_place
+}
+
+spec fn claimed_by(requests: [Request], has_place: Bool) -> Int {
+  requests.sum(request => if is_claimant(request, has_place) { Int(request.claimed) } else { 0 })
+}
+
 // Adds the slots that meet each request's claim to its guaranteed ones. The spare slots and the
 // free places are all that the guarantees leave.
 internal fn Urgency.meet_claims(
@@ -108,6 +122,16 @@ internal fn Urgency.meet_claims(
   claim names_everyone
     or guaranteed_places(requests) <= guaranteed_places(old requests) + free_places / 2
 
+  // Within those limits, every claim is met in full.
+  spec fit = (old requests).sum(request => Int(request.claimed)) <= spare_slots / 2
+    and (old requests).count(request => request.claimed > 0 and request.guaranteed == 0)
+      <= if names_everyone { free_places } else { free_places / 2 }
+  claim if fit {
+    every i, request in requests {
+      request.guaranteed == (old requests)[i].guaranteed + request.claimed
+    }
+  }
+
   placed = claimants_among(requests, has_place: true)
   var unplaced = claimants_among(requests, has_place: false)
   places = if names_everyone { free_places } else { free_places / 2 }
@@ -118,12 +142,28 @@ internal fn Urgency.meet_claims(
   }
 
   var sharers = placed + unplaced
+  proof claims_add_up(requests)
+  prove if fit { slots_claimed(sharers) <= spare_slots / 2 }
   prove places_needed(sharers) <= places
   sharers.sort_by(claimant => @last_odd_slots[claimant.request.terminal])
   prove places_needed(sharers) <= places
   prove are_among(sharers, requests)
   wants = sharers.map(claimant => claimant.request.claimed)
   shares = deal(List.filled(sharers.size, Had(0)), wants, spare_slots / 2, lot: 0)
+  prove if fit { not lacks_places }
+  prove wants.sum() == slots_claimed(sharers)
+  prove if fit { wants.sum() <= spare_slots / 2 }
+  proof none_falls_short(wants, shares)
+  prove if fit {
+    every i, share in shares { share == wants[i] }
+  }
+
+  prove if fit {
+    every at, request in requests {
+      request.claimed == 0 or any claimant in sharers { claimant.at == at }
+    }
+  }
+
   add_shares(edit requests, sharers, shares)
 
   level = even_share(wants, shares)
@@ -147,6 +187,15 @@ fn claimants_among(requests: [Request], has_place: Bool) -> List<Claimant> {
   claim result.size <= requests.size and are_among(result, requests)
   claim every claimant in result { (claimant.request.guaranteed > 0) == has_place }
 
+  claim every at, request in requests {
+    if is_claimant(request, has_place) {
+      any claimant in result { claimant.at == at }
+    }
+  }
+
+  claim result.size == requests.count(request => is_claimant(request, has_place))
+  claim slots_claimed(result) == claimed_by(requests, has_place)
+
   var claimants = List<Claimant>()
   for at, request in requests {
     if request.claimed > 0 and (request.guaranteed > 0) == has_place {
@@ -168,6 +217,11 @@ fn add_shares(edit requests: [Request], sharers: [Claimant], shares: [u16]) {
   claim only_meets_claims(old requests, requests)
   claim guaranteed_slots(requests) <= guaranteed_slots(old requests) + shares.sum()
   claim guaranteed_places(requests) <= guaranteed_places(old requests) + places_needed(sharers)
+  claim if every i, share in shares { share == sharers[i].request.claimed } {
+    every claimant in sharers {
+      requests[claimant.at].guaranteed == claimant.request.guaranteed + claimant.request.claimed
+    }
+  }
 
   for i, claimant in sharers {
     invariant only_meets_claims(old requests, requests)
