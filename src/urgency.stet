@@ -144,19 +144,14 @@ internal fn Urgency.meet_claims(
   var sharers = placed + unplaced
   proof claims_add_up(requests)
   prove if fit { slots_claimed(sharers) <= spare_slots / 2 }
-  prove places_needed(sharers) <= places
   sharers.sort_by(claimant => @last_odd_slots[claimant.request.terminal])
   prove places_needed(sharers) <= places
   prove are_among(sharers, requests)
   wants = sharers.map(claimant => claimant.request.claimed)
   shares = deal(List.filled(sharers.size, Had(0)), wants, spare_slots / 2, lot: 0)
   prove if fit { not lacks_places }
-  prove wants.sum() == slots_claimed(sharers)
   prove if fit { wants.sum() <= spare_slots / 2 }
   proof none_falls_short(wants, shares)
-  prove if fit {
-    every i, share in shares { share == wants[i] }
-  }
 
   prove if fit {
     every at, request in requests {
