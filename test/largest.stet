@@ -1,6 +1,6 @@
 // Runs the largest network that the types allow, with every terminal as far behind as it can
 // report.
-import satslots { Network, Plan, Reassembler, Report, Scheduler, Terminal }
+import satslots { Network, PacketClass, Plan, Reassembler, Report, Scheduler, Terminal }
 
 const largest = Network {
   carriers: 255,
@@ -65,25 +65,55 @@ fn busy_terminals_stay_level() {
   confirm(spare.all(slots => (slots - mean).abs() <= 65_535), "a terminal's total is uneven")
 }
 
-fn a_huge_packet_arrives() {
+// Every terminal has the most urgent backlog and allowance. A plan names 286 of them, and half of
+// those places serve each of them once in 459 frames.
+fn a_flood_of_claims_takes_turns() {
+  network = Network { ..largest, slot_bytes: 3, max_plan_bytes: 1_000 }
+  var scheduler = Scheduler.new(network), last_served = List.filled(network.terminals, 0)
+  for id in 0..network.terminals { scheduler.set_urgent_allowance(u16(id), 0xffff_ffff) }
+  _ = scheduler.next_plan()
+  for frame in 0..500 {
+    for id in 0..if frame % 100 == 0 { network.terminals } else { 0 } {
+      scheduler.receive(Report {
+        terminal: u16(id),
+        frame,
+        backlog: 0xffff_ffff,
+        urgent_backlog: 0xffff_ffff,
+      })
+    }
+
+    plan = scheduler.next_plan()
+    confirm(plan.idle_slots() == 0, "a slot was left idle")
+    confirm(plan.encode().size <= 1_000, "a plan is over its budget")
+    for grant in plan.grants() { last_served[grant.terminal] = plan.frame }
+  }
+
+  confirm(last_served.all(frame => frame > 500 - 459), "a claimant missed its turn")
+}
+
+fn a_huge_packet_of_each_class_arrives() {
   network = Network { ..largest, max_packet_bytes: 0xffff_ffff }
   var scheduler = Scheduler.new(network), reassembler = Reassembler.new(network)
-  var terminal = Terminal.new(network, 65_535), arrived = 0
+  var terminal = Terminal.new(network, 65_535), arrived = List<PacketClass>()
   packet = List.filled_by(50_000_000, i => u8(i % 251))
   terminal.enqueue(packet)
+  terminal.enqueue(packet, :urgent)
   for _ in 0..2 {
     for sent in terminal.fill_bursts(scheduler.next_plan().encode()) {
-      reassembler.receive(65_535, sent.bytes, whole => { arrived += Int(whole == packet) })
+      reassembler.receive_with_class(65_535, sent.bytes, (whole, class) => {
+        if whole == packet { arrived.push(class) }
+      })
     }
 
     if terminal.report() is some(report) { scheduler.receive(report) }
   }
 
-  confirm(arrived == 1, "the packet didn't arrive")
+  confirm(arrived == [:urgent, :ordinary], "the packets didn't both arrive, the urgent one first")
 }
 
 fn main() {
   every_backlog_is_granted_once()
   busy_terminals_stay_level()
-  a_huge_packet_arrives()
+  a_flood_of_claims_takes_turns()
+  a_huge_packet_of_each_class_arrives()
 }
