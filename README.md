@@ -77,7 +77,7 @@ A packet is ordinary or urgent. Each class keeps its own order, and has the term
 waiting, even in the middle of an ordinary packet, which resumes afterward.
 
 ```stet
-import satslots { Network, Reassembler, Scheduler, Terminal, framed_size }
+import islands/satslots { Network, Reassembler, Scheduler, Terminal, framed_size }
 
 const network = Network {
   carriers: 1,
@@ -206,7 +206,9 @@ frame of an overloaded network in which every terminal reports.
 | 5,000 | 16 × 512 | 20 µs | 110 µs | 877 grants in 980 bytes |
 | 65,536 | 255 × 65,535 | 0.3 ms | 2.4 ms | 51,898 grants in 73 KB |
 
-The largest takes about 80 MB. Packets go through a terminal and the reassembler at 0.6 to 1.7 GB/s.
+Nothing is urgent there. If every terminal has an urgent claim in every frame, planning takes nearly
+three times as long. The largest takes about 80 MB. Packets go through a terminal and the
+reassembler at 0.6 to 1.7 GB/s.
 
 ## What's proved
 The numbers are those of the rules in NOTES.md.
@@ -220,12 +222,22 @@ The numbers are those of the rules in NOTES.md.
   uncovered backlog, whatever the others ask for. Which rates are accepted is only tested.
 - **Nothing is granted twice (4).** `Scheduler.receive` takes every report that's from a real
   terminal, recent, and newer than the last, and none from before the scheduler started. The
-  terminal's uncovered backlog then becomes the fewest slots that carry those bytes beside all its
-  grants in later frames. No plan grants more than is uncovered, what it grants stops being
-  uncovered, and the rest stays until the report is too old.
-- **Reports are true (4).** A packet adds its framed size to a terminal's backlog, and each granted
-  slot takes exactly its payload off, while there is any. A report gives that backlog and the frame
-  of the last plan that was used, and reads back the same.
+  terminal's uncovered backlog then becomes the fewest slots that carry those bytes, with one class
+  in each, beside all its grants in later frames. No plan grants more than is uncovered, what it
+  grants stops being uncovered, and the rest stays until the report is too old. Grants cover the
+  urgent slots first.
+- **Reports are true (4).** A packet adds its framed size to its own class's backlog, and is refused
+  for lack of room only if that one would pass the limit. Each granted slot takes exactly its
+  payload off one backlog, or all that's left of it. A report gives both backlogs and the frame of
+  the last plan that was used, and reads back the same.
+- **Urgent bytes go first (10).** As a terminal fills a slot, it marks it as urgent and takes its
+  bytes from the urgent queue whenever any are waiting there. The ordinary queue has only the slots
+  that are left.
+- **Urgency is limited (11).** When a frame's last step begins, no terminal has had more beyond its
+  guarantee than its uncovered urgent slots and its allowance permit, and at least half of the spare
+  slots are left. The rules here on guarantees and waiting hold whatever is urgent. The step that
+  meets claims also keeps to half of a full plan's free places, and meets every claim if they all
+  fit. That `next_plan` runs that step with the right figures is only tested.
 - **The plan is small (5).** Every plan from `next_plan` encodes to at most `max_plan_bytes`.
 - **Damaged plans (5).** A terminal refuses a plan whose checksum is wrong, or that isn't newer than
   the last, and then nothing about it changes. That damage shows in the checksum is only tested.
@@ -252,7 +264,13 @@ would be a panic. So would an index or a sum that's out of range in `set_guarant
 - Rule 8: any 64 frames in a row carry the lowest rate in force, however often it changed.
 - Spare slots are shared as described above, both within a frame and over time. They're left idle
   only if nobody in the plan can use them, and either nobody else wants them or the plan is full.
-- All of rule 6: a packet arrives intact if all its slots do, and nothing is delivered that wasn't
-  sent. That's tried with any slots lost or any bit flipped in packets that carry common checksums,
-  and with one run of slots lost around packets that look like the stream's own records.
-- Over a link that delays and loses plans and reports, every packet arrives and no slot goes empty.
+- Claims that don't all fit share equally and take turns, and the rest of the frame is shared as if
+  their slots were guaranteed. That's compared with a slow model.
+- All of rule 6: a packet arrives intact, in its own class and order, if all its slots do, and
+  nothing is delivered that wasn't sent. That's tried with any slots lost or any bit flipped, both
+  in a mix of the classes and in packets that carry common checksums, and with one run of slots lost
+  around packets that look like the stream's own records.
+- Over a link that delays and loses plans and reports, every packet of both classes arrives and no
+  slot goes empty.
+- With ten frames of delay each way, a call's packets arrive within 30 frames beside every village's
+  upload, where they take up to 277 if they aren't marked urgent.
