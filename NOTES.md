@@ -7,7 +7,8 @@ There are none.
 1. Two bursts never overlap on a carrier.
 2. No terminal is scheduled on two carriers at once.
 3. Guaranteed demand is served before anybody's extra demand.
-4. Backlog of either class that an outstanding grant already covers is never granted again.
+4. Backlog of either class that an outstanding grant already covers is never granted again. A grant
+   isn't outstanding once the host has taken back its plan.
 5. A broadcast plan never exceeds its byte budget, and a terminal never acts on a damaged one.
 6. Within the limit that README.md gives, a packet arrives exactly as it was sent, in its own class
    and in that class's order, or not at all. It arrives if all its slots do, unless the host passes
@@ -21,6 +22,8 @@ There are none.
 10. No slot carries ordinary bytes while its terminal has urgent ones waiting.
 11. Urgency never takes a guaranteed slot, more than a terminal's allowance, or more than half of
     the spare slots.
+12. Taking back a plan frees that plan's grants, once, and makes up for nothing else. Guarantees,
+    allowances, turns and totals stand as if it had gone out. A refusal changes nothing.
 
 ## Other rules
 - The carriers are alike, and every terminal can use each of them. Carriers of another speed need a
@@ -71,6 +74,12 @@ There are none.
 - A terminal gets at most one carrier's worth of slots in a frame, and nothing until it reports.
 - A report counts for `max_report_age` frames, 128 by default. After that its terminal gets no more
   slots until it reports again. A report from before the scheduler's first frame is refused.
+- A plan can be taken back for as long as a report for its frame would count, even if it granted
+  nothing. A later frame is refused as not planned yet, and an earlier one as too old, even if it's
+  from before the scheduler started. Taking back the same plan again succeeds, and changes nothing.
+- After that, reports from before the plan count as if it had granted nothing, whether they've
+  arrived yet or not. So the grants that are still outstanding cover the urgent slots first. A
+  report for its frame or a later one already has the bytes that weren't sent, and gains nothing.
 - Each class has a terminal's whole queue limit to itself.
 - A slot carries one class, whatever it was granted for, so the last urgent slot may be part empty.
   Urgent bytes interrupt an ordinary packet, which resumes afterward.
