@@ -5,6 +5,8 @@
 // was after f. So a report takes constant time however late it is, and it needn't follow the one
 // before. If a terminal misses a plan, its next report still has those bytes, and they're granted
 // afresh. A terminal sends its urgent bytes first, so their slots are the first of the n.
+//
+// A plan that's taken back is struck from every total that counted it, as if it had been empty.
 
 import ./network { Frame, Network, ReportAge, TerminalId }
 import ./plan { Burst, Plan, slots_of }
@@ -18,6 +20,17 @@ ReportError is Shown {
       :unknown_terminal => "the report's terminal isn't below Network.terminals"
       :from_the_future => "the report is for a frame that hasn't been planned"
       :too_old => "the report is older than Network.max_report_age, or than the scheduler"
+    }
+  }
+}
+
+pub type TakeBackError = not_planned_yet | too_old
+
+TakeBackError is Shown {
+  fn text(self) -> Text {
+    match self {
+      :not_planned_yet => "the frame hasn't been planned"
+      :too_old => "the frame is older than Network.max_report_age, or than the scheduler"
     }
   }
 }
@@ -218,6 +231,35 @@ internal fn Ledger.record_plan(edit self, plan: Plan) {
   add_bursts(edit @totals, plan.bursts)
   remember(edit @history, @totals, @network.max_report_age)
   @next_frame += 1
+}
+
+// Stops counting a frame's grants as outstanding. A failure changes nothing.
+internal fn Ledger.take_back_plan(edit self, frame: Int) fails TakeBackError {
+  if frame >= @next_frame { fail :not_planned_yet }
+  if frame < @oldest_frame() { fail :too_old }
+
+  // A grant is only outstanding for earlier reports, and none from before the oldest frame counts.
+  at = frame - @oldest_frame()
+  if at == 0 { return }
+
+  // These are all zero if the plan has been taken back already.
+  granted = List.filled_by(@network.terminals, id => @history[at][id] - @history[at - 1][id])
+  for row in at..@history.size { subtract(edit @history[row], granted) }
+  subtract(edit @totals, granted)
+
+  // A report for that frame or a later one still has the bytes that weren't sent. It was measured
+  // from a total that has just been lowered, and has to need no more than it did.
+  for id, slots in granted {
+    edit account = @accounts[id]
+    if account.frame >= frame {
+      account.urgent_covered_at -= slots
+      account.covered_at -= slots
+    }
+  }
+}
+
+fn subtract(edit totals: [Total], slots: [Int]) {
+  for terminal in 0..totals.size { totals[terminal] -= slots[terminal] }
 }
 
 fn add_bursts(edit totals: [Total], bursts: [Burst]) {

@@ -84,9 +84,26 @@ test "a report is refused if its outstanding grants can't be known" {
   }) fails :unknown_terminal
 }
 
+test "a plan that's taken back isn't outstanding for a report that comes afterward" {
+  var ledger = Ledger.new(small, 100)
+  for slots in [1, 2, 3] { ledger.grant([slots]) }
+  ledger.take_back_plan(101)
+  expect ledger.hear(100, 71) and ledger.uncovered_slots(0) == 8 - 3
+  expect ledger.hear(101, 71) and ledger.uncovered_slots(0) == 8 - 3
+  expect ledger.hear(102, 41) and ledger.uncovered_slots(0) == 5
+}
+
+test "bytes that a later report has asked for again aren't freed a second time" {
+  var ledger = Ledger.new(small, 0)
+  for slots in [0, 3, 0, 1] { ledger.grant([slots]) }
+  expect ledger.hear(each(1, 2), 10, 20)
+  ledger.take_back_plan(1)
+  expect ledger.uncovered_slots(0) == 2 and ledger.uncovered_urgent_slots(0) == 1
+}
+
 type Slots = Int where 0 <= it <= 8
 type Age = Int where 1 <= it <= 4
-type Step = plan(Slots, Slots) | report(Bool, Age, u8, u8)
+type Step = plan(Slots, Slots) | report(Bool, Age, u8, u8) | take_back(Age)
 
 test "it agrees with adding up every grant since the newest report" (steps: List<Step>) {
   var ledger = Ledger.new(small, 0), plans = List<[Int; 2]>(), reports = List<Report>()
@@ -106,6 +123,11 @@ test "it agrees with adding up every grant since the newest report" (steps: List
 
         _ = ledger.record_report(report)
         reports.push(report)
+      }
+      :take_back(age) => if age <= plans.size {
+        frame = plans.size - age
+        ledger.take_back_plan(frame)
+        plans[frame] = [0, 0]
       }
     }
 
