@@ -33,6 +33,7 @@ pub type Scheduler = scheduler.Scheduler
 pub type GuaranteeError = guarantees.GuaranteeError
 pub type AllowanceError = urgency.AllowanceError
 pub type ReportError = ledger.ReportError
+pub type TakeBackError = ledger.TakeBackError
 pub type Reassembler = reassembler.Reassembler
 pub type BurstError = reassembler.BurstError
 

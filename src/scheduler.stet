@@ -2,7 +2,7 @@
 
 import ./guarantees { GuaranteeError, Guarantees, carries_rate, never_overbooked }
 import ./leads { Leads }
-import ./ledger { Ledger, ReportError, is_just_enough, room_needed, total_overflows }
+import ./ledger { Ledger, ReportError, TakeBackError, is_just_enough, room_needed, total_overflows }
 import ./network { Frame, Network, TerminalId, max_frame }
 import ./plan { Grant, Plan, fits_budget, places_in, slots_of }
 import ./report { Report }
@@ -308,6 +308,16 @@ pub fn Scheduler.next_plan(edit self) -> Plan {
   plan = pack(network, @next_frame(), requests)
   @ledger.record_plan(plan)
   plan
+}
+
+// Says that a frame's plan never went out, so the backlog that it covered can be granted from the
+// next plan on. Guarantees, allowances, turns and totals stand as if it had gone out. It's only for
+// a plan that no terminal heard, or the same bytes would be granted twice.
+//
+// The frame can be any that a report could name. Saying it again changes nothing, and nor does a
+// failure.
+pub fn Scheduler.take_back_plan(edit self, frame: Int) fails TakeBackError {
+  @ledger.take_back_plan(frame)
 }
 
 // Returns the slots, and the places in the plan, that the requests' guaranteed slots leave.
