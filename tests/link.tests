@@ -17,8 +17,15 @@ const network = Network {
 
 const villages = 10
 
-// Each loss is a probability. A report takes up to `delay` frames, so some overtake others.
-data Weather { delay: Int, plan_loss: F64 = 0.0, report_loss: F64 = 0.0, burst_loss: F64 = 0.0 }
+// Each loss is a probability. A report takes up to `delay` frames, so some overtake others. A
+// plan is lost at one terminal, but a broadcast that fails reaches none, and the host finds out.
+data Weather {
+  delay: Int,
+  plan_loss: F64 = 0.0,
+  report_loss: F64 = 0.0,
+  burst_loss: F64 = 0.0,
+  broadcast_failure: F64 = 0.0,
+}
 
 // The packets of one class.
 type Traffic { sent: List<List<u8>> = [], delivered: List<List<u8>> = [] }
@@ -33,11 +40,14 @@ type Link {
   reassembler: Reassembler = Reassembler.new(network),
   villages: List<Village> =
     List.filled_by(villages, id => Village { terminal: Terminal.new(network, u16(id)) }),
-  plans_on_the_way: Deque<List<u8>> = Deque(),
+  plans_on_the_way: Deque<List<u8>?> = Deque(),
 
   // Each report has the frame in which it will arrive.
   reports_on_the_way: List<(Int, List<u8>)> = [],
   refused_reports: Int = 0,
+
+  // The frames whose plans never went out.
+  failed_frames: List<Int> = [],
 }
 
 fn Link.run(edit self, frames: Int, packet_chance: F64) {
@@ -74,13 +84,22 @@ fn Link.run_gateway(edit self) {
   @reports_on_the_way.retain(((arrival, _)) => arrival > now)
   broadcast = @scheduler.next_plan().encode()
   expect broadcast.size <= 24
-  @plans_on_the_way.push_back(broadcast)
+  has_failed = @rng.chance(@weather.broadcast_failure)
+  @plans_on_the_way.push_back(if has_failed { none } else { broadcast })
+  if has_failed { @failed_frames.push(now) }
+
+  // The host takes those back at once, late, more than once or never.
+  for frame in @failed_frames {
+    if now - frame < 40 and @rng.chance(if frame == now { 0.5 } else { 0.05 }) {
+      @scheduler.take_back_plan(frame)
+    }
+  }
 }
 
-fn Link.run_terminals(edit self, broadcast: [u8]) {
+fn Link.run_terminals(edit self, plan: List<u8>?) {
   var on_air = List<Transmission>()
   for edit village in @villages {
-    if not @rng.chance(@weather.plan_loss) {
+    if plan is some(broadcast) and not @rng.chance(@weather.plan_loss) {
       (ordinary, urgent) = (village.terminal.backlog(), village.terminal.backlog(:urgent))
       transmissions = village.terminal.fill_bursts(broadcast)
 
@@ -143,6 +162,27 @@ test "every packet arrives and no slot is wasted, though plans and reports are l
   link.weather = Weather { delay }
   link.run(110, 0.0)
   expect link.refused_reports == 0
+  for traffic in link.traffic() { expect traffic.delivered == traffic.sent }
+}
+
+test "every packet arrives and no slot is wasted, whenever failed broadcasts are taken back" (
+  seed: u32,
+  delay: Delay,
+  is_stormy: Bool,
+) {
+  set_time_limit(120s)
+  loss = if is_stormy { 0.2 } else { 0.0 }
+  var link = Link {
+    weather: Weather { delay, plan_loss: loss, report_loss: loss, broadcast_failure: 0.3 },
+    rng: random.new(seed),
+    has_urgent_packets: true,
+  }
+
+  link.scheduler.set_guarantee(3, 100)
+  for id in 2..8 { link.scheduler.set_urgent_allowance(u16(id), u32(id)) }
+  link.run(50, 0.3)
+  link.weather = Weather { delay }
+  link.run(110, 0.0)
   for traffic in link.traffic() { expect traffic.delivered == traffic.sent }
 }
 

@@ -1,6 +1,6 @@
 // What the gateway counts and grants after the host takes back a plan that never went out.
 
-import satslots { Network, Report, Scheduler }
+import satslots { Network, Reassembler, Report, Scheduler, Terminal, Transmission }
 
 // A slot carries 62 bytes.
 const small = Network {
@@ -168,4 +168,57 @@ test "turns and totals stand as if the plan had gone out, with or without urgent
     expect scheduler.next_plan().encode() == untouched.next_plan().encode()
     if frame is 5 | 40 { scheduler.take_back_plan(frame) }
   }
+}
+
+// What leaves the terminals at one tick.
+data Uplink { transmissions: List<Transmission> = [], reports: List<Report> = [] }
+
+// Returns the ticks at which a packet arrives that's queued at tick 50. The link takes ten ticks
+// each way, and the plan for frame 60 never goes out.
+fn arrivals(is_taken_back: Bool) -> List<Int> {
+  network = Network {
+    carriers: 3,
+    slots_per_frame: 24,
+    slot_bytes: 128,
+    terminals: 8,
+    max_plan_bytes: 32,
+  }
+
+  var scheduler = Scheduler.new(network), reassembler = Reassembler.new(network)
+  var terminals = List.filled_by(8, id => Terminal.new(network, u16(id)))
+  var broadcasts = Map<Int, List<u8>>(), uplinks = List<Uplink>(), ticks = List<Int>()
+  for tick in 0..150 {
+    if tick == 50 { terminals[0].enqueue(List.filled(80, u8(1))) }
+    if uplinks.get(tick - 10) is some(arrived) {
+      for report in arrived.reports { scheduler.receive(report) }
+      for sent in arrived.transmissions {
+        reassembler.receive(sent.burst.terminal, sent.bytes, _ => ticks.push(tick))
+      }
+    }
+
+    plan = scheduler.next_plan()
+    if plan.frame != 60 {
+      broadcasts[tick] = plan.encode()
+    } else if is_taken_back {
+      scheduler.take_back_plan(60)
+    }
+
+    var uplink = Uplink {}
+    for edit terminal in terminals {
+      if broadcasts.get(tick - 10) is some(broadcast) {
+        uplink.transmissions.append(terminal.fill_bursts(broadcast))
+      }
+
+      if terminal.report() is some(report) { uplink.reports.push(report) }
+    }
+
+    uplinks.push(uplink)
+  }
+
+  ticks
+}
+
+test "a failed broadcast costs a packet one tick if it's taken back, and a round trip if not" {
+  expect arrivals(is_taken_back: true) == [81]
+  expect arrivals(is_taken_back: false) == [101]
 }
