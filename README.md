@@ -56,6 +56,7 @@ That's examples/first.stet, and it prints `frame 1, carrier 0: Talofa from the c
 | `Scheduler.receive` | Takes a report, which may be late, repeated or out of order. |
 | `Scheduler.uncovered_slots`, `uncovered_urgent_slots` | How many slots a terminal still needs, and how many of those are urgent. |
 | `Scheduler.next_plan` | Plans a frame: guaranteed demand first, then urgent claims, and then fair shares of the rest. |
+| `Scheduler.take_back_plan` | Says that a frame's plan never went out, so that its backlog can be granted again at once. |
 | `Plan.encode`, `Plan.decode` | The broadcast, of at most `max_plan_bytes`. `Plan.max_grants` says how many terminals one can serve. |
 | `Plan.bursts`, `Plan.bursts_of` | Who transmits on which carrier and when, for the gateway's receivers. |
 | `Terminal.enqueue`, `Terminal.report` | Queue a packet, ordinary unless you say `:urgent`, and say what's waiting. Report after every plan if you can. |
@@ -70,6 +71,73 @@ checksums catch damage, but not forgery. NOTES.md has the finer rules.
 **A restarted gateway needs `first_frame`,** as in `Scheduler.new(network, first_frame: now)`. It
 has to be later than any frame that was planned before, as it is if you count frames from a clock.
 Without it the count starts again at 0, and terminals refuse every plan until it catches up.
+
+## When a plan never goes out
+If the gateway fails to broadcast a plan, its villages wait another round trip, until their reports
+show that the bytes are still there. Call `take_back_plan` with its frame, at once or some frames
+later, and that backlog can be granted from the next plan on.
+
+```stet
+import islands/satslots { Network, Reassembler, Scheduler, Terminal }
+
+const network = Network {
+  carriers: 1,
+  slots_per_frame: 8,
+  slot_bytes: 64,
+  terminals: 8,
+  max_plan_bytes: 48,
+}
+
+// Stands in for a transmitter, which misses the start of frame 1 and sends nothing in it.
+fn goes_out(frame: Int) -> Bool { frame != 1 }
+
+fn main() {
+  var scheduler = Scheduler.new(network), reassembler = Reassembler.new(network)
+  var terminal = Terminal.new(network, 3)
+  terminal.enqueue("Talofa from the clinic")
+
+  for _ in 0..4 {
+    plan = scheduler.next_plan()
+    if not goes_out(plan.frame) {
+      // No terminal can have heard this plan, so the next one may grant the same backlog.
+      scheduler.take_back_plan(plan.frame) catch e { Log.line("{e}") }
+      continue
+    }
+
+    transmissions = terminal.fill_bursts(plan.encode()) catch e {
+      Log.line("{e}")
+      continue
+    }
+
+    for sent in transmissions {
+      reassembler.receive(sent.burst.terminal, sent.bytes, packet => {
+        Console.print("frame {sent.frame}: {packet.utf8_lossy()}")
+      })
+    }
+
+    if terminal.report() is some(report) {
+      _ = scheduler.receive(report) catch e { Log.line("{e}") }
+    }
+  }
+}
+```
+That's examples/missed.stet, and it prints `frame 2: Talofa from the clinic`. Without the call, the
+packet would wait for frame 3.
+
+**Only take back a plan that no terminal heard,** and never send it afterward. The scheduler can't
+tell. A terminal that did hear it would be granted the same bytes twice, and slots that others need
+would go empty. If you aren't sure, or only some terminals missed it, do nothing: their later
+reports put it right.
+
+- **The backlog keeps its class, and is planned like any other.** `uncovered_slots` and
+  `uncovered_urgent_slots` show it at once. If a later plan did go out, its slots carry the urgent
+  bytes first.
+- **Nothing else is made up for.** Guarantees, allowances, turns and totals stand as if the plan had
+  gone out, so a village that lost its turn may have to wait for its next. Frame numbers run on, and
+  no report counts for longer.
+- **It takes any frame that a report could name,** which is one of the last `max_report_age` that
+  this scheduler planned. A later frame fails with `:not_planned_yet` and an earlier one with
+  `:too_old`, and then nothing changes. Taking back a plan twice is the same as doing it once.
 
 ## A call beside an upload
 A packet is ordinary or urgent. Each class keeps its own order, and has the terminal's whole
