@@ -72,6 +72,27 @@ fn time_gateway(network: Network, frames: Int, is_flood: Bool = false) {
   )
 }
 
+// Every terminal has a large backlog, and each plan is taken back this many frames after it's made.
+fn time_taking_back(network: Network, frames_late: Int) {
+  var scheduler = Scheduler.new(network), taking_back = 0s
+  for _ in 0..network.max_report_age { _ = scheduler.next_plan() }
+  for _ in 0..200 {
+    frame = scheduler.next_frame() - 1
+    for id in 0..network.terminals {
+      scheduler.receive(Report { terminal: u16(id), frame, backlog: 1_000_000 })
+    }
+
+    plan = scheduler.next_plan()
+    start = Clock.monotonic()
+    scheduler.take_back_plan(plan.frame - frames_late)
+    taking_back += Clock.monotonic() - start
+  }
+
+  Console.print(
+    "{network.terminals} terminals, taking back {frames_late} frames late: {taking_back / 200}"
+  )
+}
+
 // Queues packets, cuts them into slots and puts them back together.
 fn time_packets(packet_size: Size) {
   var scheduler = Scheduler.new(ocean), reassembler = Reassembler.new(ocean)
@@ -98,6 +119,8 @@ fn main() {
   time_gateway(largest, 300)
   time_gateway(ocean, 1_000, is_flood: true)
   time_gateway(largest, 100, is_flood: true)
+  time_taking_back(largest, frames_late: 0)
+  time_taking_back(largest, frames_late: 126)
   time_packets(40)
   time_packets(1_400)
 }

@@ -91,6 +91,30 @@ fn a_flood_of_claims_takes_turns() {
   confirm(last_served.all(frame => frame > 500 - 459), "a claimant missed its turn")
 }
 
+// Every plan since the reports is taken back, the oldest first, which is the order that costs most.
+fn every_plan_is_taken_back() {
+  var scheduler = Scheduler.new(largest)
+  _ = scheduler.next_plan()
+  for id in 0..largest.terminals {
+    scheduler.receive(Report {
+      terminal: u16(id),
+      frame: 0,
+      backlog: 0xffff_ffff,
+      urgent_backlog: 0xffff_ffff,
+    })
+  }
+
+  for _ in 1..largest.max_report_age {
+    confirm(scheduler.next_plan().idle_slots() == 0, "a slot was left idle")
+  }
+
+  for frame in 0..largest.max_report_age { scheduler.take_back_plan(frame) }
+  for id in 0..largest.terminals {
+    confirm(scheduler.uncovered_slots(u16(id)) == 2 * 134_227, "a backlog wasn't freed just once")
+    confirm(scheduler.uncovered_urgent_slots(u16(id)) == 134_227, "a backlog changed its class")
+  }
+}
+
 fn a_huge_packet_of_each_class_arrives() {
   network = Network { ..largest, max_packet_bytes: 0xffff_ffff }
   var scheduler = Scheduler.new(network), reassembler = Reassembler.new(network)
@@ -115,5 +139,6 @@ fn main() {
   every_backlog_is_granted_once()
   busy_terminals_stay_level()
   a_flood_of_claims_takes_turns()
+  every_plan_is_taken_back()
   a_huge_packet_of_each_class_arrives()
 }
