@@ -8,6 +8,8 @@
 //
 // A plan that's taken back is struck from every total that counted it, as if it had been empty.
 
+part proofs/accounts
+
 import ./network { Frame, Network, ReportAge, TerminalId }
 import ./plan { Burst, Plan, slots_of }
 import ./report { Report }
@@ -58,8 +60,40 @@ internal type Ledger {
 }
   claim @accounts.size == @network.terminals and @totals.size == @network.terminals
   claim every account in @accounts { account.urgent_covered_at <= account.covered_at }
-  claim @history.size <= @network.max_report_age
+  claim @history.size <= @network.max_report_age and @history.size <= @next_frame
   claim every i in 0..@history.size { @history[i].size == @network.terminals }
+
+  // A total never falls from one frame to the next.
+  claim every terminal in 0..@network.terminals {
+    every later in 0..@history.size {
+      @history[later][terminal] <= @totals[terminal]
+        and every earlier in 0..later { @history[earlier][terminal] <= @history[later][terminal] }
+    }
+  }
+
+  // Nothing has been granted since the newest frame.
+  claim if @history.size > 0 {
+    every terminal in 0..@network.terminals {
+      @history[@history.size - 1][terminal] == @totals[terminal]
+    }
+  }
+
+  // While a report counts, its slots are measured from the total after its frame.
+  claim every terminal, account in @accounts {
+    account == Account {}
+      or account.frame < @next_frame - @history.size
+      or (account.frame < @next_frame
+        and account.is_measured_from(
+          @history[account.frame - (@next_frame - @history.size)][terminal],
+          @network.slot_bytes - 2,
+        ))
+  }
+
+spec fn Account.is_measured_from(self, total: Int, payload: Int) -> Bool {
+  payload > 0
+    and @urgent_covered_at == total + Int(@urgent_backlog).ceil_div(payload)
+    and @covered_at == @urgent_covered_at + Int(@backlog).ceil_div(payload)
+}
 
 // Whether reports for this frame count.
 internal spec fn Ledger.remembers(self, frame: Int) -> Bool {
@@ -78,6 +112,26 @@ internal spec fn Ledger.newest_report(self, terminal: Int) -> (Int, Int, Int) {
 internal spec fn Ledger.outstanding(self, terminal: Int, frame: Int) -> Int {
   if not (@remembers(frame) and 0 <= terminal < @network.terminals) { return 0 }
   @totals[terminal] - @history[frame - (@next_frame - @history.size)][terminal]
+}
+
+// A terminal's slots in one frame, as they're outstanding for a report from the frame before.
+internal spec fn Ledger.granted_in(self, terminal: Int, frame: Int) -> Int {
+  if not @remembers(frame - 1) { return 0 }
+  @outstanding(terminal, frame - 1) - @outstanding(terminal, frame)
+}
+
+// Whether a terminal's uncovered slots, and the urgent ones, are the fewest that carry its newest
+// report beside the grants that are outstanding. There are none once that report is too old.
+internal spec fn Ledger.asks_just_enough(self, terminal: TerminalId) -> Bool {
+  if terminal >= @network.terminals { return false }
+  (frame, backlog, urgent_backlog) = @newest_report(terminal)
+  if not @remembers(frame) { return @uncovered_slots(terminal) == 0 }
+
+  payload = @network.slot_bytes - 2
+  room = urgent_backlog.ceil_div(payload) * payload + backlog
+  outstanding = @outstanding(terminal, frame)
+  is_just_enough(@uncovered_slots(terminal), outstanding, room, payload)
+    and is_just_enough(@uncovered_urgent_slots(terminal), outstanding, urgent_backlog, payload)
 }
 
 // Whether `slots` are the fewest that carry a backlog, beside those that are outstanding.
@@ -235,6 +289,31 @@ internal fn Ledger.record_plan(edit self, plan: Plan) {
 
 // Stops counting a frame's grants as outstanding. A failure changes nothing.
 internal fn Ledger.take_back_plan(edit self, frame: Int) fails TakeBackError {
+  claim never panics
+  claim succeeds == (old self).remembers(frame)
+  claim if frame >= old @next_frame { fails :not_planned_yet } else { succeeds or fails :too_old }
+  claim if fails { identical(self, old self) }
+  claim @network == old @network and @next_frame == old @next_frame
+  claim @history.size == old @history.size
+  claim every terminal: TerminalId {
+    @newest_report(terminal) == (old self).newest_report(terminal)
+  }
+
+  // That frame's slots are no longer outstanding for any report, and all the others still are.
+  claim if succeeds {
+    every terminal in 0..@network.terminals {
+      every reported: Int {
+        @outstanding(terminal, reported)
+          == (old self).outstanding(terminal, reported)
+            - if @remembers(reported) and reported < frame {
+              (old self).granted_in(terminal, frame)
+            } else {
+              0
+            }
+      }
+    }
+  }
+
   if frame >= @next_frame { fail :not_planned_yet }
   if frame < @oldest_frame() { fail :too_old }
 
@@ -243,22 +322,85 @@ internal fn Ledger.take_back_plan(edit self, frame: Int) fails TakeBackError {
   if at == 0 { return }
 
   // These are all zero if the plan has been taken back already.
-  granted = List.filled_by(@network.terminals, id => @history[at][id] - @history[at - 1][id])
-  for row in at..@history.size { subtract(edit @history[row], granted) }
+  granted = differences(@history[at], @history[at - 1])
+  subtract_from_rows(edit @history, first_row: at, slots: granted)
   subtract(edit @totals, granted)
+  lower_accounts(edit @accounts, first_frame: frame, slots: granted)
+}
 
-  // A report for that frame or a later one still has the bytes that weren't sent. It was measured
-  // from a total that has just been lowered, and has to need no more than it did.
-  for id, slots in granted {
-    edit account = @accounts[id]
-    if account.frame >= frame {
-      account.urgent_covered_at -= slots
-      account.covered_at -= slots
+fn differences(later: [Total], earlier: [Total]) -> List<Int> {
+  proved require earlier.size == later.size
+  claim never panics
+  claim result.size == later.size
+  claim every terminal, slots in result { slots == later[terminal] - earlier[terminal] }
+
+  List.filled_by(later.size, terminal => later[terminal] - earlier[terminal])
+}
+
+fn subtract_from_rows(edit history: Deque<List<Total>>, first_row: Size, slots: [Int]) {
+  proved require every row in 0..history.size { history[row].size == slots.size }
+  proved require every row in first_row..history.size {
+    every terminal in 0..slots.size { 0 <= slots[terminal] <= history[row][terminal] }
+  }
+
+  claim never panics
+  claim history.size == old history.size
+  claim every row in 0..history.size {
+    history[row].size == slots.size and every terminal in 0..slots.size {
+      history[row][terminal]
+        == (old history)[row][terminal] - if row >= first_row { slots[terminal] } else { 0 }
+    }
+  }
+
+  for at in first_row..history.size {
+    invariant history.size == old history.size
+    invariant every row in 0..history.size {
+      history[row].size == slots.size and every terminal in 0..slots.size {
+        history[row][terminal]
+          == (old history)[row][terminal] - if first_row <= row < at { slots[terminal] } else { 0 }
+      }
+    }
+
+    subtract(edit history[at], slots)
+  }
+}
+
+// A report for a plan's frame, or a later one, still has the bytes that the plan didn't carry. It
+// was measured from a total that has been lowered, and has to need no more than it did.
+fn lower_accounts(edit accounts: [Account], first_frame: Int, slots: [Int]) {
+  proved require slots.size == accounts.size
+  proved require every terminal, account in accounts {
+    if account.frame >= first_frame {
+      0 <= slots[terminal] <= account.urgent_covered_at <= account.covered_at
+    }
+  }
+
+  claim never panics
+  claim every terminal, account in accounts {
+    before = (old accounts)[terminal]
+    drop = if before.frame >= first_frame { slots[terminal] } else { 0 }
+    account == Account {
+      ..before,
+      urgent_covered_at: before.urgent_covered_at - drop,
+      covered_at: before.covered_at - drop,
+    }
+  }
+
+  for terminal in 0..accounts.size {
+    edit account = accounts[terminal]
+    if account.frame >= first_frame {
+      account.urgent_covered_at -= slots[terminal]
+      account.covered_at -= slots[terminal]
     }
   }
 }
 
 fn subtract(edit totals: [Total], slots: [Int]) {
+  proved require slots.size == totals.size
+  proved require every terminal, total in totals { 0 <= slots[terminal] <= total }
+  claim never panics
+  claim every terminal, total in totals { total == (old totals)[terminal] - slots[terminal] }
+
   for terminal in 0..totals.size { totals[terminal] -= slots[terminal] }
 }
 

@@ -2,7 +2,10 @@
 
 import ./guarantees { GuaranteeError, Guarantees, carries_rate, never_overbooked }
 import ./leads { Leads }
-import ./ledger { Ledger, ReportError, TakeBackError, is_just_enough, room_needed, total_overflows }
+import ./ledger {
+  Ledger, ReportError, TakeBackError, always_asks_just_enough, is_just_enough, room_needed,
+  total_overflows,
+}
 import ./network { Frame, Network, TerminalId, max_frame }
 import ./plan { Grant, Plan, fits_budget, places_in, slots_of }
 import ./report { Report }
@@ -216,6 +219,13 @@ pub fn Scheduler.next_plan(edit self) -> Plan {
     }
   }
 
+  // And those are the slots that taking it back would free.
+  claim every terminal in 0..result.network.terminals {
+    if @ledger.remembers(result.frame - 1) {
+      @ledger.granted_in(terminal, result.frame) == slots_of(result.bursts, terminal)
+    }
+  }
+
   // A report for this frame will count for max_report_age frames.
   claim every frame: Frame {
     @ledger.remembers(frame)
@@ -317,6 +327,66 @@ pub fn Scheduler.next_plan(edit self) -> Plan {
 // The frame can be any that a report could name. Saying it again changes nothing, and nor does a
 // failure.
 pub fn Scheduler.take_back_plan(edit self, frame: Int) fails TakeBackError {
+  claim never panics
+
+  // It takes just the frames that a report could name, and says which way another is out.
+  claim succeeds == (old @ledger).remembers(frame)
+  claim if frame >= (old self).next_frame() {
+    fails :not_planned_yet
+  } else {
+    succeeds or fails :too_old
+  }
+
+  // That frame's slots are no longer outstanding for any report, and all the others still are.
+  claim if succeeds {
+    every terminal in 0..@ledger.network.terminals {
+      every reported: Int {
+        @ledger.outstanding(terminal, reported)
+          == (old @ledger).outstanding(terminal, reported)
+            - if @ledger.remembers(reported) and reported < frame {
+              (old @ledger).granted_in(terminal, frame)
+            } else {
+              0
+            }
+      }
+    }
+  }
+
+  // None of them is left to be freed again.
+  claim if succeeds {
+    every terminal in 0..@ledger.network.terminals { @ledger.granted_in(terminal, frame) == 0 }
+  }
+
+  // The counts of both classes show it at once.
+  claim every terminal: TerminalId {
+    if terminal < @ledger.network.terminals { @ledger.asks_just_enough(terminal) }
+  } by {
+    always_asks_just_enough(@ledger, terminal)
+  }
+
+  // Nobody loses any backlog or gains more than the plan gave it. A terminal that has reported
+  // since has asked for those bytes again, so it gains nothing.
+  claim every terminal: TerminalId {
+    if succeeds and terminal < @ledger.network.terminals {
+      0
+        <= @uncovered_slots(terminal) - (old self).uncovered_slots(terminal)
+        <= if @ledger.newest_report(terminal).0 < frame {
+          (old @ledger).granted_in(terminal, frame)
+        } else {
+          0
+        }
+    }
+  }
+
+  // Nothing else changes: no guarantee, allowance, turn or share, and no frame or report's age.
+  claim if fails { identical(self, old self) }
+  claim identical(self, Scheduler { ..old self, ledger: @ledger })
+  claim @ledger.network == old @ledger.network and @next_frame() == (old self).next_frame()
+  claim every other: Int { @ledger.remembers(other) == (old @ledger).remembers(other) }
+  claim every terminal: TerminalId {
+    @ledger.newest_report(terminal) == (old @ledger).newest_report(terminal)
+  }
+
   @ledger.take_back_plan(frame)
 }
 
