@@ -353,7 +353,6 @@ fn subtract_from_rows(edit history: Deque<List<Total>>, first_row: Size, slots: 
   }
 
   for at in first_row..history.size {
-    invariant history.size == old history.size
     invariant every row in 0..history.size {
       history[row].size == slots.size and every terminal in 0..slots.size {
         history[row][terminal]

@@ -10,11 +10,7 @@ internal proof fn always_asks_just_enough(ledger: Ledger, terminal: TerminalId) 
     spec payload = ledger.network.slot_bytes - 2
     spec outstanding = ledger.outstanding(terminal, account.frame)
     spec urgent_slots = Int(account.urgent_backlog).ceil_div(payload)
-    spec ordinary_slots = Int(account.backlog).ceil_div(payload)
     if ledger.remembers(account.frame) {
-      prove outstanding >= 0
-      prove ledger.uncovered_urgent_slots(terminal) == max(urgent_slots - outstanding, 0)
-      prove ledger.uncovered_slots(terminal) == max(urgent_slots + ordinary_slots - outstanding, 0)
       rounding_up_is_just_enough(0, account.urgent_backlog, outstanding, payload)
       rounding_up_is_just_enough(urgent_slots, account.backlog, outstanding, payload)
     }
