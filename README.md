@@ -278,6 +278,9 @@ Nothing is urgent there. If every terminal has an urgent claim in every frame, p
 three times as long. The largest takes about 80 MB. Packets go through a terminal and the
 reassembler at 0.6 to 1.7 GB/s.
 
+Taking back a plan costs more the later it's done. On the largest network it takes 0.4 ms at once,
+and 12 ms after 126 frames. A host that never does it pays nothing.
+
 ## What's proved
 The numbers are those of the rules in NOTES.md.
 
@@ -291,9 +294,15 @@ The numbers are those of the rules in NOTES.md.
 - **Nothing is granted twice (4).** `Scheduler.receive` takes every report that's from a real
   terminal, recent, and newer than the last, and none from before the scheduler started. The
   terminal's uncovered backlog then becomes the fewest slots that carry those bytes, with one class
-  in each, beside all its grants in later frames. No plan grants more than is uncovered, what it
-  grants stops being uncovered, and the rest stays until the report is too old. Grants cover the
-  urgent slots first.
+  in each, beside all its grants in later frames that weren't taken back. No plan grants more than
+  is uncovered, what it grants stops being uncovered, and the rest stays until the report is too
+  old. Grants cover the urgent slots first.
+- **Taking back a plan (4, 12).** It succeeds for just the frames that a report could name. Any
+  other is refused with the right reason, and nothing changes. That plan's slots stop being
+  outstanding, once, and all others stay so. Both uncovered counts are at once the fewest slots that
+  carry the newest report beside what's still outstanding, and a terminal that has reported for that
+  frame or a later one gains nothing. No guarantee, allowance, turn, total, frame number or report's
+  age changes. That no terminal heard the plan is up to the host.
 - **Reports are true (4).** A packet adds its framed size to its own class's backlog, and is refused
   for lack of room only if that one would pass the limit. Each granted slot takes exactly its
   payload off one backlog, or all that's left of it. A report gives both backlogs and the frame of
@@ -311,13 +320,15 @@ The numbers are those of the rules in NOTES.md.
   the last, and then nothing about it changes. That damage shows in the checksum is only tested.
 - **Nobody waits for ever (7).** A terminal with uncovered backlog is served within as many frames
   as there are terminals, however demands and guarantees change. That counts only the frames that
-  have a slot beyond the guaranteed demand, and lasts while its report counts.
+  have a slot beyond the guaranteed demand, and lasts while its report counts. Here, as for
+  guarantees, a plan serves a terminal even if it's lost or taken back.
 - **Evening out (9).** The rules above on guarantees, granting twice and waiting hold for every
   plan, however shares are evened out. What the scheduler counts as a terminal's debt or credit is
   never more than two carriers' worth. That totals come out even is only tested.
 - **No crashes.** No bytes can crash `Plan.decode` or `Report.decode`, or put an index out of range
-  in the reassembler. `Plan.encode` can't panic. Nor can `Scheduler.receive` or `next_plan`, until
-  the frame numbers run out or a terminal's slots come to 2^63.
+  in the reassembler. `Plan.encode` and `Scheduler.take_back_plan` can't panic. Nor can
+  `Scheduler.receive` or `next_plan`, until the frame numbers run out or a terminal's slots come to
+  2^63.
 
 Apart from the last, these are about calls that return. They take Stet's own libraries as correct.
 
@@ -339,6 +350,9 @@ would be a panic. So would an index or a sum that's out of range in `set_guarant
   in a mix of the classes and in packets that carry common checksums, and with one run of slots lost
   around packets that look like the stream's own records.
 - Over a link that delays and loses plans and reports, every packet of both classes arrives and no
-  slot goes empty.
+  slot goes empty. That holds too when broadcasts fail, and are taken back at once, late, twice or
+  never.
+- With ten frames of delay each way, a failed broadcast that's taken back at once delays a packet by
+  one frame, where it otherwise costs 21.
 - With ten frames of delay each way, a call's packets arrive within 30 frames beside every village's
   upload, where they take up to 277 if they aren't marked urgent.
