@@ -282,7 +282,8 @@ Taking back a plan costs more the later it's done. On the largest network it tak
 and 12 ms after 126 frames. A host that never does it pays nothing.
 
 ## What's proved
-The numbers are those of the rules in NOTES.md.
+The numbers are those of the rules in NOTES.md. What's proved about grants is about the plan that
+the gateway makes. That a terminal reads the same plan from the broadcast is only tested.
 
 - **No collisions (1, 2).** In every plan, whether made or decoded, the bursts lie within the frame,
   none overlap on a carrier, and no terminal is on two carriers at once. A terminal transmits in
@@ -293,48 +294,53 @@ The numbers are those of the rules in NOTES.md.
   uncovered backlog, whatever the others ask for. Which rates are accepted is only tested.
 - **Nothing is granted twice (4).** `Scheduler.receive` takes every report that's from a real
   terminal, recent, and newer than the last, and none from before the scheduler started. The
-  terminal's uncovered backlog then becomes the fewest slots that carry those bytes, with one class
-  in each, beside all its grants in later frames that weren't taken back. No plan grants more than
-  is uncovered, what it grants stops being uncovered, and the rest stays until the report is too
-  old. Grants cover the urgent slots first.
+  terminal's uncovered backlog is then the slots that the report needs, with one class in each, less
+  its outstanding grants: those in later frames that weren't taken back. They cover the urgent slots
+  first. No plan grants more than is uncovered, what it grants stops being uncovered, and the rest
+  stays until the report is too old.
 - **Taking back a plan (4, 12).** It succeeds for just the frames that a report could name. Any
   other is refused with the right reason, and nothing changes. That plan's slots stop being
-  outstanding, once, and all others stay so. Both uncovered counts are at once the fewest slots that
-  carry the newest report beside what's still outstanding, and a terminal that has reported for that
-  frame or a later one gains nothing. No guarantee, allowance, turn, total, frame number or report's
-  age changes. That no terminal heard the plan is up to the host.
+  outstanding, once, and all others stay so. Both uncovered counts show it at once, and a terminal
+  that has reported for that frame or a later one gains nothing. No guarantee, allowance, turn,
+  total, frame number or report's age changes. That no terminal heard the plan is up to the host.
 - **Reports are true (4).** A packet adds its framed size to its own class's backlog, and is refused
-  for lack of room only if that one would pass the limit. Each granted slot takes exactly its
+  for lack of room only if that backlog would pass the limit. Each granted slot takes exactly its
   payload off one backlog, or all that's left of it. A report gives both backlogs and the frame of
   the last plan that was used, and reads back the same.
-- **Urgent bytes go first (10).** As a terminal fills a slot, it marks it as urgent and takes its
-  bytes from the urgent queue whenever any are waiting there. The ordinary queue has only the slots
-  that are left.
-- **Urgency is limited (11).** When a frame's last step begins, no terminal has had more beyond its
-  guarantee than its uncovered urgent slots and its allowance permit, and at least half of the spare
-  slots are left. The rules here on guarantees and waiting hold whatever is urgent. The step that
-  meets claims also keeps to half of a full plan's free places, and meets every claim if they all
-  fit. That `next_plan` runs that step with the right figures is only tested.
+- **Urgent bytes go first (10).** A terminal fills each slot from its urgent queue, and marks it as
+  urgent, while any urgent bytes are waiting. The ordinary queue has only the slots that are left.
+  That `fill_bursts` returns the slots just as they were filled is only tested.
+- **Urgency is limited (11).** Urgent claims take at most half of the spare slots, and give no
+  terminal more than its allowance or its uncovered urgent slots. That urgency gets no more of the
+  remaining slots than other demand is only tested. The rules here on guarantees and waiting hold
+  whatever is urgent. The step that meets claims also keeps to half of a full plan's free places,
+  and meets every claim if they all fit. That `next_plan` runs that step with the right figures is
+  only tested.
 - **The plan is small (5).** Every plan from `next_plan` encodes to at most `max_plan_bytes`.
 - **Damaged plans (5).** A terminal refuses a plan whose checksum is wrong, or that isn't newer than
   the last, and then nothing about it changes. That damage shows in the checksum is only tested.
-- **Nobody waits for ever (7).** A terminal with uncovered backlog is served within as many frames
-  as there are terminals, however demands and guarantees change. That counts only the frames that
-  have a slot beyond the guaranteed demand, and lasts while its report counts. Here, as for
-  guarantees, a plan serves a terminal even if it's lost or taken back.
+- **Nobody waits for ever for a grant (7).** A terminal with uncovered backlog is granted a slot
+  within as many frames as there are terminals, however demands and guarantees change. That counts
+  only the frames that have a slot beyond the guaranteed demand, and lasts while its report counts.
+  Here, as for guarantees, a grant counts even if its plan is lost or taken back. So if broadcasts
+  fail at regular times, the same villages can lose every turn, and never send anything.
 - **Evening out (9).** The rules above on guarantees, granting twice and waiting hold for every
   plan, however shares are evened out. What the scheduler counts as a terminal's debt or credit is
-  never more than two carriers' worth. That totals come out even is only tested.
-- **No crashes.** No bytes can crash `Plan.decode` or `Report.decode`, or put an index out of range
-  in the reassembler. `Plan.encode` and `Scheduler.take_back_plan` can't panic. Nor can
+  never more than two carriers' worth. That doesn't limit how far the real totals drift apart. That
+  they come out even is only tested, and REVIEWS.md has a case where they don't.
+- **Calls that can't crash.** No bytes can crash `Plan.decode` or `Report.decode`, or put an index
+  out of range in the reassembler. `Plan.encode` and `Scheduler.take_back_plan` can't panic. Nor can
   `Scheduler.receive` or `next_plan`, until the frame numbers run out or a terminal's slots come to
   2^63.
 
-Apart from the last, these are about calls that return. They take Stet's own libraries as correct.
+Only the last of these rules out a panic. They all take Stet's own libraries as correct.
 
 ## What's checked at run time
 That a terminal's queue holds only whole records is checked as it fills each slot, and a bug there
 would be a panic. So would an index or a sum that's out of range in `set_guarantee` or a terminal.
+
+`Terminal.new`, `uncovered_slots`, `uncovered_urgent_slots` and `guaranteed_slots` panic if you give
+them a terminal that isn't in the network.
 
 ## What's only tested
 - A plan reads back the same, and one with a flipped bit or a missing end is refused.
