@@ -70,3 +70,60 @@ All of it was from a separate program that added the package with `stet add`.
   All 841 had both kinds of frame, as in the bug above.
 - 65,536 terminals with the smallest and largest plans, taking back the smallest and largest Int,
   four million 1-byte packets, and a 10 MB packet in 3-byte slots. None panicked or took a second.
+
+## 2027-01-07, a second review, at 607613b
+There's one more bug, where a call meets its own village's ordinary packets. The code hasn't changed
+since the review above, so that one's bug is still open too.
+
+### Bug: one small call stops its village's ordinary packets, on a network that's 99% idle
+README.md warns that ordinary packets wait while urgent ones take all of a village's slots, "so mark
+only small, steady traffic as urgent". But small, steady traffic is enough to hold them. Unlike gap
+4 above, this needs no flood.
+
+**Input.** There are 3 carriers of 24 slots of 128 bytes, 8 terminals and a 32-byte plan. Ticks run
+as in tests/calls.tests, with ten of delay each way and no loss. Only terminal 0 sends, and it has
+an allowance of 2. It queues an urgent packet of 80 bytes at each tick below 20,000. At tick 200, it
+also queues one ordinary packet of 100 bytes.
+
+**The right answer.** That packet arrives within a few round trips, while the call goes on. It needs
+one slot, it's in every report, and at least 71 of the 72 slots are idle from tick 401 on. Rule 7
+says that while there are slots to spare, no terminal waits for ever. The letter of the rule and of
+the warning is kept, since the call gets slots, but this host did just what README.md advises.
+
+**What it did.** The packet arrived at tick 20,029, after the call had ended. With a call of 2,000
+ticks, it arrived at 2,029. If the call isn't marked urgent, it arrives at tick 230.
+- It's 20,029 too with an allowance of 0 or 24, or with a whole carrier guaranteed.
+- It waits for the whole call if that's just 1 byte a tick, or 80 bytes in every 2, 4, 5, 10 or 11
+  ticks, or if the delay is one tick each way. With 80 bytes in every 19 ticks, it arrives at 230.
+- Uploads don't finish either. Of 200 packets of 1,400 bytes that were queued at tick 200, the last
+  2 waited for the call to end. Of 200 packets of 100 bytes, the last 19 did.
+
+### For the owner to decide
+These follow from rules in README.md or NOTES.md. I tried each, and each could hurt a user.
+1. **On a busy network, a call uses up its village's fair share, whatever its allowance.** Take the
+   link and the call above, with a 200-byte plan and 120 terminals that all upload packets of 1,400
+   bytes from tick 200. In 20,000 ticks the caller delivered none of those, with an allowance of 2
+   or 24, and the others 1,061 each. With a guarantee of one slot, it delivered 1,047. README.md
+   reads as if an allowance puts a call on top of a fair share.
+2. **A guarantee lapses between reports, with no failure.** On 1 carrier of 8 slots of 66 bytes,
+   with a 200-byte plan and 64 busy terminals, one is guaranteed a slot in every frame. It reports
+   every 16 frames, and reports arrive 20 frames late. With a `max_report_age` of 24, every report
+   was accepted, but it got 2,194 slots in 6,400 frames. With 128, it got 7,078. The setting's
+   comment asks only for more than the round trip, and leaves out the time between reports.
+3. **Canceled guarantees can leave a nearly empty calendar "full".** On that network, guarantee
+   terminals 0 to 63 each 8 bytes a frame, in order, and then cancel all but 0, 8, 16 and so on. An
+   eighth of the carrier is booked, but 64 bytes a frame for terminal 1 fails with `:carriers_full`.
+   A fresh scheduler with the same eight rates accepts 448.
+
+### What else I tried
+All of it was from a separate program that added the package with `stet add`, and found nothing.
+- 2.7 million changes of rate, interleaved among up to 31 terminals on 6,000 networks. Rule 8 held,
+  and lowering was never refused. A fresh scheduler accepted each network's final rates.
+- About 40,000 mixes of busy terminals, regular small senders and small guarantees, in which either
+  every plan named everyone or none did. On frames of six slots or more, shares were even, except
+  where a fair share was most of a carrier and didn't fit beside a guarantee.
+- 3,000 lopsided plans, with up to 40,467 grants, long gaps between ids and a few huge grants among
+  single slots. All read back the same.
+- 3,000 links whose scheduler and terminal were restarted in the middle of packets, with slots of 3
+  to 32,000 bytes, repeated packets, and sizes around 128 and 16,384. All 207,865 packets that
+  arrived were right and in order, and only those in a restarted terminal's queues were lost.
