@@ -285,6 +285,10 @@ and 12 ms after 126 frames. A host that never does it pays nothing.
 The numbers are those of the rules in NOTES.md. What's proved about grants is about the plan that
 the gateway makes. That a terminal reads the same plan from the broadcast is only tested.
 
+None of it limits how long a packet waits. Guarantees and turns give a terminal slots, but only
+while its last report counts, and its urgent bytes may take them all. Even one small call can hold
+its village's ordinary packets until it ends, while the carriers are idle. REVIEWS.md has the case.
+
 - **No collisions (1, 2).** In every plan, whether made or decoded, the bursts lie within the frame,
   none overlap on a carrier, and no terminal is on two carriers at once. A terminal transmits in
   just the bursts that the plan it decoded gives it.
@@ -321,9 +325,9 @@ the gateway makes. That a terminal reads the same plan from the broadcast is onl
   the last, and then nothing about it changes. That damage shows in the checksum is only tested.
 - **Nobody waits for ever for a grant (7).** A terminal with uncovered backlog is granted a slot
   within as many frames as there are terminals, however demands and guarantees change. That counts
-  only the frames that have a slot beyond the guaranteed demand, and lasts while its report counts.
-  Here, as for guarantees, a grant counts even if its plan is lost or taken back. So if broadcasts
-  fail at regular times, the same villages can lose every turn, and never send anything.
+  only the frames that have a slot beyond the guaranteed demand. Here, as for guarantees, a grant
+  counts even if its plan is lost or taken back. So if broadcasts fail at regular times, the same
+  villages can lose every turn, and never send anything.
 - **Evening out (9).** The rules above on guarantees, granting twice and waiting hold for every
   plan, however shares are evened out. What the scheduler counts as a terminal's debt or credit is
   never more than two carriers' worth. That doesn't limit how far the real totals drift apart. That
@@ -333,7 +337,7 @@ the gateway makes. That a terminal reads the same plan from the broadcast is onl
   `Scheduler.receive` or `next_plan`, until the frame numbers run out or a terminal's slots come to
   2^63.
 
-Only the last of these rules out a panic. They all take Stet's own libraries as correct.
+The other proofs don't rule out a panic. They all take Stet's own libraries as correct.
 
 ## What's checked at run time
 That a terminal's queue holds only whole records is checked as it fills each slot, and a bug there
@@ -357,7 +361,7 @@ them a terminal that isn't in the network.
   around packets that look like the stream's own records.
 - Over a link that delays and loses plans and reports, every packet of both classes arrives and no
   slot goes empty. That holds too when broadcasts fail, and are taken back at once, late, twice or
-  never.
+  never. The packets are counted only after the traffic and the losses have stopped.
 - With ten frames of delay each way, a failed broadcast that's taken back at once delays a packet by
   one frame, where it otherwise costs 21.
 - With ten frames of delay each way, a call's packets arrive within 30 frames beside every village's
