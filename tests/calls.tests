@@ -1,8 +1,8 @@
-// A call beside every village's upload, over a link with ten frames of delay each way.
+// A call beside uploads, over a link with ten frames of delay each way.
 
 import satslots { Network, PacketClass, Reassembler, Report, Scheduler, Terminal, Transmission }
 
-const network = Network {
+const eight_villages = Network {
   carriers: 3,
   slots_per_frame: 24,
   slot_bytes: 128,
@@ -15,30 +15,52 @@ const delay = 10
 // What leaves the terminals at one tick.
 data Uplink { transmissions: List<Transmission> = [], reports: List<Report> = [] }
 
-// The waits are in ticks, for the call's packets in the order that they arrived.
-data Outcome { call_waits: List<Int> = [], uploaded: Int = 0, empty_slots: Int = 0 }
+// Terminal 0 calls from tick 0 until `call_ends`. At `upload_starts`, the first few terminals each
+// queue the same ordinary packets.
+data Traffic {
+  call_ends: Int,
+  call_class: PacketClass = :urgent,
+  upload_starts: Int = 200,
+  uploaders: Int = 1,
+  packets: Int,
+  packet_size: Size = 1_400,
+}
 
-fn call_beside_uploads(call_class: PacketClass) -> Outcome {
+data Outcome {
+  // In ticks, for the call's packets in the order that they arrived.
+  call_waits: List<Int> = [],
+
+  // For each uploader, the ticks at which its other packets arrived.
+  uploads: List<List<Int>>,
+  empty_slots: Int = 0,
+}
+
+fn run(network: Network, traffic: Traffic, ticks: Int, callers_guarantee: u32 = 0) -> Outcome {
   var scheduler = Scheduler.new(network), reassembler = Reassembler.new(network)
-  var terminals = List.filled_by(8, id => Terminal.new(network, u16(id)))
-  var broadcasts = List<List<u8>>(), uplinks = List<Uplink>(), outcome = Outcome {}
+  var terminals = List.filled_by(network.terminals, id => Terminal.new(network, u16(id)))
+  var broadcasts = List<List<u8>>(), uplinks = List<Uplink>()
+  var outcome = Outcome { uploads: List.filled(traffic.uploaders, List<Int>()) }
+  upload = List.filled(traffic.packet_size, u8(7))
   scheduler.set_urgent_allowance(0, 2)
-  for tick in 0..600 {
-    if tick < 500 { terminals[0].enqueue(call_packet(tick), call_class) }
-    for edit terminal in terminals {
-      for _ in 0..if tick == 50 { 200 } else { 0 } { terminal.enqueue(List.filled(1_400, u8(7))) }
+  scheduler.set_guarantee(0, callers_guarantee)
+  for tick in 0..ticks {
+    if tick < traffic.call_ends { terminals[0].enqueue(call_packet(tick), traffic.call_class) }
+    if tick == traffic.upload_starts {
+      for id in 0..traffic.uploaders {
+        for _ in 0..traffic.packets { terminals[id].enqueue(upload) }
+      }
     }
 
     if uplinks.get(tick - delay) is some(arrived) {
       for report in arrived.reports { scheduler.receive(report) }
       for sent in arrived.transmissions {
         reassembler.receive_with_class(sent.burst.terminal, sent.bytes, (packet, class) => {
-          if packet.size == 1_400 {
+          if packet == upload {
             expect class == :ordinary
-            outcome.uploaded += 1
+            outcome.uploads[sent.burst.terminal].push(tick)
           } else {
             queued_at = outcome.call_waits.size
-            expect class == call_class and packet == call_packet(queued_at)
+            expect class == traffic.call_class and packet == call_packet(queued_at)
             outcome.call_waits.push(tick - queued_at)
           }
         })
@@ -66,13 +88,21 @@ fn call_beside_uploads(call_class: PacketClass) -> Outcome {
 
 fn call_packet(tick: Int) -> List<u8> { concat([u32(tick).be_bytes(), List.filled(76, u8(1))]) }
 
+const beside_every_upload = Traffic {
+  call_ends: 500,
+  upload_starts: 50,
+  uploaders: 8,
+  packets: 200,
+}
+
 test "an urgent call's packets arrive within 30 ticks, and no slot goes empty" {
-  outcome = call_beside_uploads(:urgent)
-  expect outcome.call_waits.size == 500 and outcome.uploaded == 1_600
+  outcome = run(eight_villages, beside_every_upload, ticks: 600)
+  expect outcome.call_waits.size == 500 and outcome.uploads.all(ticks => ticks.size == 200)
   expect outcome.empty_slots == 0
   expect outcome.call_waits[10..].all(wait => wait <= 30)
 }
 
 test "a call that isn't marked urgent waits behind its village's upload, as it always has" {
-  expect call_beside_uploads(:ordinary).call_waits.max() == 277
+  traffic = Traffic { ..beside_every_upload, call_class: :ordinary }
+  expect run(eight_villages, traffic, ticks: 600).call_waits.max() == 277
 }
