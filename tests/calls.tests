@@ -106,3 +106,23 @@ test "a call that isn't marked urgent waits behind its village's upload, as it a
   traffic = Traffic { ..beside_every_upload, call_class: :ordinary }
   expect run(eight_villages, traffic, ticks: 600).call_waits.max() == 277
 }
+
+test "on an idle network, a village's ordinary packets get through while its call goes on" {
+  (packets, packet_size, last_arrival) = each((1, 100, 222), (200, 1_400, 567))
+  outcome = run(eight_villages, Traffic { call_ends: 2_000, packets, packet_size }, ticks: 2_100)
+  expect outcome.uploads[0].size == packets
+  expect outcome.uploads[0].last() == last_arrival
+  expect outcome.call_waits.size == 2_000 and outcome.call_waits[10..].all(wait => wait <= 32)
+  expect outcome.empty_slots == 0
+}
+
+test "on a busy network, a caller's upload keeps moving, and a guarantee puts the call on top" {
+  set_time_limit(120s)
+  (callers_guarantee, callers_packets) = each((0, 10), (126, 85))
+  network = Network { ..eight_villages, terminals: 120, max_plan_bytes: 200 }
+  traffic = Traffic { call_ends: 2_000, uploaders: 120, packets: 120 }
+  outcome = run(network, traffic, ticks: 2_000, callers_guarantee: u32(callers_guarantee))
+  expect outcome.uploads[0].size >= callers_packets
+  expect outcome.uploads[1..].all(ticks => ticks.size >= 85)
+  expect outcome.call_waits.size >= 2_000 - 40 and outcome.call_waits[10..].all(wait => wait <= 40)
+}
