@@ -33,6 +33,11 @@ spec fn Terminal.has_sent(self, slots: Int, earlier: Terminal) -> Bool {
     and @waiting(:ordinary) == without_first(earlier.waiting(:ordinary), ordinary_slots * payload)
 }
 
+// Whether a class has filled at least this many slots since `earlier`, or has nothing left.
+spec fn Terminal.has_served(self, class: PacketClass, slots: Int, earlier: Terminal) -> Bool {
+  @waiting(class).size <= max(earlier.waiting(class).size - slots * (@network.slot_bytes - 2), 0)
+}
+
 // Whether nothing has changed but the queues and the frame.
 spec fn Terminal.is_set_up_as(self, other: Terminal) -> Bool {
   @network == other.network and @id == other.id and @max_backlog == other.max_backlog
@@ -149,6 +154,13 @@ pub fn Terminal.fill_bursts(edit self, broadcast: [u8]) -> List<Transmission>
 
   claim if succeeds and Plan.decode(@network, broadcast) returns heard {
     @has_sent(slots_of(heard.bursts, @id), old self)
+  }
+
+  // Neither class shuts the other out. One that's left waiting has had its share of these slots,
+  // rounded down: a ninth if it's ordinary, and eight ninths if it's urgent.
+  claim if succeeds and Plan.decode(@network, broadcast) returns heard {
+    slots = slots_of(heard.bursts, @id)
+    @has_served(:ordinary, slots / 9, old self) and @has_served(:urgent, 8 * slots / 9, old self)
   }
 
   // No ordinary byte leaves while an urgent one is left waiting.

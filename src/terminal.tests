@@ -121,3 +121,15 @@ test "each slot takes exactly its payload off one backlog, the urgent one first"
       and terminal.urgent.stream.size <= 2 * urgent
   }
 }
+
+test "while both classes are waiting, just every ninth slot is ordinary, however they're granted" (
+  grants: [Slots; 12],
+) {
+  var terminal = Terminal.new(small, 1), bytes = List<u8>()
+  for class in PacketClass.all { terminal.enqueue(List.filled(300, u8(1)), class) }
+  for frame, slots in grants {
+    for sent in terminal.fill_bursts(broadcast(frame, slots)) { bytes.extend(sent.bytes) }
+  }
+
+  for slot in 0..grants.sum() { expect (bytes[8 * slot] < 0x80) == (slot % 9 == 8) }
+}

@@ -1,6 +1,8 @@
 // A call beside uploads, over a link with ten frames of delay each way.
 
-import satslots { Network, PacketClass, Reassembler, Report, Scheduler, Terminal, Transmission }
+import satslots {
+  Network, PacketClass, Reassembler, Report, Scheduler, Terminal, Transmission, framed_size,
+}
 
 const eight_villages = Network {
   carriers: 3,
@@ -15,11 +17,16 @@ const delay = 10
 // What leaves the terminals at one tick.
 data Uplink { transmissions: List<Transmission> = [], reports: List<Report> = [] }
 
+type Period = Int where 1 <= it <= 20
+type CallSize = Int where 4 <= it <= 600
+
 // Terminal 0 calls from tick 0 until `call_ends`. At `upload_starts`, the first few terminals each
 // queue the same ordinary packets.
 data Traffic {
   call_ends: Int,
   call_class: PacketClass = :urgent,
+  call_period: Period = 1,
+  call_size: CallSize = 80,
   upload_starts: Int = 200,
   uploaders: Int = 1,
   packets: Int,
@@ -44,7 +51,10 @@ fn run(network: Network, traffic: Traffic, ticks: Int, callers_guarantee: u32 = 
   scheduler.set_urgent_allowance(0, 2)
   scheduler.set_guarantee(0, callers_guarantee)
   for tick in 0..ticks {
-    if tick < traffic.call_ends { terminals[0].enqueue(call_packet(tick), traffic.call_class) }
+    if tick < traffic.call_ends and tick % traffic.call_period == 0 {
+      terminals[0].enqueue(traffic.call_packet(tick), traffic.call_class)
+    }
+
     if tick == traffic.upload_starts {
       for id in 0..traffic.uploaders {
         for _ in 0..traffic.packets { terminals[id].enqueue(upload) }
@@ -59,8 +69,8 @@ fn run(network: Network, traffic: Traffic, ticks: Int, callers_guarantee: u32 = 
             expect class == :ordinary
             outcome.uploads[sent.burst.terminal].push(tick)
           } else {
-            queued_at = outcome.call_waits.size
-            expect class == traffic.call_class and packet == call_packet(queued_at)
+            queued_at = outcome.call_waits.size * traffic.call_period
+            expect class == traffic.call_class and packet == traffic.call_packet(queued_at)
             outcome.call_waits.push(tick - queued_at)
           }
         })
@@ -86,7 +96,9 @@ fn run(network: Network, traffic: Traffic, ticks: Int, callers_guarantee: u32 = 
   outcome
 }
 
-fn call_packet(tick: Int) -> List<u8> { concat([u32(tick).be_bytes(), List.filled(76, u8(1))]) }
+fn Traffic.call_packet(self, tick: Int) -> List<u8> {
+  concat([u32(tick).be_bytes(), List.filled(@call_size - 4, u8(1))])
+}
 
 const beside_every_upload = Traffic {
   call_ends: 500,
@@ -125,4 +137,29 @@ test "on a busy network, a caller's upload keeps moving, and a guarantee puts th
   expect outcome.uploads[0].size >= callers_packets
   expect outcome.uploads[1..].all(ticks => ticks.size >= 85)
   expect outcome.call_waits.size >= 2_000 - 40 and outcome.call_waits[10..].all(wait => wait <= 40)
+}
+
+test "no steady call holds an ordinary packet for more than nine of its own for each slot" (
+  call_period: Period,
+  call_size: CallSize,
+  size: u8,
+  upload_starts: u8,
+) {
+  set_time_limit(120s)
+  packet_size = 1 + Int(size)
+  slots = eight_villages.slots_for(u32(framed_size(packet_size)))
+
+  // Its report, a plan and its burst each cross the link. The call outlasts the run.
+  ticks = max(Int(upload_starts), delay) + 3 * delay + 9 * slots * call_period
+  traffic = Traffic {
+    call_ends: ticks,
+    call_period,
+    call_size,
+    upload_starts,
+    packets: 1,
+    packet_size,
+  }
+
+  outcome = run(eight_villages, traffic, ticks)
+  expect outcome.uploads[0].size == 1 and outcome.empty_slots == 0
 }
