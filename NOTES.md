@@ -19,7 +19,8 @@ There are none.
    however often it changed.
 9. Evening out shares never takes a guaranteed slot, grants the same bytes twice, or leaves a
    terminal waiting for ever. Nor does it leave a slot idle that somebody in the plan could use.
-10. No slot carries ordinary bytes while its terminal has urgent ones waiting.
+10. While both classes are waiting at a terminal, eight slots in every nine are urgent, and the
+    ninth is ordinary.
 11. Urgency never takes a guaranteed slot, more than a terminal's allowance, or more than half of
     the spare slots.
 12. Taking back a plan frees that plan's grants, once, and makes up for nothing else. Guarantees,
@@ -82,7 +83,6 @@ There are none.
   report for its frame or a later one already has the bytes that weren't sent, and gains nothing.
 - Each class has a terminal's whole queue limit to itself.
 - A slot carries one class, whatever it was granted for, so the last urgent slot may be part empty.
-  Urgent bytes interrupt an ordinary packet, which resumes afterward.
 - A slot has at most 32,000 bytes.
 - A terminal refuses a plan that isn't newer than the last that it used. It has no clock, so it's
   the host that has to send each burst in its own frame or not at all.

@@ -28,7 +28,7 @@ import ./network { TerminalId }
 const checksum_size = 4
 const link_seed: u64 = 0x7361_7473_6c6f_7473
 
-// A terminal sends all its urgent bytes before any more of its ordinary ones.
+// While a terminal has both waiting, eight of its slots in every nine carry urgent bytes.
 pub type PacketClass = ordinary | urgent
 
 // Which stream a record belongs to.

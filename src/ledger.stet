@@ -4,7 +4,8 @@
 // each recent frame. A report of n slots after frame f is covered once the total is n more than it
 // was after f. So a report takes constant time however late it is, and it needn't follow the one
 // before. If a terminal misses a plan, its next report still has those bytes, and they're granted
-// afresh. A terminal sends its urgent bytes first, so their slots are the first of the n.
+// afresh. Urgent slots count as the first of the n, though a terminal may put a few ordinary ones
+// among them. Its next report then has the urgent bytes that are left.
 //
 // A plan that's taken back is struck from every total that counted it, as if it had been empty.
 

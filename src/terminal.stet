@@ -1,11 +1,18 @@
 // A terminal's side: it queues packets, reports its backlogs, and fills the bursts that it's
-// granted, with urgent bytes first.
+// granted. Urgent bytes go first, except that every ninth slot is ordinary while both are waiting.
+
+part proofs/slots
 
 import ./framing { Flow, PacketClass, framed_size, record_of }
 import ./network { Frame, Network, SlotCount, TerminalId }
 import ./plan { Burst, Plan, PlanError, slots_in, slots_of }
 import ./queue { Queue }
 import ./report { Report }
+
+// Without a limit, a steady call would take every slot that was granted for the packets behind it.
+const max_urgent_run = 8
+
+type UrgentRun = Int where 0 <= it <= max_urgent_run
 
 pub type Terminal {
   network: Network,
@@ -16,21 +23,37 @@ pub type Terminal {
   frame: Frame? = none,
   ordinary: Queue = Queue.new(),
   urgent: Queue = Queue.new(),
+
+  // The urgent slots that ordinary bytes have waited through since the last ordinary slot.
+  urgent_run: UrgentRun = 0,
 }
   claim @ordinary.waiting().size <= @max_backlog and @urgent.waiting().size <= @max_backlog
+  claim @urgent_run == 0 or @ordinary.waiting().size > 0
 
 // The bytes of a class that haven't been sent yet.
 spec fn Terminal.waiting(self, class: PacketClass) -> [u8] {
   if class is :urgent { @urgent.waiting() } else { @ordinary.waiting() }
 }
 
+spec fn Terminal.slots_needed(self, class: PacketClass) -> Int {
+  @waiting(class).size.ceil_div(@network.slot_bytes - 2)
+}
+
+// How many of the next few slots are ordinary: every ninth, counting from the start of the urgent
+// run, for as long as they're needed, and all that the urgent bytes don't need.
+spec fn Terminal.ordinary_among(self, slots: Int) -> Int {
+  max(min((@urgent_run + slots) / 9, @slots_needed(:ordinary)), slots - @slots_needed(:urgent))
+}
+
 // Whether it's `earlier` after this many slots. Each takes exactly its payload off the front of one
-// backlog, while there is any, and the ordinary one has only the slots that the urgent one leaves.
+// backlog, while there is any.
 spec fn Terminal.has_sent(self, slots: Int, earlier: Terminal) -> Bool {
   payload = @network.slot_bytes - 2
-  ordinary_slots = slots - earlier.waiting(:urgent).size.ceil_div(payload)
-  @waiting(:urgent) == without_first(earlier.waiting(:urgent), slots * payload)
+  ordinary_slots = earlier.ordinary_among(slots)
+  run = max(earlier.urgent_run + slots - 9 * ordinary_slots, 0)
+  @waiting(:urgent) == without_first(earlier.waiting(:urgent), (slots - ordinary_slots) * payload)
     and @waiting(:ordinary) == without_first(earlier.waiting(:ordinary), ordinary_slots * payload)
+    and @urgent_run == if @waiting(:ordinary).size > 0 { run } else { 0 }
 }
 
 // Whether a class has filled at least this many slots since `earlier`, or has nothing left.
@@ -38,7 +61,7 @@ spec fn Terminal.has_served(self, class: PacketClass, slots: Int, earlier: Termi
   @waiting(class).size <= max(earlier.waiting(class).size - slots * (@network.slot_bytes - 2), 0)
 }
 
-// Whether nothing has changed but the queues and the frame.
+// Whether nothing has changed but the queues, the urgent run and the frame.
 spec fn Terminal.is_set_up_as(self, other: Terminal) -> Bool {
   @network == other.network and @id == other.id and @max_backlog == other.max_backlog
 }
@@ -73,7 +96,7 @@ pub fn Terminal.new(network: Network, id: TerminalId, max_backlog: u32 = 0xffff_
   require id < network.terminals
   claim result.network == network and result.id == id and result.max_backlog == max_backlog
   claim result.waiting(:ordinary).size == 0 and result.waiting(:urgent).size == 0
-  claim result.frame is none
+  claim result.frame is none and result.urgent_run == 0
 
   Terminal { network, id, max_backlog }
 }
@@ -104,7 +127,7 @@ pub fn Terminal.enqueue(edit self, packet: [u8], class: PacketClass = :ordinary)
   }
 
   claim if fails { identical(self, old self) }
-  claim @is_set_up_as(old self) and @frame == old @frame
+  claim @is_set_up_as(old self) and @frame == old @frame and @urgent_run == old @urgent_run
 
   // On the air, an empty packet would look like the padding at the end of a slot.
   if packet.is_empty() { fail :empty_packet }
@@ -163,9 +186,6 @@ pub fn Terminal.fill_bursts(edit self, broadcast: [u8]) -> List<Transmission>
     @has_served(:ordinary, slots / 9, old self) and @has_served(:urgent, 8 * slots / 9, old self)
   }
 
-  // No ordinary byte leaves while an urgent one is left waiting.
-  claim @waiting(:urgent).size == 0 or @waiting(:ordinary) == (old self).waiting(:ordinary)
-
   plan = Plan.decode(@network, broadcast)
   if @frame is some(newest_frame) and plan.frame <= newest_frame {
     fail StalePlan { frame: plan.frame, newest_frame }
@@ -185,26 +205,11 @@ pub fn Terminal.fill_bursts(edit self, broadcast: [u8]) -> List<Transmission>
 
   @ordinary.forget_sent()
   @urgent.forget_sent()
+  proof each_class_has_its_share(old self, self, slots_in(bursts))
   transmissions
 }
 
 spec fn without_first(bytes: [u8], count: Int) -> [u8] { bytes[count.clamp(0, bytes.size)..] }
-
-proof fn slots_add_up(
-  first: Terminal,
-  second: Terminal,
-  third: Terminal,
-  some_slots: Int,
-  more: Int,
-) {
-  require second.is_set_up_as(first) and third.is_set_up_as(first) and some_slots >= 0 and more >= 0
-  require second.has_sent(some_slots, first) and third.has_sent(more, second)
-  claim third.has_sent(some_slots + more, first)
-
-  spec payload = first.network.slot_bytes - 2
-  spec urgent_slots = first.waiting(:urgent).size.ceil_div(payload)
-  prove second.waiting(:urgent).size.ceil_div(payload) == max(urgent_slots - some_slots, 0)
-}
 
 fn Terminal.fill_slots(edit self, slots: SlotCount) -> List<u8> {
   claim @is_set_up_as(old self) and @frame == old @frame
@@ -223,19 +228,21 @@ fn Terminal.fill_slots(edit self, slots: SlotCount) -> List<u8> {
 }
 
 fn Terminal.fill_slot(edit self, edit bytes: List<u8>) {
-  spec class = if (old self).backlog(:urgent) > 0 { PacketClass.urgent } else { :ordinary }
+  spec class = if (old self).ordinary_among(1) == 0 { PacketClass.urgent } else { :ordinary }
   spec carried = min((old self).waiting(class).size, (old @network).slot_bytes - 2)
 
   claim @is_set_up_as(old self) and @frame == old @frame
   claim @has_sent(1, old self) and bytes.size == old bytes.size + @network.slot_bytes
 
-  // If any urgent bytes are waiting, the slot says that it's urgent, and those are what it carries.
+  // The slot names the class whose turn it is, and carries the first of that class's bytes.
   claim (bytes[old bytes.size] >= 0x80) == (class is :urgent)
   claim appears_at(bytes, (old self).waiting(class)[..carried], old bytes.size + 2)
 
-  if @urgent.backlog() > 0 {
+  if @urgent.backlog() > 0 and @urgent_run < max_urgent_run {
+    if @ordinary.backlog() > 0 { @urgent_run += 1 }
     @urgent.fill_slot(edit bytes, :urgent, @network)
   } else {
+    @urgent_run = 0
     @ordinary.fill_slot(edit bytes, :ordinary, @network)
   }
 }

@@ -100,18 +100,20 @@ test "a packet is refused if it's empty, too large or over the backlog's limit" 
 
 type Slots = Int where 0 <= it <= 4
 
-test "each slot takes exactly its payload off one backlog, the urgent one first" (
+test "each slot takes exactly its payload off the backlog whose turn it is" (
   steps: List<(u8, PacketClass, Slots)>,
 ) {
-  var terminal = Terminal.new(small, 1), ordinary = 0, urgent = 0
+  var terminal = Terminal.new(small, 1), ordinary = 0, urgent = 0, count = 0
   for frame, (size, class, slots) in steps {
     terminal.enqueue(List.filled(1 + Int(size), size), class)
     added = framed_size(1 + Int(size))
     if class is :urgent { urgent += added } else { ordinary += added }
     bytes = terminal.fill_bursts(broadcast(frame, slots)).flat_map(sent => sent.bytes)
     for slot in 0..slots {
-      expect (bytes[8 * slot] >= 0x80) == (urgent > 0)
-      if urgent > 0 { urgent = max(urgent - 6, 0) } else { ordinary = max(ordinary - 6, 0) }
+      is_urgent = urgent > 0 and count != 8
+      expect (bytes[8 * slot] >= 0x80) == is_urgent
+      count = if is_urgent { count + Int(ordinary > 0) } else { 0 }
+      if is_urgent { urgent = max(urgent - 6, 0) } else { ordinary = max(ordinary - 6, 0) }
     }
 
     expect terminal.backlog() == ordinary and terminal.backlog(:urgent) == urgent

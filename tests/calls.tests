@@ -107,11 +107,11 @@ const beside_every_upload = Traffic {
   packets: 200,
 }
 
-test "an urgent call's packets arrive within 30 ticks, and no slot goes empty" {
+test "an urgent call's packets arrive within 32 ticks, and no slot goes empty" {
   outcome = run(eight_villages, beside_every_upload, ticks: 600)
   expect outcome.call_waits.size == 500 and outcome.uploads.all(ticks => ticks.size == 200)
   expect outcome.empty_slots == 0
-  expect outcome.call_waits[10..].all(wait => wait <= 30)
+  expect outcome.call_waits[10..].all(wait => wait <= 32)
 }
 
 test "a call that isn't marked urgent waits behind its village's upload, as it always has" {
@@ -139,7 +139,7 @@ test "on a busy network, a caller's upload keeps moving, and a guarantee puts th
   expect outcome.call_waits.size >= 2_000 - 40 and outcome.call_waits[10..].all(wait => wait <= 40)
 }
 
-test "no steady call holds an ordinary packet for more than nine of its own for each slot" (
+test "no steady call holds an ordinary packet for more than nine round trips for each slot" (
   call_period: Period,
   call_size: CallSize,
   size: u8,
@@ -149,8 +149,9 @@ test "no steady call holds an ordinary packet for more than nine of its own for 
   packet_size = 1 + Int(size)
   slots = eight_villages.slots_for(u32(framed_size(packet_size)))
 
-  // Its report, a plan and its burst each cross the link. The call outlasts the run.
-  ticks = max(Int(upload_starts), delay) + 3 * delay + 9 * slots * call_period
+  // Its report, a plan and its burst each cross the link. Each slot that the call takes from it is
+  // granted again a round trip later. The call outlasts the run.
+  ticks = max(Int(upload_starts), delay) + 3 * delay + 9 * slots * 2 * delay
   traffic = Traffic {
     call_ends: ticks,
     call_period,

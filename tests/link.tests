@@ -104,9 +104,10 @@ fn Link.run_terminals(edit self, plan: List<u8>?) {
       transmissions = village.terminal.fill_bursts(broadcast)
 
       // If any bytes had been granted twice, a slot would have nothing to carry.
-      expect transmissions.sum(sent => Int(sent.burst.slots))
-        <= Int(ordinary).ceil_div(30) + Int(urgent).ceil_div(30)
-      expect village.terminal.backlog(:urgent) == 0 or village.terminal.backlog() == ordinary
+      slots = transmissions.sum(sent => Int(sent.burst.slots))
+      expect slots <= Int(ordinary).ceil_div(30) + Int(urgent).ceil_div(30)
+      expect village.terminal.backlog(:urgent) == 0
+        or ordinary - village.terminal.backlog() <= 30 * slots.ceil_div(9)
       on_air.append(transmissions)
     }
 

@@ -91,6 +91,54 @@ test "a lost slot costs only the packet that had bytes in it" {
   }
 }
 
+const alert = Packet { ..upload, class: :urgent }
+const note = Packet { class: :ordinary, bytes: List.filled(100, u8(9)) }
+
+// Returns terminal 3's slots in frames 1 to 3, and its report for frame 2. Its note is queued along
+// with the alert, or else after frame 1.
+fn interrupted_alert(is_note_late: Bool) -> (List<List<u8>>, Report?) {
+  var scheduler = Scheduler.new(small), terminal = Terminal.new(small, 3)
+  expect next_slots(edit scheduler, edit terminal).is_empty()
+  terminal.enqueue(alert.bytes, :urgent)
+  if not is_note_late { terminal.enqueue(note.bytes) }
+  send_report(terminal, edit scheduler)
+  first = next_slots(edit scheduler, edit terminal)
+  if is_note_late {
+    terminal.enqueue(note.bytes)
+    send_report(terminal, edit scheduler)
+  }
+
+  second = next_slots(edit scheduler, edit terminal)
+  report = terminal.report()
+  third = next_slots(edit scheduler, edit terminal)
+  expect (first.size, second.size, third.size) == (8, 8, 3)
+  (first + second + third, report)
+}
+
+// Returns which slots are ordinary, counting from 1.
+fn ordinary_among(slots: [List<u8>]) -> List<Int> {
+  List.filled_by(slots.size, at => at + 1).filter(number => slots[number - 1][0] < 0x80)
+}
+
+test "every ninth slot is ordinary, even in the middle of an urgent packet, which resumes" {
+  (slots, report) = interrupted_alert(is_note_late: false)
+  expect ordinary_among(slots) == [9, 18]
+  expect report == Report { terminal: 3, frame: 2, backlog: 43, urgent_backlog: 76 }
+  expect delivered_from(slots[..17]) == []
+  expect delivered_from(slots[..18]) == [note]
+  expect delivered_from(slots) == [note, alert]
+  for lost in 1..=19 {
+    survivor = if lost is 9 | 18 { alert } else { note }
+    expect delivered_from(slots[..lost - 1] + slots[lost..]) == [survivor]
+  }
+}
+
+test "urgent slots only count toward the eight while ordinary bytes are waiting" {
+  (slots, _) = interrupted_alert(is_note_late: true)
+  expect ordinary_among(slots) == [17, 19]
+  expect delivered_from(slots) == [alert, note]
+}
+
 fn with_bit_flipped(slots: [List<u8>], at: Size, bit: Size) -> List<List<u8>> {
   var damaged = copy slots
   damaged[at][bit / 8] ^= u8(1) << (bit % 8)
@@ -128,7 +176,7 @@ type Pause = Int where 0 <= it <= 3
 fn send_all(network: Network, steps: [(PacketClass, u8, Pause)]) -> (List<Sent>, List<List<u8>>) {
   var scheduler = Scheduler.new(network), terminal = Terminal.new(network, 3)
   var sent = List<Sent>(), slots = next_slots(edit scheduler, edit terminal, network)
-  var urgent_bytes = Deque<Int>(), ordinary_bytes = Deque<Int>()
+  var urgent_bytes = Deque<Int>(), ordinary_bytes = Deque<Int>(), count = 0
   for number, (class, size, pause) in steps {
     packet = Packet { class, bytes: List.filled(1 + size % 30, u8(1 + number)) }
     terminal.enqueue(packet.bytes, class)
@@ -142,7 +190,9 @@ fn send_all(network: Network, steps: [(PacketClass, u8, Pause)]) -> (List<Sent>,
     }
 
     for _ in 0..if number == steps.size - 1 { Int.max_value() } else { pause } {
-      edit waiting = if urgent_bytes.is_empty() { ordinary_bytes } else { urgent_bytes }
+      is_ordinary = urgent_bytes.is_empty() or count == 8
+      count = if is_ordinary { 0 } else { count + Int(not ordinary_bytes.is_empty()) }
+      edit waiting = if is_ordinary { ordinary_bytes } else { urgent_bytes }
       if waiting.is_empty() { break }
       for _ in 0..network.payload_bytes() {
         if waiting.pop_front() is some(owner) { sent[owner].slots.push_unique(slots.size) }
