@@ -141,8 +141,10 @@ reports put it right.
 
 ## A call beside an upload
 A packet is ordinary or urgent. Each class keeps its own order, and has the terminal's whole
-`max_backlog` to itself. A terminal puts urgent bytes in every slot that it gets while any are
-waiting, even in the middle of an ordinary packet, which resumes afterward.
+`max_backlog` to itself. Urgent bytes go first, but **while both classes are waiting, every ninth
+slot is ordinary.** A terminal counts the urgent slots that it fills while ordinary bytes are
+waiting, across bursts and frames. After eight, its next slot is ordinary, and any ordinary slot
+sets the count back to zero. Either class can interrupt the other's packet, which resumes afterward.
 
 ```stet
 import islands/satslots { Network, Reassembler, Scheduler, Terminal, framed_size }
@@ -159,10 +161,11 @@ fn main() {
   var scheduler = Scheduler.new(network), reassembler = Reassembler.new(network)
   var terminal = Terminal.new(network, 3)
 
-  // A call sends 80 bytes in each frame, which takes two slots.
+  // A call sends 80 bytes in each frame, which takes two slots. An upload takes one after every
+  // eight of those.
   voice = List.filled(80, u8(1))
   call_slots = network.slots_for(u32(framed_size(voice.size)))
-  scheduler.set_urgent_allowance(3, slots_per_frame: u32(call_slots))
+  scheduler.set_urgent_allowance(3, slots_per_frame: u32(call_slots + call_slots.ceil_div(8)))
 
   // The call lasts for three frames, in the middle of an upload.
   terminal.enqueue(List.filled(1_400, u8(0)))
@@ -192,20 +195,33 @@ That's examples/call.stet, and it prints:
     frame 4: 80 urgent bytes
     frame 5: 1400 ordinary bytes
 
-**A village's ordinary packets wait for as long as its own urgent ones take all its slots,** even
-guaranteed ones. Nothing limits that wait, so mark only small, steady traffic as urgent.
-
 `Terminal.backlog()` and `Report.backlog` count just the ordinary bytes. The urgent ones are in
 `Terminal.backlog(:urgent)` and `Report.urgent_backlog`.
+
+### What each class costs the other
+- **A call gives up one slot in nine,** even of guaranteed ones, while its village has ordinary
+  bytes waiting. So it needs an eighth more slots, and can't use more than eight ninths of a
+  carrier.
+- **The bytes that it would have sent wait for the village's next slot.** With ten frames of delay
+  each way, a call with a packet in every frame takes up to 32 frames beside an upload, where it
+  takes 30 alone. If no more slots are on their way, the wait can be another round trip.
+- **Ordinary packets keep moving, but may get just that ninth.** That's slowest when the village has
+  few slots. On the same link, with nobody else sending, a 100-byte packet takes 22 frames beside
+  that call, but can take 189 beside one that sends 20 bytes in every twentieth frame.
+- **On a busy network, a steady call can still come out of its village's fair share,** whatever its
+  allowance. The village's slots that are on their way cover the call first, which may leave it
+  nothing to claim. **A guarantee is what puts the call on top,** so if the village should upload as
+  much as its neighbors, guarantee what the call sends in a frame, rounded up to whole slots.
 
 ### Choosing an allowance
 Without an allowance, a village sends its urgent packets first, but gets no more slots for them than
 for any others. With one, it can claim that many slots in each frame beyond its guarantee, before
-the rest is shared.
+the rest is shared. It claims them only for urgent bytes that no outstanding grant covers.
 
-- **Allow what its calls send in a frame.** Add up `framed_size` for those packets, and round up to
-  whole slots, as above. Take off any slots that it's guaranteed in every frame. An allowance isn't
-  saved up, so go by the busiest frame, and add a slot to catch up after lost plans or reports.
+- **Allow what its calls send in a frame, and an eighth more.** Add up `framed_size` for those
+  packets, and round up to whole slots, as above. Take off any slots that it's guaranteed in every
+  frame. An allowance isn't saved up, so go by the busiest frame, and add a slot to catch up after
+  lost plans or reports.
 - **Keep the allowances that are used at once within half of the spare slots.** Claims never get
   more than that together, and beyond it they share equally. An allowance costs nothing while it
   isn't used, but a village that marks everything urgent gets all of it on top of a fair share.
@@ -286,8 +302,7 @@ The numbers are those of the rules in NOTES.md. What's proved about grants is ab
 the gateway makes. That a terminal reads the same plan from the broadcast is only tested.
 
 None of it limits how long a packet waits. Guarantees and turns give a terminal slots, but only
-while its last report counts, and its urgent bytes may take them all. Even one small call can hold
-its village's ordinary packets until it ends, while the carriers are idle. REVIEWS.md has the case.
+while its last report counts, and each class has only its share of them.
 
 - **No collisions (1, 2).** In every plan, whether made or decoded, the bursts lie within the frame,
   none overlap on a carrier, and no terminal is on two carriers at once. A terminal transmits in
@@ -311,9 +326,10 @@ its village's ordinary packets until it ends, while the carriers are idle. REVIE
   for lack of room only if that backlog would pass the limit. Each granted slot takes exactly its
   payload off one backlog, or all that's left of it. A report gives both backlogs and the frame of
   the last plan that was used, and reads back the same.
-- **Urgent bytes go first (10).** A terminal fills each slot from its urgent queue, and marks it as
-  urgent, while any urgent bytes are waiting. The ordinary queue has only the slots that are left.
-  That `fill_bursts` returns the slots just as they were filled is only tested.
+- **Every ninth slot is ordinary (10).** While both classes are waiting, a terminal fills eight
+  slots from its urgent queue and then one from its ordinary queue, across bursts and frames. A
+  class that waits alone has every slot, and each slot is marked with its class. That `fill_bursts`
+  returns the slots just as they were filled is only tested.
 - **Urgency is limited (11).** Urgent claims take at most half of the spare slots, and give no
   terminal more than its allowance or its uncovered urgent slots. That urgency gets no more of the
   remaining slots than other demand is only tested. The rules here on guarantees and waiting hold
@@ -364,5 +380,8 @@ them a terminal that isn't in the network.
   never. The packets are counted only after the traffic and the losses have stopped.
 - With ten frames of delay each way, a failed broadcast that's taken back at once delays a packet by
   one frame, where it otherwise costs 21.
-- With ten frames of delay each way, a call's packets arrive within 30 frames beside every village's
+- With ten frames of delay each way, a call's packets arrive within 32 frames beside every village's
   upload, where they take up to 277 if they aren't marked urgent.
+- A village's ordinary packets arrive while its call goes on. On an idle network, one is held for at
+  most nine round trips for each of its slots. Among 120 busy villages, a caller's upload keeps
+  moving, and a guarantee brings it level with the others.

@@ -12,10 +12,11 @@ fn main() {
   var scheduler = Scheduler.new(network), reassembler = Reassembler.new(network)
   var terminal = Terminal.new(network, 3)
 
-  // A call sends 80 bytes in each frame, which takes two slots.
+  // A call sends 80 bytes in each frame, which takes two slots. An upload takes one after every
+  // eight of those.
   voice = List.filled(80, u8(1))
   call_slots = network.slots_for(u32(framed_size(voice.size)))
-  scheduler.set_urgent_allowance(3, slots_per_frame: u32(call_slots))
+  scheduler.set_urgent_allowance(3, slots_per_frame: u32(call_slots + call_slots.ceil_div(8)))
 
   // The call lasts for three frames, in the middle of an upload.
   terminal.enqueue(List.filled(1_400, u8(0)))

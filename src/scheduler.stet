@@ -85,8 +85,8 @@ pub fn Scheduler.set_guarantee(edit self, terminal: TerminalId, bytes_per_frame:
 
 // Lets a terminal claim up to this many slots in each frame for urgent backlog, beyond its
 // guarantee and ahead of the others' ordinary demand. It replaces the earlier allowance, which
-// starts at 0. It books nothing, and what isn't used in a frame isn't saved up. A failure changes
-// nothing.
+// starts at 0. It books nothing, and what isn't used in a frame isn't saved up. A steady call can
+// still come out of its terminal's fair share, unless it's guaranteed. A failure changes nothing.
 pub fn Scheduler.set_urgent_allowance(edit self, terminal: TerminalId, slots_per_frame: u32)
     fails AllowanceError {
   claim succeeds == (terminal < @ledger.network.terminals)
