@@ -1,0 +1,64 @@
+// Busy terminals' totals over every frame, beside neighbors that send at regular times.
+
+import satslots { Network, Report, Scheduler }
+
+const payload = 126
+
+fn network_of(carriers: Int, slots_per_frame: Int, max_plan_bytes: Int) -> Network {
+  Network { carriers, slots_per_frame, slot_bytes: 128, terminals: 200, max_plan_bytes }
+}
+
+// A regular sender gains this many slots' worth in each frame that's a multiple of its period.
+data Rhythm { period: Int, slots: Int = 1 }
+
+type Sender = busy | regular(Rhythm)
+
+fn crowd_of(busy: Size, regular: Size, rhythm: Rhythm) -> List<Sender> {
+  List.filled(busy, Sender.busy) + List.filled(regular, Sender.regular(rhythm))
+}
+
+data Served { sender: Sender, needed: Int = 0, granted: Int = 0 }
+
+// Before each plan, every sender reports for the frame before. Its id is its position in the crowd.
+fn serve(network: Network, crowd: [Sender], frames: Int) -> List<Served> {
+  var scheduler = Scheduler.new(network), everyone = crowd.map(sender => Served { sender })
+  _ = scheduler.next_plan()
+  for frame in 1..=frames {
+    for id in 0..crowd.size {
+      edit one = everyone[id]
+      if one.sender is :regular(rhythm) and frame % rhythm.period == 0 {
+        one.needed += rhythm.slots
+      }
+
+      waiting = if one.sender is :busy { 1_000_000 } else { one.needed - one.granted }
+      scheduler.receive(Report {
+        terminal: u16(id),
+        frame: frame - 1,
+        backlog: u32(payload * waiting),
+      })
+    }
+
+    for burst in scheduler.next_plan().bursts { everyone[burst.terminal].granted += burst.slots }
+  }
+
+  everyone
+}
+
+// Returns the totals of the least served busy terminal and of the best served.
+fn busy_extremes(everyone: [Served]) -> (Int, Int) {
+  totals = everyone.filter(one => one.sender is :busy).map(one => one.granted).sorted()
+  (totals[0], totals[totals.size - 1])
+}
+
+test "busy terminals get the same total when plans can only sometimes name everyone" {
+  set_time_limit(120s)
+  (network, crowd) = each(
+    (network_of(1, 8, max_plan_bytes: 24), crowd_of(3, 12, Rhythm { period: 2 })),
+    (network_of(4, 8, max_plan_bytes: 48), crowd_of(15, 80, Rhythm { period: 3 })),
+  )
+
+  everyone = serve(network, crowd, frames: 20_000)
+  (least, most) = busy_extremes(everyone)
+  expect 10 * least >= 9 * most
+  expect everyone.all(one => 100 * one.granted >= 95 * one.needed)
+}
