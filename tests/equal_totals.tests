@@ -1,6 +1,7 @@
 // Busy terminals' totals over every frame, beside neighbors that send at regular times.
 
-import satslots { Network, Report, Scheduler }
+import random
+import satslots { Network, Plan, Report, Scheduler }
 
 const payload = 126
 
@@ -61,4 +62,23 @@ test "busy terminals get the same total when plans can only sometimes name every
   (least, most) = busy_extremes(everyone)
   expect 10 * least >= 9 * most
   expect everyone.all(one => 100 * one.granted >= 95 * one.needed)
+}
+
+// The crowd may have fewer senders than a plan has places, or several times as many.
+test "busy terminals get the same total, whatever their ids and their neighbors' rhythms" (
+  seed: u32,
+) {
+  set_time_limit(120s)
+  var rng = random.new(seed)
+  network = network_of(1 + rng.below(6), 1 + rng.below(8), max_plan_bytes: 24)
+  places = Plan.max_grants(network)
+  var crowd = List.filled(2 + rng.below(places), Sender.busy)
+  for _ in 0..=rng.below(2) {
+    rhythm = Rhythm { period: 1 + rng.below(6), slots: 1 + (rng.below(8) >> rng.below(6)) }
+    crowd.grow_by(rng.below(places + 3), :regular(rhythm))
+  }
+
+  if rng.chance(0.5) { rng.shuffle(edit crowd) }
+  (least, most) = busy_extremes(serve(network, crowd, frames: 1_000))
+  expect 10 * least >= 9 * most
 }
