@@ -58,8 +58,9 @@ There are none.
 - The rest of the frame is shared among all remaining demand of both classes, by the rules below.
   There, slots that met a claim are like guaranteed ones: they give their terminal a place, and
   don't count toward its total.
-- If a plan has room for everyone who's waiting, that rest is shared equally, whatever came before,
-  and doesn't count toward anybody's total.
+- If a plan has room for everyone who's waiting, that rest is shared equally, to within one slot,
+  whatever came before. If there aren't enough slots for one each, they go by turns. Otherwise the
+  odd ones go to the least served. Every frame counts toward the totals.
 - Otherwise places go by turns, and a turn is worth at least one slot. A terminal with guaranteed
   slots in a frame has a place already. The other spare slots go to those in the plan that are least
   far ahead of the least served busy terminal.
@@ -70,8 +71,8 @@ There are none.
 - If turns alone would leave slots idle, at least half of the free places go to the largest demands,
   counted up to one carrier's worth, and the least served first. Slots can still be idle while
   somebody waits, but only when the plan is full.
-- In a full plan, ties are drawn by lot, for those places and for slots that don't divide evenly.
-  The frame's number is the seed, so the same calls always give the same plans.
+- Ties are drawn by lot, for those places and for slots that don't divide evenly. The frame's number
+  is the seed, so the same calls always give the same plans.
 - A terminal gets at most one carrier's worth of slots in a frame, and nothing until it reports.
 - A report counts for `max_report_age` frames, 128 by default. After that its terminal gets no more
   slots until it reports again. A report from before the scheduler's first frame is refused.

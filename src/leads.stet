@@ -1,8 +1,8 @@
 // Counts how far each terminal's spare slots are ahead of the least served busy terminal's.
 //
-// That's its lead. When a plan can't name everyone, spare slots go first to the smallest leads, so
-// terminals that stay busy stay level with each other. Frames with room for everyone aren't
-// counted.
+// That's its lead, and every frame counts toward it. When a plan can't name everyone, spare slots
+// go first to the smallest leads, and when it can, the odd ones do. So terminals that stay busy
+// stay level with each other.
 
 import ./network { Network, SlotCount, TerminalId }
 import ./sharing { Request, are_in_order }

@@ -60,6 +60,33 @@ internal fn deal(had: [Had], wants: [u16], slots: Size, lot: Size) -> List<u16> 
   shares
 }
 
+// Deals equal shares, up to what each wants, whatever they've had. That only settles who gets the
+// slots that don't divide evenly, and the lot settles ties.
+internal fn deal_equally(had: [Had], wants: [u16], slots: Size, lot: Size) -> List<u16> {
+  proved require had.size == wants.size and wants.size <= 1 << 17
+  claim never panics
+  claim result.size == wants.size and every i, share in result { share <= wants[i] }
+  claim result.sum() == min(slots, wants.sum())
+
+  // Beside another that wants more, it gets at most one slot more, and only if it hasn't had more.
+  claim every i, share in result {
+    every j, other in result {
+      if other < wants[j] { share <= other + Int(had[i] <= had[j]) }
+    }
+  }
+
+  // With enough slots to go around, nobody goes without.
+  claim if wants.size <= slots {
+    every i, share in result { share > 0 or wants[i] == 0 }
+  }
+
+  zeros = List.filled(wants.size, Had(0))
+  level = fair_level(zeros, wants, slots)
+  odd_slots = slots - slots_at_level(zeros, wants, level)
+  odd = deal(had, wants.map(want => u16(want > level)), odd_slots, lot)
+  List.filled_by(wants.size, i => share_at(0, wants[i], level) + odd[i])
+}
+
 // Returns the highest level that there are enough slots to bring everyone up to, by binary search.
 simd fn fair_level(had: [Had], wants: [u16], slots: Size) -> Level {
   proved require had.size == wants.size and wants.size <= 1 << 17

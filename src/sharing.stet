@@ -5,12 +5,14 @@
 //
 // While places are short, that isn't enough: a turn is worth more beside small demands, and a
 // terminal with a guarantee has a place without one. So then the shares are evened out over time,
-// by the counts in leads.stet. The turn moves on only as places are handed out, so it can't also
-// settle ties: it would favor the same terminals in frame after frame. Those are drawn by lot.
+// by the counts in leads.stet.
+//
+// The turn can fall into step with regular traffic, so anything else that went by it would favor
+// the same terminals in frame after frame. Odd slots go by the leads, and ties are drawn by lot.
 
 import random { Rng }
 import ./leads { Leads }
-import ./leveling { Had, deal }
+import ./leveling { Had, deal, deal_equally }
 import ./network { Frame, SlotCount, TerminalId }
 
 // `wanted` is the terminal's whole demand in this frame, of which `guaranteed` is already met.
@@ -113,13 +115,14 @@ internal fn share_spare(
   }
 
   line = line_up(requests, first_turn)
+  var lots = random.new(frame)
   if names_everyone {
-    sharers = line.first_items(slots)
-    share_out(edit requests, sharers, List.filled(sharers.size, Had(0)), slots, lot: 0)
+    share_out(edit requests, leads, line.first_items(slots), slots, :equal_shares, edit lots)
   } else {
-    share_over_time(edit requests, leads, line, slots, places, frame)
-    leads.record(requests)
+    share_over_time(edit requests, leads, line, slots, places, edit lots)
   }
+
+  leads.record(requests)
 
   // The front of the line is always served, so the turn moves on toward those behind it.
   prove if slots > 0 and places > 0 and line.size > 0 { requests[line[0]].extra > 0 }
@@ -134,7 +137,7 @@ fn share_over_time(
   line: [Size],
   slots: Size,
   places: Size,
-  frame: Frame,
+  edit lots: Rng,
 ) {
   proved require want_more(requests, line) and line.size <= 65_536 and places <= 65_536
   proved require leads.covers(requests) and every request in requests { request.extra == 0 }
@@ -143,7 +146,7 @@ fn share_over_time(
   claim extra_slots(requests) <= slots and extra_places(requests) <= places
   claim if slots > 0 and places > 0 and line.size > 0 { requests[line[0]].extra > 0 }
 
-  var turns = count_turns(requests, line, slots, places), lots = random.new(frame)
+  var turns = count_turns(requests, line, slots, places)
   var sharers = with_places(requests, line, turns)
   by_need = places_by_need(requests, leads, sharers, line[turns..], slots, places)
   if by_need > 0 {
@@ -157,12 +160,11 @@ fn share_over_time(
   // The turns have taken their places, and only those chosen by need still lack one.
   prove extra_places(requests) <= places - by_need
   prove places_needed(requests, sharers) <= by_need
-  had = sharers.map(at => Had(leads.of(requests[at]) + requests[at].extra))
-  share_out(edit requests, sharers, had, slots - turns, lot: lots.below(1 << 48))
+  share_out(edit requests, leads, sharers, slots - turns, :level_leads, edit lots)
 }
 
-// Returns the first in line of those that got least and want more. So the turn never passes a
-// terminal that got nothing, which is why none waits for ever.
+// Returns the first in line that got nothing. The turn never passes such a terminal, which is why
+// none waits for ever. If they all got some, it has gone round once, and is back where it was.
 fn next_turn(requests: [Request], line: [Size], first_turn: TerminalId) -> TerminalId {
   proved require is_in_turn_order(requests, line, first_turn)
   claim result == first_turn or any request in requests { request.terminal == result }
@@ -173,16 +175,11 @@ fn next_turn(requests: [Request], line: [Size], first_turn: TerminalId) -> Termi
     }
   }
 
-  var turn = first_turn, least = Int.max_value()
   for at in line {
-    request = requests[at]
-    if request.extra == 0 { return request.terminal }
-    if request.extra < request.extra_wanted() and request.extra < least {
-      (turn, least) = (request.terminal, request.extra)
-    }
+    if requests[at].extra == 0 { return requests[at].terminal }
   }
 
-  turn
+  first_turn
 }
 
 // Returns the positions of the requests that want more than their guarantees, in order of turn.
@@ -369,27 +366,40 @@ fn give_one_each(edit requests: [Request], positions: [Size]) {
   }
 }
 
-// Adds these slots to the sharers' `extra`, so that they come out as level as they can.
-fn share_out(edit requests: [Request], sharers: [Size], had: [Had], slots: Size, lot: Size) {
-  proved require want_more(requests, sharers) and had.size == sharers.size and had.size <= 1 << 17
+type Aim = equal_shares | level_leads
+
+// Adds these slots to the sharers' `extra`.
+fn share_out(
+  edit requests: [Request],
+  leads: Leads,
+  sharers: [Size],
+  slots: Size,
+  aim: Aim,
+  edit lots: Rng,
+) {
+  proved require want_more(requests, sharers) and leads.covers(requests) and sharers.size <= 1 << 17
   proved require every at in sharers { requests[at].granted() <= requests[at].wanted }
   claim never panics
   claim only_adds_wanted_slots(old requests, requests)
   claim every at, request in requests { request.extra >= (old requests)[at].extra }
   claim extra_slots(requests) <= extra_slots(old requests) + slots
   claim extra_places(requests) <= extra_places(old requests) + places_needed(old requests, sharers)
-  claim if 0 < sharers.size <= slots and every each in had { each == 0 } {
-    requests[sharers[0]].extra > 0
-  }
+  claim if 0 < sharers.size <= slots and aim is :equal_shares { requests[sharers[0]].extra > 0 }
 
   wants = sharers.map(at => u16(requests[at].wanted - requests[at].granted()))
-  shares = deal(had, wants, slots, lot)
+  had = sharers.map(at => Had(leads.of(requests[at]) + requests[at].extra))
+  lot = lots.below(1 << 48)
+  shares = match aim {
+    :equal_shares => deal_equally(had, wants, slots, lot)
+    :level_leads => deal(had, wants, slots, lot)
+  }
+
   for i, share in shares {
     invariant every at, request in requests { request.extra >= (old requests)[at].extra }
     invariant extra_slots(requests) <= extra_slots(old requests) + shares[..i].sum()
     invariant extra_places(requests)
       <= extra_places(old requests) + places_needed(old requests, sharers[..i])
-    invariant if i > 0 and sharers.size <= slots and every each in had { each == 0 } {
+    invariant if i > 0 and sharers.size <= slots and aim is :equal_shares {
       requests[sharers[0]].extra > 0
     }
 
