@@ -82,3 +82,20 @@ test "busy terminals get the same total, whatever their ids and their neighbors'
   (least, most) = busy_extremes(serve(network, crowd, frames: 1_000))
   expect 10 * least >= 9 * most
 }
+
+fn expect_same_totals(network: Network, crowd: [Sender]) {
+  // README.md allows unequal totals when there are no more places than carriers.
+  expect Plan.max_grants(network) > network.carriers
+  (least, most) = busy_extremes(serve(network, crowd, frames: 3_000))
+  expect 10 * least >= 9 * most
+}
+
+test "a busy terminal gains nothing by sharing its turns with small senders" {
+  network = network_of(8, 3, max_plan_bytes: 24)
+  expect_same_totals(network, crowd_of(5, 11, Rhythm { period: 1 }))
+}
+
+test "busy terminals stay level with each other while they're all ahead of a crowd" {
+  network = network_of(11, 1, max_plan_bytes: 24)
+  expect_same_totals(network, crowd_of(7, 36, Rhythm { period: 4 }))
+}
