@@ -83,10 +83,10 @@ test "busy terminals get the same total, whatever their ids and their neighbors'
   expect 10 * least >= 9 * most
 }
 
-fn expect_same_totals(network: Network, crowd: [Sender]) {
+fn expect_same_totals(network: Network, crowd: [Sender], frames: Int = 3_000) {
   // README.md allows unequal totals when there are no more places than carriers.
   expect Plan.max_grants(network) > network.carriers
-  (least, most) = busy_extremes(serve(network, crowd, frames: 3_000))
+  (least, most) = busy_extremes(serve(network, crowd, frames))
   expect 10 * least >= 9 * most
 }
 
@@ -98,4 +98,12 @@ test "a busy terminal gains nothing by sharing its turns with small senders" {
 test "busy terminals stay level with each other while they're all ahead of a crowd" {
   network = network_of(11, 1, max_plan_bytes: 24)
   expect_same_totals(network, crowd_of(7, 36, Rhythm { period: 4 }))
+}
+
+// Few mixes fall into step with the turn, so these are all tried, and not drawn.
+test "busy terminals get the same total when there's just one more place than there are carriers" {
+  set_time_limit(120s)
+  network = each(network_of(11, 1, 24), network_of(11, 2, 25), network_of(9, 4, 25))
+  rhythm = Rhythm { period: each(3, 4), slots: network.slots_per_frame + each(0, 1) }
+  expect_same_totals(network, crowd_of(each(5, 6), 8 + 3 * each(0..12), rhythm), frames: 600)
 }
