@@ -148,7 +148,7 @@ fn share_over_time(
 
   var turns = count_turns(requests, line, slots, places)
   var sharers = with_places(requests, line, turns)
-  by_need = places_by_need(requests, leads, sharers, line[turns..], slots, places)
+  by_need = places_by_need(requests, leads, sharers, line, slots, places)
   if by_need > 0 {
     turns = count_turns(requests, line[..turns], slots - by_need, places - by_need)
     sharers = with_places(requests, sharers, turns)
@@ -243,18 +243,18 @@ fn with_places(requests: [Request], line: [Size], turns: Size) -> List<Size> {
   line[..turns] + line[turns..].filter(at => requests[at].guaranteed > 0)
 }
 
-// Returns how many places should go by need, if turns alone would share the slots among `sharers`
-// and leave the `rest` waiting. It's never all of them, so that small demands are still served.
+// Returns how many places should go by need, if turns alone would share the slots among `sharers`.
+// It's never all of them, so that small demands are still served.
 fn places_by_need(
   requests: [Request],
   leads: Leads,
   sharers: [Size],
-  rest: [Size],
+  line: [Size],
   slots: Size,
   places: Size,
 ) -> Size {
   proved require want_more(requests, sharers)
-    and want_more(requests, rest)
+    and want_more(requests, line)
     and leads.covers(requests)
   proved require sharers.size <= 65_536
   claim never panics
@@ -270,10 +270,11 @@ fn places_by_need(
     deserved += (fair_lead - leads.of(requests[at])).clamp(0, requests[at].extra_wanted())
   }
 
-  // If these would, the least served need enough places to take all the slots instead.
+  // If these would, the least served need enough places to take all the slots instead. A busy
+  // terminal counts even if it has a turn, since those places come out of the turns.
   enough = min(slots.ceil_div(leads.carrier), min(slots, places) - 1)
   to_even_out = if deserved < min(wanted, slots) {
-    count_busy(requests, leads, rest, up_to: enough)
+    count_busy(requests, leads, line, up_to: enough)
   } else {
     min(leads.count_behind(), enough)
   }
