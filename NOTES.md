@@ -65,9 +65,11 @@ There are none.
   slots in a frame has a place already. The other spare slots go to those in the plan that are least
   far ahead of the least served busy terminal.
 - Being quiet only brings a terminal level with the least served. Nobody owes more than two
-  carriers' worth, or is owed more, so slots that nobody else could use are soon forgotten.
-- If turns alone would put somebody more than two turns' worth ahead, the least served busy
-  terminals get enough places to take all the spare slots. One place and one slot always go by turn.
+  carriers' worth, or is owed more, so slots that nobody else could use are soon forgotten. What's
+  forgiven to a terminal with no guaranteed slots in the frame is forgiven to all that are ahead.
+- If turns alone would put somebody more than two turns' worth ahead, or give a place to one that
+  owes two carriers' worth, the least served busy terminals get enough places to take all the spare
+  slots. One place and one slot always go by turn.
 - If turns alone would leave slots idle, at least half of the free places go to the largest demands,
   counted up to one carrier's worth, and the least served first. Slots can still be idle while
   somebody waits, but only when the plan is full.

@@ -29,6 +29,9 @@ internal fn Leads.of(self, request: Request) -> i32 { @by_terminal[request.termi
 // Whether its uncovered backlog would fill a carrier for a frame.
 internal fn Leads.is_busy(self, request: Request) -> Bool { request.wanted == @carrier }
 
+// Whether it's as far ahead as can be counted.
+internal fn Leads.is_at_limit(self, request: Request) -> Bool { @of(request) == 2 * @carrier }
+
 // Returns how many terminals have fallen behind, because they couldn't send any more in a frame.
 internal fn Leads.count_behind(self) -> Int { @by_terminal.count(lead => lead < 0) }
 
@@ -41,13 +44,18 @@ internal fn Leads.record(edit self, requests: [Request]) {
   claim @carrier == old @carrier and @by_terminal.size == old @by_terminal.size
 
   carrier = i32(@carrier)
+  limit = 2 * carrier
   edit leads = @by_terminal[..]
 
   // If nobody busy goes short, they all move on by a carrier's worth, and old leads run out.
-  var least = carrier, on_whole_carriers = List<(TerminalId, i32)>()
+  var least = carrier, most = -limit, on_whole_carriers = List<(TerminalId, i32)>()
   for request in requests {
+    invariant most <= 3 * carrier
+    invariant every each in on_whole_carriers { each.1 >= -limit }
+
     lead = leads[request.terminal] + request.extra
     leads[request.terminal] = lead
+    if request.guaranteed == 0 { most = max(most, lead) }
     if request.granted() == carrier {
       on_whole_carriers.push((request.terminal, lead))
     } else if request.wanted == carrier {
@@ -55,11 +63,15 @@ internal fn Leads.record(edit self, requests: [Request]) {
     }
   }
 
+  // Terminals that are busy for just a moment can hold the least down, until all that stay busy are
+  // at the limit and look alike. So it's raised to keep them apart, though not for those with
+  // guaranteed slots, which may run ahead for ever on what nobody else can use.
+  least = max(least, most - limit)
+
   // Only those with whole carriers can fall behind it, so nobody saves up credit by being quiet.
   // Evening out keeps a lead under the limit when it can, so what's over is forgiven, as slots that
   // nobody else could use.
   rise = max(least, 0)
-  limit = 2 * carrier
   for edit lead in leads { lead = min(max(lead, least) - rise, limit) }
   for (terminal, lead) in on_whole_carriers { leads[terminal] = (lead - rise).clamp(-limit, limit) }
 }

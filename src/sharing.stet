@@ -270,10 +270,14 @@ fn places_by_need(
     deserved += (fair_lead - leads.of(requests[at])).clamp(0, requests[at].extra_wanted())
   }
 
-  // If these would, the least served need enough places to take all the slots instead. A busy
-  // terminal counts even if it has a turn, since those places come out of the turns.
+  // Even a turn's one slot is too much for a terminal at the limit, as it would never be made up.
+  are_turns_unfair = deserved < min(wanted, slots)
+    or sharers.any(at => requests[at].guaranteed == 0 and leads.is_at_limit(requests[at]))
+
+  // Then the least served need enough places to take all the slots instead. A busy terminal counts
+  // even if it has a turn, since those places come out of the turns.
   enough = min(slots.ceil_div(leads.carrier), min(slots, places) - 1)
-  to_even_out = if deserved < min(wanted, slots) {
+  to_even_out = if are_turns_unfair {
     count_busy(requests, leads, line, up_to: enough)
   } else {
     min(leads.count_behind(), enough)

@@ -100,6 +100,11 @@ test "busy terminals stay level with each other while they're all ahead of a cro
   expect_same_totals(network, crowd_of(7, 36, Rhythm { period: 4 }))
 }
 
+test "a busy terminal gains nothing by having its turns in the most crowded frames" {
+  network = network_of(11, 2, max_plan_bytes: 25)
+  expect_same_totals(network, crowd_of(6, 11, Rhythm { period: 3, slots: 3 }))
+}
+
 // Few mixes fall into step with the turn, so these are all tried, and not drawn.
 test "busy terminals get the same total when there's just one more place than there are carriers" {
   set_time_limit(120s)
