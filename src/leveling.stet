@@ -80,6 +80,8 @@ internal fn deal_equally(had: [Had], wants: [u16], slots: Size, lot: Size) -> Li
     every i, share in result { share > 0 or wants[i] == 0 }
   }
 
+  if wants.sum(want => Int(want)) <= slots { return wants }
+
   zeros = List.filled(wants.size, Had(0))
   level = fair_level(zeros, wants, slots)
   odd_slots = slots - slots_at_level(zeros, wants, level)
