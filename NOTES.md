@@ -1,7 +1,11 @@
 # Notes
 
 ## Open questions about the spec
-There are none.
+Should rule 13 cover the slots that meet urgent claims? They don't count toward a total, and
+claimants take strict turns at places. Those rules stand, so an id can still matter among villages
+that mark everything urgent. Take 2 carriers of 64 slots and 6 places, with allowances of 64. If
+terminals 0 to 6 flood, and 7 and 8 each report one urgent slot in every frame, terminal 6 shares
+its turns with those two. In 2,000 frames it gets 59,392 slots, and the other six about 32,320.
 
 ## Rules that must always hold
 1. Two bursts never overlap on a carrier.
@@ -25,6 +29,8 @@ There are none.
     the spare slots.
 12. Taking back a plan frees that plan's grants, once, and makes up for nothing else. Guarantees,
     allowances, turns and totals stand as if it had gone out. A refusal changes nothing.
+13. Within the limits that README.md gives, a busy terminal's share over a long run doesn't depend
+    on its id.
 
 ## Other rules
 - The carriers are alike, and every terminal can use each of them. Carriers of another speed need a

@@ -239,9 +239,14 @@ Spare slots are those beyond a terminal's guarantee. Those that meet an urgent c
 guaranteed ones here: they give their terminal a place, and don't count toward its total.
 
 A terminal is busy while its uncovered backlog would fill a carrier for a frame. If a plan has room
-for everyone who's waiting, that frame's spare slots are shared equally. While plans can't name
-everyone, terminals that stay busy get about the same total, whatever their ids, neighbors or
-guarantees, and small demands still get their turns.
+for everyone who's waiting, that frame's spare slots are shared equally, to within one. Once each
+has had a slot, the odd ones go to the least served. While plans can't name everyone, terminals that
+stay busy get about the same total, whatever their ids, neighbors or guarantees, and small demands
+still get their turns.
+
+Over a long run, counting every frame, busy terminals that differ only in their ids get about the
+same total: the least served gets at least nine tenths as much as the best served. That holds
+whether plans can name everyone always, never or only sometimes.
 
 Totals can still differ:
 - **By a few carriers' worth,** since a terminal gets its slots in lumps.
@@ -254,6 +259,9 @@ Totals can still differ:
 - **When a guarantee fills most of a terminal's carrier,** so that a fair share doesn't fit beside
   it.
 - **While a terminal isn't busy,** as when its reports are lost. What it misses isn't made up later.
+
+Slots that meet urgent claims aren't evened out. If claimants have to take turns at places, a turn
+is worth more beside small claims, so villages that mark everything urgent can get unequal shares.
 
 ## When a wrong packet can arrive
 Each packet has a 32-bit check that no other protocol uses. After a loss or damage, a wrong packet,
@@ -347,7 +355,9 @@ while its last report counts, and each class has only its share of them.
 - **Evening out (9).** The rules above on guarantees, granting twice and waiting hold for every
   plan, however shares are evened out. What the scheduler counts as a terminal's debt or credit is
   never more than two carriers' worth. That doesn't limit how far the real totals drift apart. That
-  they come out even is only tested, and REVIEWS.md has a case where they don't.
+  they come out even is only tested. The step that deals equal shares keeps them within one slot, up
+  to what each wants, and gives the odd ones to the least served. That `next_plan` runs that step
+  with the right figures is only tested.
 - **Calls that can't crash.** No bytes can crash `Plan.decode` or `Report.decode`, or put an index
   out of range in the reassembler. `Plan.encode` and `Scheduler.take_back_plan` can't panic. Nor can
   `Scheduler.receive` or `next_plan`, until the frame numbers run out or a terminal's slots come to
@@ -369,6 +379,8 @@ them a terminal that isn't in the network.
 - Rule 8: any 64 frames in a row carry the lowest rate in force, however often it changed.
 - Spare slots are shared as described above, both within a frame and over time. They're left idle
   only if nobody in the plan can use them, and either nobody else wants them or the plan is full.
+- Rule 13: beside neighbors that send at regular times, the least served busy terminal gets nine
+  tenths as much as the best served, whether plans name everyone always, never or sometimes.
 - Claims that don't all fit share equally and take turns, and the rest of the frame is shared as if
   their slots were guaranteed. That's compared with a slow model.
 - All of rule 6: a packet arrives intact, in its own class and order, if all its slots do, and
