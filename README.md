@@ -72,6 +72,12 @@ checksums catch damage, but not forgery. NOTES.md has the finer rules.
 has to be later than any frame that was planned before, as it is if you count frames from a clock.
 Without it the count starts again at 0, and terminals refuse every plan until it catches up.
 
+**`max_report_age` has to cover the round trip plus the longest time between a terminal's reports
+that arrive,** so allow for those that are lost. With a round trip of 20 frames and a report every
+16, that's 36, or 52 if one may be lost. The default is 128. The gateway can't tell a quiet terminal
+from a dead one, so if it's too short, the terminal gets no slots between one report running out and
+the next arriving. Even its guarantee lapses, no call fails, and those slots aren't made up later.
+
 ## When a plan never goes out
 If the gateway fails to broadcast a plan, its villages wait another round trip, until their reports
 show that the bytes are still there. Call `take_back_plan` with its frame, at once or some frames

@@ -34,8 +34,10 @@ pub data Network {
   max_plan_bytes: PlanBytes,
 
   // A report counts for this many frames after its own, so a terminal that loses power stops being
-  // granted slots. It has to be longer than the round trip. For each of these frames, the gateway
-  // keeps eight bytes for each terminal.
+  // granted slots. It has to cover the round trip plus the longest time between a terminal's
+  // reports that arrive. If it doesn't, the terminal gets no slots between one report running out
+  // and the next arriving, not even guaranteed ones, and no call fails. For each of these frames,
+  // the gateway keeps eight bytes for each terminal.
   max_report_age: ReportAge = 128,
 
   // The gateway may hold an unfinished packet of this size for each terminal and class.

@@ -329,3 +329,54 @@ test "however demands and guarantees change, a waiting terminal is served within
     }
   }
 }
+
+// Terminal 0 is guaranteed a slot in each frame, and reports for every 16th. The others report for
+// them all, and each report takes 20 frames. Returns how many frames then have no slot for it.
+fn frames_unserved(max_report_age: Int) -> Int {
+  var scheduler = Scheduler.new(Network {
+    carriers: 1,
+    slots_per_frame: 8,
+    slot_bytes: 66,
+    terminals: 64,
+    max_plan_bytes: 200,
+    max_report_age,
+  })
+
+  scheduler.set_guarantee(0, 64)
+  for _ in 0..20 { _ = scheduler.next_plan() }
+  var unserved = 0
+  for frame in 0..6_380 {
+    for id in 0..64 {
+      if id > 0 or frame % 16 == 0 {
+        scheduler.receive(Report { terminal: u16(id), frame, backlog: 1_000_000_000 })
+      }
+    }
+
+    unserved += Int(slots_of(scheduler.next_plan(), 0) == 0)
+  }
+
+  unserved
+}
+
+test "a guarantee holds if reports count for the round trip plus the time between them" {
+  expect frames_unserved(max_report_age: 36) == 0
+}
+
+test "a guarantee lapses between reports that count for little more than the round trip" {
+  expect frames_unserved(max_report_age: 24) == 4_385
+}
+
+test "the advice on max_report_age keeps a guarantee, however unevenly reports come" (
+  round_trip: Tight,
+  gaps: [Tight; 8],
+) {
+  max_report_age = round_trip + (gaps.max() else panic("there are some"))
+  var scheduler = Scheduler.new(Network { ..small, max_report_age })
+  scheduler.set_guarantee(0, 10)
+  for _ in 0..round_trip { _ = scheduler.next_plan() }
+  for gap in gaps {
+    frame = scheduler.next_frame() - round_trip
+    scheduler.receive(Report { terminal: 0, frame, backlog: 1_000_000 })
+    for _ in 0..gap { expect slots_of(scheduler.next_plan(), 0) > 0 }
+  }
+}
