@@ -380,3 +380,20 @@ test "the advice on max_report_age keeps a guarantee, however unevenly reports c
     for _ in 0..gap { expect slots_of(scheduler.next_plan(), 0) > 0 }
   }
 }
+
+test "a terminal's first report is new, even if it's for frame 0 and has no backlog" {
+  network = Network {
+    carriers: 1,
+    slots_per_frame: 8,
+    slot_bytes: 64,
+    terminals: 8,
+    max_plan_bytes: 48,
+  }
+
+  var scheduler = with_backlogs(network, [])
+  empty = Report { terminal: 3, frame: 0, backlog: 0 }
+  expect scheduler.receive(empty)
+  expect not scheduler.receive(empty)
+  expect scheduler.receive(Report { ..empty, backlog: 10 })
+  expect scheduler.uncovered_slots(3) == 1
+}
