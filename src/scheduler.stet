@@ -47,6 +47,12 @@ pub fn Scheduler.new(network: Network, first_frame: Frame = 0) -> Scheduler {
   claim every frame: Int { not result.ledger.remembers(frame) }
   claim every terminal: TerminalId { result.ledger.newest_report(terminal) == (0, 0, 0) }
 
+  // Whatever a terminal's first report says, it's newer than what's known.
+  claim every report: Report {
+    (report.frame, report.backlog, report.urgent_backlog)
+      > result.ledger.newest_report(report.terminal)
+  }
+
   Scheduler {
     ledger: Ledger.new(network, first_frame),
     guarantees: Guarantees.new(network),
