@@ -84,6 +84,7 @@ its turns with those two. In 2,000 frames it gets 59,392 slots, and the other si
 - A terminal gets at most one carrier's worth of slots in a frame, and nothing until it reports.
 - A report counts for `max_report_age` frames, 128 by default. After that its terminal gets no more
   slots until it reports again. A report from before the scheduler's first frame is refused.
+- A terminal's first accepted report is always new, whatever it says.
 - A plan can be taken back for as long as a report for its frame would count, even if it granted
   nothing. A later frame is refused as not planned yet, and an earlier one as too old, even if it's
   from before the scheduler started. Taking back the same plan again succeeds, and changes nothing.

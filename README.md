@@ -330,7 +330,7 @@ while its last report counts, and each class has only its share of them.
   terminal's uncovered backlog is then the slots that the report needs, with one class in each, less
   its outstanding grants: those in later frames that weren't taken back. They cover the urgent slots
   first. No plan grants more than is uncovered, what it grants stops being uncovered, and the rest
-  stays until the report is too old.
+  stays until the report is too old. A terminal's first accepted report is always new.
 - **Taking back a plan (4, 12).** It succeeds for just the frames that a report could name. Any
   other is refused with the right reason, and nothing changes. That plan's slots stop being
   outstanding, once, and all others stay so. Both uncovered counts show it at once, and a terminal

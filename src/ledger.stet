@@ -11,7 +11,7 @@
 
 part proofs/accounts
 
-import ./network { Frame, Network, ReportAge, TerminalId }
+import ./network { Frame, Network, ReportAge, TerminalId, max_frame }
 import ./plan { Burst, Plan, slots_of }
 import ./report { Report }
 
@@ -40,10 +40,15 @@ TakeBackError is Shown {
 
 type Total = Int where it >= 0
 
+// This comes before every frame, so any report is newer.
+const never_reported = -1
+
+type ReportedFrame = Int where never_reported <= it <= max_frame
+
 // A terminal's newest report, and the totals of granted slots that cover its urgent backlog and
 // then all of it.
 type Account {
-  frame: Frame = 0,
+  frame: ReportedFrame = never_reported,
   backlog: u32 = 0,
   urgent_backlog: u32 = 0,
   urgent_covered_at: Total = 0,
@@ -101,9 +106,9 @@ internal spec fn Ledger.remembers(self, frame: Int) -> Bool {
   @next_frame - @history.size <= frame < @next_frame
 }
 
-// The frame and the two backlogs of the newest report that was taken from a terminal, or zeros.
+// The frame and the two backlogs of the newest report that was taken from a terminal.
 internal spec fn Ledger.newest_report(self, terminal: Int) -> (Int, Int, Int) {
-  if terminal < 0 or terminal >= @accounts.size { return (0, 0, 0) }
+  if terminal < 0 or terminal >= @accounts.size { return (never_reported, 0, 0) }
   account = @accounts[terminal]
   (account.frame, account.backlog, account.urgent_backlog)
 }

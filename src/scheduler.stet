@@ -45,7 +45,7 @@ pub fn Scheduler.new(network: Network, first_frame: Frame = 0) -> Scheduler {
 
   // It can't know what was granted before it started, so no report from then counts.
   claim every frame: Int { not result.ledger.remembers(frame) }
-  claim every terminal: TerminalId { result.ledger.newest_report(terminal) == (0, 0, 0) }
+  claim every terminal: TerminalId { result.ledger.newest_report(terminal) == (-1, 0, 0) }
 
   // Whatever a terminal's first report says, it's newer than what's known.
   claim every report: Report {
@@ -130,7 +130,7 @@ pub fn Scheduler.uncovered_urgent_slots(self, terminal: TerminalId) -> Int {
 }
 
 // Reports may come late, twice, out of order or not at all. This returns false for one that's no
-// newer than what's already known. A failure changes nothing.
+// newer than what's already known, so never for a terminal's first. A failure changes nothing.
 pub fn Scheduler.receive(edit self, report: Report) -> ignorable Bool fails ReportError {
   claim never panics except [total_overflows]
 
