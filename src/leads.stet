@@ -4,6 +4,7 @@
 // go first to the smallest leads, and when it can, the odd ones do. So terminals that stay busy
 // stay level with each other.
 
+import ./leveling { Had }
 import ./network { Network, SlotCount, TerminalId }
 import ./sharing { Request, are_in_order }
 
@@ -48,12 +49,11 @@ internal fn Leads.record(edit self, requests: [Request]) {
   edit leads = @by_terminal[..]
 
   // If nobody busy goes short, they all move on by a carrier's worth, and old leads run out.
-  var least = carrier, most = -limit, on_whole_carriers = List<(TerminalId, i32)>()
+  var least = carrier, most = -limit, on_whole_carriers = List<(TerminalId, Had)>()
   for request in requests {
-    invariant most <= 3 * carrier
-    invariant every each in on_whole_carriers { each.1 >= -limit }
+    invariant most <= 3 * carrier and least <= carrier
 
-    lead = leads[request.terminal] + request.extra
+    lead = Had(leads[request.terminal] + request.extra)
     leads[request.terminal] = lead
     if request.guaranteed == 0 { most = max(most, lead) }
     if request.granted() == carrier {
