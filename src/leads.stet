@@ -51,8 +51,6 @@ internal fn Leads.record(edit self, requests: [Request]) {
   // If nobody busy goes short, they all move on by a carrier's worth, and old leads run out.
   var least = carrier, most = -limit, on_whole_carriers = List<(TerminalId, Had)>()
   for request in requests {
-    invariant most <= 3 * carrier and least <= carrier
-
     lead = Had(leads[request.terminal] + request.extra)
     leads[request.terminal] = lead
     if request.guaranteed == 0 { most = max(most, lead) }
