@@ -136,7 +136,7 @@ would go empty. If you aren't sure, or only some terminals missed it, do nothing
 reports put it right.
 
 - **The backlog keeps its class, and is planned like any other.** `uncovered_slots` and
-  `uncovered_urgent_slots` show it at once. If a later plan did go out, its slots carry the urgent
+  `uncovered_urgent_slots` show it at once. If a later plan did go out, its slots cover the urgent
   bytes first.
 - **Nothing else is made up for.** Guarantees, allowances, turns and totals stand as if the plan had
   gone out, so a village that lost its turn may have to wait for its next. Frame numbers run on, and
@@ -402,4 +402,4 @@ them a terminal that isn't in the network.
   upload, where they take up to 277 if they aren't marked urgent.
 - A village's ordinary packets arrive while its call goes on. On an idle network, one is held for at
   most nine round trips for each of its slots. Among 120 busy villages, a caller's upload keeps
-  moving, and a guarantee brings it level with the others.
+  moving, and a guarantee brings it about level with the others.

@@ -1,4 +1,6 @@
 # Reviews
+Both bugs below have been fixed. The ninth slot also settles the first review's point 4, and
+README.md now gives advice on the second's points 1 and 2. The other points stand.
 
 ## 2027-01-07, at 5371a72
 There's one bug, in how spare slots are shared. I found none in taking back a plan.
