@@ -286,13 +286,13 @@ that you pass on may also cost a packet of the other class that's under way.
 the correction. It begins:
 
     The plan for frame 397 takes 19 bytes:
-      carrier 0  AAAAAAAAAAAAAAAAAAAAAABB
-      carrier 1  BBBBBBBBBBBBBBBCDDDDDDDD
-      carrier 2  DDDDDFFFFFFFFFFFFFGGGGGH
+      carrier 0  AAAAAAAAAAAAAAAAAAAAABBB
+      carrier 1  BBBBBBBBBBBBBBCDDDDDDDDD
+      carrier 2  DDDDFFFFFFFFFFFFFFGGGGGH
 
-    Allowing for outstanding grants: 120381 slots carried data and 0 went empty
+    Allowing for outstanding grants: 120386 slots carried data and 0 went empty
 
-Taking the reports at face value leaves 23,859 slots empty.
+Taking the reports at face value leaves 23,822 slots empty.
 
 ## Speed
 These are from `stet build examples/bench.stet -o tmp/bench && tmp/bench`, on one core, for each
@@ -302,7 +302,7 @@ frame of an overloaded network in which every terminal reports.
 |-:|-:|-:|-:|-|
 | 250 | 4 × 128 | 1 µs | 9 µs | 208 grants in 108 bytes |
 | 5,000 | 16 × 512 | 20 µs | 110 µs | 877 grants in 980 bytes |
-| 65,536 | 255 × 65,535 | 0.3 ms | 2.4 ms | 51,898 grants in 73 KB |
+| 65,536 | 255 × 65,535 | 0.3 ms | 2.4 ms | 51,903 grants in 73 KB |
 
 Nothing is urgent there. If every terminal has an urgent claim in every frame, planning takes nearly
 three times as long. The largest takes about 80 MB. Packets go through a terminal and the
