@@ -331,7 +331,7 @@ while its last report counts, and each class has only its share of them.
   its outstanding grants: those in later frames that weren't taken back. They cover the urgent slots
   first. No plan grants more than is uncovered, what it grants stops being uncovered, and the rest
   stays until the report is too old. A terminal's first accepted report is always new.
-- **Taking back a plan (4, 12).** It succeeds for just the frames that a report could name. Any
+- **Taking back a plan (4).** It succeeds for just the frames that a report could name. Any
   other is refused with the right reason, and nothing changes. That plan's slots stop being
   outstanding, once, and all others stay so. Both uncovered counts show it at once, and a terminal
   that has reported for that frame or a later one gains nothing. No guarantee, allowance, turn,
@@ -385,7 +385,7 @@ them a terminal that isn't in the network.
 - Rule 8: any 64 frames in a row carry the lowest rate in force, however often it changed.
 - Spare slots are shared as described above, both within a frame and over time. They're left idle
   only if nobody in the plan can use them, and either nobody else wants them or the plan is full.
-- Rule 13: beside neighbors that send at regular times, the least served busy terminal gets nine
+- Rule 9: beside neighbors that send at regular times, the least served busy terminal gets nine
   tenths as much as the best served, whether plans name everyone always, never or sometimes.
 - Claims that don't all fit share equally and take turns, and the rest of the frame is shared as if
   their slots were guaranteed. That's compared with a slow model.
