@@ -227,3 +227,27 @@ test "after a restart without first_frame, plans are refused until the count cat
 
   expect terminal.fill_bursts(scheduler.next_plan().encode()) succeeds
 }
+
+test "a plan from a clock that's ahead locks a terminal out, until it's replaced" {
+  small = Network {
+    carriers: 1,
+    slots_per_frame: 8,
+    slot_bytes: 64,
+    terminals: 8,
+    max_plan_bytes: 48,
+  }
+
+  var scheduler = Scheduler.new(small, first_frame: 1_000_000), terminal = Terminal.new(small, 3)
+  terminal.enqueue("talofa")
+  expect terminal.fill_bursts(scheduler.next_plan().encode()).is_empty()
+
+  scheduler = Scheduler.new(small, first_frame: 1_000)
+  broadcast = scheduler.next_plan().encode()
+  expect terminal.fill_bursts(broadcast) fails StalePlan { frame: 1_000, newest_frame: 1_000_000 }
+  report = Report { terminal: 3, frame: 1_000_000, backlog: 11 }
+  expect terminal.report() == report
+  expect scheduler.receive(report) fails :from_the_future
+
+  terminal = Terminal.new(small, 3)
+  expect terminal.fill_bursts(broadcast) succeeds
+}

@@ -122,3 +122,33 @@ test "whatever checksums packets carry, no loss or damage delivers one that wasn
     for packet in delivered_from(network, id, received) { expect packets.has(packet) }
   }
 }
+
+test "a packet that's over the reassembler's own max_packet_bytes is dropped, and no call fails" {
+  packets = [List.filled(1_500, u8(1)), List.filled(1_501, u8(2)), List.filled(10, u8(3))]
+  slots = slots_for(small, 3, packets)
+  expect slots.size == 49
+  expect delivered_from(small, 3, slots.join([])) == packets
+
+  stricter = Network { ..small, max_packet_bytes: 1_500 }
+  expect delivered_from(stricter, 3, slots.join([])) == [packets[0], packets[2]]
+}
+
+test "a slot that's passed twice delivers its whole packets twice" {
+  packet = copy "hi".bytes
+  [slot] = slots_for(small, 3, [packet]) else { panic("it takes one slot") }
+  expect delivered_from(small, 3, slot + slot) == [packet, packet]
+}
+
+test "a slot that's passed twice loses the packet that it's in the middle of" {
+  [first, middle, last] = slots_for(small, 3, [List.filled(150, u8(1))]) else {
+    panic("it takes three slots")
+  }
+
+  expect delivered_from(small, 3, first + middle + middle + last) == []
+}
+
+test "a damaged packet costs those that begin after it in the same slot" {
+  packets = ["one", "two", "six"].map(word => copy word.bytes)
+  [slot] = slots_for(small, 3, packets) else { panic("they take one slot") }
+  expect delivered_from(small, 3, slot.replace("two", "Two")) == packets[..1]
+}

@@ -74,3 +74,20 @@ test "any 64 frames in a row carry the lowest rate in force, however often it ch
     }
   }
 }
+
+test "canceled guarantees can leave a calendar that refuses a rate, until all are set again" {
+  var scheduler =
+    Scheduler.new(Network { ..small, slots_per_frame: 8, terminals: 64, max_plan_bytes: 200 })
+  for id in 0..64 { scheduler.set_guarantee(u16(id), 8) }
+  for id in 0..64 {
+    if id % 8 != 0 { scheduler.set_guarantee(u16(id), 0) }
+  }
+
+  expect scheduler.set_guarantee(1, 57) fails :carriers_full
+  expect scheduler.set_guarantee(1, 56) succeeds
+
+  for id in 0..64 { scheduler.set_guarantee(u16(id), 0) }
+  for id in 0..64 by 8 { scheduler.set_guarantee(u16(id), 8) }
+  expect scheduler.set_guarantee(1, 449) fails :carriers_full
+  expect scheduler.set_guarantee(1, 448) succeeds
+}

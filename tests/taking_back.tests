@@ -222,3 +222,21 @@ test "a failed broadcast costs a packet one tick if it's taken back, and a round
   expect arrivals(is_taken_back: true) == [81]
   expect arrivals(is_taken_back: false) == [101]
 }
+
+test "broadcasts that fail at regular times can cost the same terminals every turn" {
+  var scheduler = gateway(Network { ..small, terminals: 32 }), granted = List.filled(32, 0)
+  for id in 0..32 {
+    scheduler.receive(Report { terminal: u16(id), frame: 0, backlog: 1_000_000_000 })
+  }
+
+  for frame in 1..=100 {
+    plan = scheduler.next_plan()
+    if frame % 4 == 0 {
+      scheduler.take_back_plan(frame)
+    } else {
+      for grant in plan.grants() { granted[grant.terminal] += grant.slots }
+    }
+  }
+
+  expect granted == List.filled(24, 25) + List.filled(8, 0)
+}

@@ -89,17 +89,17 @@ test "an allowance books nothing, so only an unknown terminal is refused" {
   expect scheduler.set_guarantee(0, 24 * 62) succeeds
 }
 
-test "six callers take turns at half of a full plan's places, and the busy stay level" {
-  network = Network {
-    carriers: 2,
-    slots_per_frame: 64,
-    slot_bytes: 128,
-    terminals: 200,
-    max_plan_bytes: 24,
-  }
+const six_places = Network {
+  carriers: 2,
+  slots_per_frame: 64,
+  slot_bytes: 128,
+  terminals: 200,
+  max_plan_bytes: 24,
+}
 
-  expect Plan.max_grants(network) == 6
-  var scheduler = gateway(network)
+test "six callers take turns at half of a full plan's places, and the busy stay level" {
+  expect Plan.max_grants(six_places) == 6
+  var scheduler = gateway(six_places)
   for id in 100..106 { scheduler.set_urgent_allowance(u16(id), 2) }
   frames = List.filled_by(2_000, _ => {
     hear(edit scheduler, List.filled(6, (u32(0), u32(200))), first_id: 100)
@@ -116,15 +116,7 @@ test "six callers take turns at half of a full plan's places, and the busy stay 
 }
 
 test "a busy terminal's calls don't count against its share of the rest" {
-  network = Network {
-    carriers: 2,
-    slots_per_frame: 64,
-    slot_bytes: 128,
-    terminals: 200,
-    max_plan_bytes: 24,
-  }
-
-  var scheduler = gateway(network), totals = List.filled(60, 0)
+  var scheduler = gateway(six_places), totals = List.filled(60, 0)
   scheduler.set_urgent_allowance(9, 2)
   for _ in 0..2_000 {
     hear(edit scheduler, List.filled(60, (u32(1_000_000_000), u32(1_000))))
@@ -191,4 +183,46 @@ test "no flood of urgent packets takes a guarantee, idles a slot or keeps anybod
       expect waits[id] < villages
     }
   }
+}
+
+// Returns the grants of 100 plans, in which terminal 199 calls beside 24 busy terminals. The first
+// few of those are guaranteed a slot in each frame.
+fn call_beside_guarantees(holders: Int, allowance: u32) -> List<List<Int>> {
+  var scheduler = gateway(six_places)
+  for id in 0..holders { scheduler.set_guarantee(u16(id), 126) }
+  scheduler.set_urgent_allowance(199, allowance)
+  hear(edit scheduler, List.filled(24, (u32(1_000_000_000), u32(0))))
+  hear(edit scheduler, [(0, 1_000_000_000)], first_id: 199)
+  List.filled_by(100, _ => next_grants(edit scheduler, 200))
+}
+
+test "an allowance alone does nothing once guarantees leave one free place" {
+  expect call_beside_guarantees(holders: 4, allowance: 2).all(slots => slots[199] >= 2)
+
+  plans = call_beside_guarantees(holders: 5, allowance: 2)
+  expect plans.count(slots => slots[199] > 0) == 5
+  expect plans == call_beside_guarantees(holders: 5, allowance: 0)
+}
+
+// Returns each terminal's slots in 2,000 plans. Seven mark a flood as urgent, and two one slot.
+fn flood_beside_small_claims(network: Network) -> List<Int> {
+  var scheduler = gateway(network), granted = List.filled(9, 0)
+  for id in 0..9 { scheduler.set_urgent_allowance(u16(id), 64) }
+  for _ in 0..2_000 {
+    hear(edit scheduler, List.filled(7, (u32(0), u32(1_000_000_000))))
+    hear(edit scheduler, [(0, 126), (0, 126)], first_id: 7)
+    for id, slots in next_grants(edit scheduler, 9) { granted[id] += slots }
+  }
+
+  granted
+}
+
+test "claims that take turns at places aren't evened out, so a turn beside small ones is worth more" {
+  granted = flood_beside_small_claims(six_places)
+  expect granted[..6].all(slots => 32_317 <= slots <= 32_330) and granted[6] == 59_392
+}
+
+test "claims get equal shares when plans can name them all" {
+  granted = flood_beside_small_claims(Network { ..six_places, max_plan_bytes: 32 })
+  expect granted[..7].all(slots => 35_999 <= slots <= 36_001) and granted[7..] == [2_000, 2_000]
 }
