@@ -6,7 +6,7 @@
 
 import ./leveling { Had }
 import ./network { Network, SlotCount, TerminalId }
-import ./sharing { Request, are_in_order }
+import ./request { Request, are_in_order }
 
 internal type Leads { pub readonly carrier: SlotCount, pub readonly by_terminal: List<i32> }
   // No debt or credit is more than two carriers' worth, however long it took to build up.
@@ -53,7 +53,7 @@ internal fn Leads.record(edit self, requests: [Request]) {
   for request in requests {
     lead = Had(leads[request.terminal] + request.extra)
     leads[request.terminal] = lead
-    if request.guaranteed == 0 { most = max(most, lead) }
+    if request.needs_place() { most = max(most, lead) }
     if request.granted() == carrier {
       on_whole_carriers.push((request.terminal, lead))
     } else if request.wanted == carrier {
@@ -63,7 +63,7 @@ internal fn Leads.record(edit self, requests: [Request]) {
 
   // Terminals that are busy for just a moment can hold the least down, until all that stay busy are
   // at the limit and look alike. So it's raised to keep them apart, though not for those with
-  // guaranteed slots, which may run ahead for ever on what nobody else can use.
+  // reserved slots, which may run ahead for ever on what nobody else can use.
   least = max(least, most - limit)
 
   // Only those with whole carriers can fall behind it, so nobody saves up credit by being quiet.

@@ -9,8 +9,12 @@ import ./ledger {
 import ./network { Frame, Network, TerminalId, max_frame }
 import ./plan { Grant, Plan, fits_budget, places_in, slots_of }
 import ./report { Report }
-import ./sharing { Request, are_in_order, extra_places, extra_slots, share_spare, turns_before }
-import ./urgency { AllowanceError, Urgency, guaranteed_places, guaranteed_slots }
+import ./request {
+  Request, Room, are_in_order, places_by_guarantee, slots_by_guarantee, steps_add_up,
+  the_others_need_places,
+}
+import ./sharing { share_spare, turns_before }
+import ./urgency { AllowanceError, Urgency }
 
 pub type Scheduler {
   ledger: Ledger,
@@ -266,15 +270,15 @@ pub fn Scheduler.next_plan(edit self) -> Plan {
   // within its allowance.
   claim before share_spare(requests: met) {
     every request in met {
-      request.guaranteed
+      request.reserved()
         <= (old self).guaranteed_demand(request.terminal)
           + (old self).urgent_claim(request.terminal)
     }
   }
 
   // And at least half of the spare slots are still there to share.
-  claim before share_spare(slots: rest) {
-    2 * rest
+  claim before share_spare(room: left) {
+    2 * left.slots
       >= (old @ledger.network).total_slots()
         - (old self).guaranteed_demands(old @ledger.network.terminals)
   }
@@ -290,38 +294,25 @@ pub fn Scheduler.next_plan(edit self) -> Plan {
     }
   }
 
-  network = @ledger.network
+  frame = @next_frame()
   var requests = @requests()
   names_everyone = requests.size <= @max_grants
-  if requests.any(request => request.claimed > 0) {
-    (slots, places) = @spare_beside(requests)
-    @urgency.meet_claims(edit requests, slots, places, names_everyone, @next_frame())
-  }
+  spare = @spare_beside(requests)
+  rest = @urgency.meet_claims(edit requests, spare, names_everyone, frame)
+  proof the_others_need_places(requests)
+  prove places_by_guarantee(requests) == @max_grants - spare.places
+  prove (rest.slots > 0) == @has_spare_slots()
+  prove every request in requests { not request.needs_place() or rest.places > 0 }
 
-  (spare_slots, spare_places) = @spare_beside(requests)
-  prove (spare_slots > 0) == @has_spare_slots()
-  prove every request in requests { request.guaranteed > 0 or spare_places > 0 }
-  @first_turn = share_spare(
-    edit requests,
-    edit @leads,
-    spare_slots,
-    spare_places,
-    names_everyone,
-    first_turn: @first_turn,
-    frame: @next_frame(),
-  )
-
+  @first_turn = share_spare(edit requests, edit @leads, rest, names_everyone, @first_turn, frame)
   prove every request in requests {
     request.granted() > 0
       or @place_in_line(request.terminal)
-        <= (old self).place_in_line(request.terminal) - Int(spare_slots > 0)
+        <= (old self).place_in_line(request.terminal) - Int(rest.slots > 0)
   }
 
-  prove requests.count(request => request.granted() > 0)
-    == requests.count(request => request.guaranteed > 0) + extra_places(requests)
-  prove requests.sum(request => request.granted())
-    == requests.sum(request => Int(request.guaranteed)) + extra_slots(requests)
-  plan = pack(network, @next_frame(), requests)
+  proof steps_add_up(requests)
+  plan = pack(@ledger.network, frame, requests)
   @ledger.record_plan(plan)
   plan
 }
@@ -396,17 +387,19 @@ pub fn Scheduler.take_back_plan(edit self, frame: Int) fails TakeBackError {
   @ledger.take_back_plan(frame)
 }
 
-// Returns the slots, and the places in the plan, that the requests' guaranteed slots leave.
-fn Scheduler.spare_beside(self, requests: [Request]) -> (Int, Int) {
+// Returns the slots, and the places in the plan, that the guarantees leave.
+fn Scheduler.spare_beside(self, requests: [Request]) -> Room {
   proved require requests.size <= 65_536
+  proved require slots_by_guarantee(requests) <= @ledger.network.total_slots()
+  proved require places_by_guarantee(requests) <= @max_grants
   claim never panics
-  claim result.0 == @ledger.network.total_slots() - guaranteed_slots(requests)
-  claim result.1 == @max_grants - guaranteed_places(requests)
+  claim result.slots == @ledger.network.total_slots() - slots_by_guarantee(requests)
+  claim result.places == @max_grants - places_by_guarantee(requests)
 
-  (
-    @ledger.network.total_slots() - requests.sum(request => Int(request.guaranteed)),
-    @max_grants - requests.count(request => request.guaranteed > 0),
-  )
+  Room {
+    slots: @ledger.network.total_slots() - requests.sum(request => Int(request.guaranteed)),
+    places: @max_grants - requests.count(request => request.guaranteed > 0),
+  }
 }
 
 fn pack(network: Network, frame: Frame, requests: [Request]) -> Plan {
@@ -459,7 +452,8 @@ fn Scheduler.requests(self) -> List<Request> {
   claim never panics
   claim are_in_order(result) and result.size <= @ledger.network.terminals
   claim every request in result {
-    request.extra == 0
+    request.urgent == 0
+      and request.extra == 0
       and request.guaranteed <= request.wanted <= @ledger.network.slots_per_frame
       and request.terminal < @ledger.network.terminals
   }
@@ -476,12 +470,11 @@ fn Scheduler.requests(self) -> List<Request> {
     }
   }
 
-  claim result.sum(request => Int(request.guaranteed))
-    == @guaranteed_demands(@ledger.network.terminals)
+  claim slots_by_guarantee(result) == @guaranteed_demands(@ledger.network.terminals)
 
   // The guaranteed demands fit on the carriers and in the plan.
-  claim result.sum(request => Int(request.guaranteed)) <= @ledger.network.total_slots()
-  claim result.count(request => request.guaranteed > 0) <= @guarantees.max_terminals_per_frame
+  claim slots_by_guarantee(result) <= @ledger.network.total_slots()
+  claim places_by_guarantee(result) <= @guarantees.max_terminals_per_frame
   claim every terminal: TerminalId {
     if terminal < @ledger.network.terminals {
       guaranteed_in(result, terminal) == @guaranteed_demand(terminal)
@@ -494,17 +487,15 @@ fn Scheduler.requests(self) -> List<Request> {
   for id in 0..@ledger.network.terminals {
     invariant are_in_order(requests) and requests.size <= id
     invariant every request in requests { request.terminal < id }
-    invariant requests.sum(request => Int(request.guaranteed)) == @guaranteed_demands(id)
+    invariant slots_by_guarantee(requests) == @guaranteed_demands(id)
     invariant every other: TerminalId {
       if other < id and @uncovered_slots(other) > 0 {
         any request in requests { request.terminal == other }
       }
     }
 
-    invariant requests.sum(request => Int(request.guaranteed))
-      <= @guarantees.slots_before(id, @next_frame())
-    invariant requests.count(request => request.guaranteed > 0)
-      <= @guarantees.places_before(id, @next_frame())
+    invariant slots_by_guarantee(requests) <= @guarantees.slots_before(id, @next_frame())
+    invariant places_by_guarantee(requests) <= @guarantees.places_before(id, @next_frame())
     invariant every other: TerminalId {
       if other < id {
         guaranteed_in(requests, other) == @guaranteed_demand(other)
@@ -530,7 +521,7 @@ fn Scheduler.requests(self) -> List<Request> {
       claimed = (urgent - guaranteed).clamp(0, allowance)
       requests.push(Request {
         terminal,
-        wanted,
+        wanted: u16(wanted),
         guaranteed: u16(guaranteed),
         claimed: u16(claimed),
       })

@@ -13,33 +13,13 @@
 import random { Rng }
 import ./leads { Leads }
 import ./leveling { Had, deal, deal_equally }
-import ./network { Frame, SlotCount, TerminalId }
+import ./network { Frame, TerminalId }
+import ./request { Request, Room, are_in_order, extra_places, extra_slots }
 
-// `wanted` is the terminal's whole demand in this frame, of which `guaranteed` is already met.
-// `claimed` is its urgent claim beyond its guarantee. The slots that meet that are added to
-// `guaranteed`, since they count the same here.
-internal data Request {
-  terminal: TerminalId,
-  wanted: SlotCount,
-  guaranteed: u16,
-  claimed: u16 = 0,
-  extra: u16 = 0,
-}
-
-internal fn Request.granted(self) -> Int { Int(@guaranteed) + @extra }
-
-fn Request.extra_wanted(self) -> Int { @wanted - @guaranteed }
-
-internal spec fn are_in_order(requests: [Request]) -> Bool {
-  every j in 0..requests.size {
-    every i in 0..j { requests[i].terminal < requests[j].terminal }
-  }
-}
-
-// Whether these are all positions of requests that want more than their guarantees.
+// Whether these are all positions of requests that want extra slots.
 spec fn want_more(requests: [Request], positions: [Size]) -> Bool {
   every at in positions {
-    at < requests.size and requests[at].guaranteed < requests[at].wanted
+    at < requests.size and requests[at].reserved() < requests[at].wanted
   }
 }
 
@@ -49,23 +29,15 @@ internal spec fn only_adds_wanted_slots(before: [Request], after: [Request]) -> 
     request.terminal == before[i].terminal
       and request.wanted == before[i].wanted
       and request.guaranteed == before[i].guaranteed
-      and (request.extra == before[i].extra or request.guaranteed + request.extra <= request.wanted)
+      and request.urgent == before[i].urgent
+      and (request.extra == before[i].extra or request.granted() <= request.wanted)
   }
-}
-
-// The slots and the places in the plan that these requests have beyond their guarantees.
-internal spec fn extra_slots(requests: [Request]) -> Int {
-  requests.sum(request => Int(request.extra))
-}
-
-internal spec fn extra_places(requests: [Request]) -> Int {
-  requests.count(request => request.guaranteed == 0 and request.extra > 0)
 }
 
 // How many of the requests at these positions have no slot yet, and so would need a place.
 spec fn places_needed(requests: [Request], positions: [Size]) -> Int {
   positions.count(
-    at => at < requests.size and requests[at].guaranteed == 0 and requests[at].extra == 0
+    at => at < requests.size and requests[at].needs_place() and requests[at].extra == 0
   )
 }
 
@@ -84,32 +56,34 @@ spec fn is_in_turn_order(requests: [Request], line: [Size], first_turn: Int) -> 
 }
 
 // Sets each request's `extra`, and returns whose turn is first in the next frame. The requests are
-// in order of terminal. One with guaranteed slots has its place in the plan already. The frame only
+// in order of terminal. One with reserved slots has its place in the plan already. The frame only
 // seeds the lots.
 internal fn share_spare(
   edit requests: [Request],
   edit leads: Leads,
-  slots: Size,
-  places: Size,
+  room: Room,
   names_everyone: Bool,
   first_turn: TerminalId,
   frame: Frame,
 ) -> TerminalId {
   proved require are_in_order(requests) and requests.size <= 65_536
   proved require every request in requests { request.extra == 0 }
-  proved require leads.covers(requests) and places <= 65_536
-  proved require if names_everyone { requests.count(request => request.guaranteed == 0) <= places }
+  proved require leads.covers(requests) and room.places <= 65_536
+  proved require if names_everyone {
+    requests.count(request => request.needs_place()) <= room.places
+  }
+
   claim never panics
   claim leads.carrier == old leads.carrier and leads.by_terminal.size == old leads.by_terminal.size
   claim only_adds_wanted_slots(old requests, requests)
-  claim extra_slots(requests) <= slots and extra_places(requests) <= places
+  claim extra_slots(requests) <= room.slots and extra_places(requests) <= room.places
   claim result == first_turn or any request in requests { request.terminal == result }
 
   // A terminal that gets nothing never moves back in the line, and moves up if there's anything to
   // share.
   claim every request in requests {
     if request.granted() == 0 {
-      turns_before(request.terminal, result, 65_536) + Int(slots > 0 and places > 0)
+      turns_before(request.terminal, result, 65_536) + Int(room.slots > 0 and room.places > 0)
         <= turns_before(request.terminal, first_turn, 65_536)
     }
   }
@@ -117,15 +91,22 @@ internal fn share_spare(
   line = line_up(requests, first_turn)
   var lots = random.new(frame)
   if names_everyone {
-    share_out(edit requests, leads, line.first_items(slots), slots, :equal_shares, edit lots)
+    share_out(
+      edit requests,
+      leads,
+      line.first_items(room.slots),
+      room.slots,
+      :equal_shares,
+      edit lots,
+    )
   } else {
-    share_over_time(edit requests, leads, line, slots, places, edit lots)
+    share_over_time(edit requests, leads, line, room.slots, room.places, edit lots)
   }
 
   leads.record(requests)
 
   // The front of the line is always served, so the turn moves on toward those behind it.
-  prove if slots > 0 and places > 0 and line.size > 0 { requests[line[0]].extra > 0 }
+  prove if room.slots > 0 and room.places > 0 and line.size > 0 { requests[line[0]].extra > 0 }
   next_turn(requests, line, first_turn)
 }
 
@@ -182,18 +163,18 @@ fn next_turn(requests: [Request], line: [Size], first_turn: TerminalId) -> Termi
   first_turn
 }
 
-// Returns the positions of the requests that want more than their guarantees, in order of turn.
+// Returns the positions of the requests that want extra slots, in order of turn.
 fn line_up(requests: [Request], first_turn: TerminalId) -> List<Size> {
   proved require are_in_order(requests)
   claim is_in_turn_order(requests, result, first_turn) and result.size <= requests.size
-  claim every at, request in requests { request.wanted <= request.guaranteed or result.has(at) }
+  claim every at, request in requests { request.wanted <= request.reserved() or result.has(at) }
 
   start = requests.partition_point(request => request.terminal < first_turn)
   var line = List<Size>()
   line.reserve(requests.size)
   for at in start..requests.size {
     invariant every each in start..at {
-      requests[each].wanted <= requests[each].guaranteed or line.has(each)
+      requests[each].wanted <= requests[each].reserved() or line.has(each)
     }
 
     if requests[at].extra_wanted() > 0 { line.push(at) }
@@ -222,7 +203,7 @@ fn count_turns(requests: [Request], line: [Size], slots: Size, places: Size) -> 
     invariant places_needed(requests, line[..turns]) + places_left <= places
 
     if turns == slots { return turns }
-    if requests[at].guaranteed == 0 {
+    if requests[at].needs_place() {
       if places_left == 0 { return turns }
       places_left -= 1
     }
@@ -237,10 +218,10 @@ fn with_places(requests: [Request], line: [Size], turns: Size) -> List<Size> {
   claim never panics
   claim want_more(requests, result) and turns <= result.size <= line.size
   claim every i, at in result {
-    if i < turns { at == line[i] } else { requests[at].guaranteed > 0 }
+    if i < turns { at == line[i] } else { not requests[at].needs_place() }
   }
 
-  line[..turns] + line[turns..].filter(at => requests[at].guaranteed > 0)
+  line[..turns] + line[turns..].filter(at => not requests[at].needs_place())
 }
 
 // Returns how many places should go by need, if turns alone would share the slots among `sharers`.
@@ -272,7 +253,7 @@ fn places_by_need(
 
   // Even a turn's one slot is too much for a terminal at the limit, as it would never be made up.
   are_turns_unfair = deserved < min(wanted, slots)
-    or sharers.any(at => requests[at].guaranteed == 0 and leads.is_at_limit(requests[at]))
+    or sharers.any(at => requests[at].needs_place() and leads.is_at_limit(requests[at]))
 
   // Then the least served need enough places to take all the slots instead. A busy terminal counts
   // even if it has a turn, since those places come out of the turns.
@@ -296,7 +277,7 @@ fn count_busy(requests: [Request], leads: Leads, line: [Size], up_to: Size) -> S
   var busy = 0
   for at in line {
     if busy == up_to { break }
-    busy += Int(requests[at].guaranteed == 0 and leads.is_busy(requests[at]))
+    busy += Int(requests[at].needs_place() and leads.is_busy(requests[at]))
   }
 
   busy
@@ -325,7 +306,7 @@ fn neediest(
 
     // A lead takes 20 bits of the rank, and the lot takes the lowest 22.
     need = ((leads.carrier - request.wanted) << 42) + (Int(leads.of(request)) << 22)
-    if need >= cutoff or request.guaranteed > 0 { continue }
+    if need >= cutoff or not request.needs_place() { continue }
     rank = need + Int(lots.next() >> 42)
     if rank >= cutoff { continue }
     best.push(Candidate { at, rank })

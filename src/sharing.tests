@@ -11,7 +11,7 @@ const six_terminals = Network {
 // Each pair is what a terminal wants, and how much of that is guaranteed.
 fn requests_for(demands: [(Int, Int)]) -> List<Request> {
   List.filled_by(demands.size, i => {
-    Request { terminal: u16(i), wanted: demands[i].0, guaranteed: u16(demands[i].1) }
+    Request { terminal: u16(i), wanted: u16(demands[i].0), guaranteed: u16(demands[i].1) }
   })
 }
 
@@ -33,7 +33,8 @@ fn shared_out(
 ) -> (List<Int>, Int) {
   var requests = requests_for(demands), leads = leads_of(ahead)
   names_everyone = demands.count(((_, guaranteed)) => guaranteed == 0) <= places
-  next_turn = share_spare(edit requests, edit leads, slots, places, names_everyone, turn, frame: 0)
+  next_turn =
+    share_spare(edit requests, edit leads, Room { slots, places }, names_everyone, turn, frame: 0)
   (requests.map(request => Int(request.extra)), next_turn)
 }
 

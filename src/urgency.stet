@@ -9,7 +9,7 @@ part proofs/claims
 
 import ./leveling { Had, deal }
 import ./network { Frame, Network, TerminalId }
-import ./sharing { Request }
+import ./request { Request, Room, urgent_places, urgent_slots }
 
 pub type AllowanceError = unknown_terminal
 
@@ -56,23 +56,15 @@ internal fn Urgency.set_allowance(edit self, terminal: TerminalId, slots: u32)
   @allowances[terminal] = slots
 }
 
-// The slots, and the places in the plan, that these requests have so far.
-internal spec fn guaranteed_slots(requests: [Request]) -> Int {
-  requests.sum(request => Int(request.guaranteed))
-}
-
-internal spec fn guaranteed_places(requests: [Request]) -> Int {
-  requests.count(request => request.guaranteed > 0)
-}
-
-// Whether all that has changed is that requests have gained slots, and none more than it claimed.
+// Whether only the urgent slots have changed, and nobody has more of them than it claimed.
 internal spec fn only_meets_claims(before: [Request], after: [Request]) -> Bool {
   after.size == before.size and every i, request in after {
     request.terminal == before[i].terminal
       and request.wanted == before[i].wanted
+      and request.guaranteed == before[i].guaranteed
       and request.claimed == before[i].claimed
       and request.extra == before[i].extra
-      and before[i].guaranteed <= request.guaranteed <= before[i].guaranteed + request.claimed
+      and request.urgent <= request.claimed
   }
 }
 
@@ -101,40 +93,38 @@ spec fn claimed_by(requests: [Request], has_place: Bool) -> Int {
   requests.sum(request => if is_claimant(request, has_place) { Int(request.claimed) } else { 0 })
 }
 
-// Adds the slots that meet each request's claim to its guaranteed ones. The spare slots and the
-// free places are all that the guarantees leave.
+// Sets each request's `urgent`, out of the room that the guarantees leave spare. Returns the rest.
 internal fn Urgency.meet_claims(
   edit self,
   edit requests: [Request],
-  spare_slots: Size,
-  free_places: Size,
+  spare: Room,
   names_everyone: Bool,
   frame: Frame,
-) {
-  proved require requests.size <= 65_536 and every request in requests {
-    request.terminal < @allowances.size and request.guaranteed + request.claimed <= request.wanted
-  }
+) -> Room {
+  proved require requests.size <= 65_536
+    and every request in requests { request.terminal < @allowances.size and request.urgent == 0 }
 
   claim never panics
   claim @allowances == old @allowances
   claim only_meets_claims(old requests, requests)
-  claim guaranteed_slots(requests) <= guaranteed_slots(old requests) + spare_slots / 2
-  claim names_everyone
-    or guaranteed_places(requests) <= guaranteed_places(old requests) + free_places / 2
+  claim result.slots == spare.slots - urgent_slots(requests)
+  claim result.places == spare.places - urgent_places(requests)
+  claim urgent_slots(requests) <= spare.slots / 2
+  claim names_everyone or urgent_places(requests) <= spare.places / 2
 
   // Within those limits, every claim is met in full.
-  spec fit = (old requests).sum(request => Int(request.claimed)) <= spare_slots / 2
+  spec fit = (old requests).sum(request => Int(request.claimed)) <= spare.slots / 2
     and (old requests).count(request => request.claimed > 0 and request.guaranteed == 0)
-      <= if names_everyone { free_places } else { free_places / 2 }
+      <= if names_everyone { spare.places } else { spare.places / 2 }
   claim if fit {
-    every i, request in requests {
-      request.guaranteed == (old requests)[i].guaranteed + request.claimed
-    }
+    every request in requests { request.urgent == request.claimed }
   }
+
+  if not requests.any(request => request.claimed > 0) { return spare }
 
   placed = claimants_among(requests, has_place: true)
   var unplaced = claimants_among(requests, has_place: false)
-  places = if names_everyone { free_places } else { free_places / 2 }
+  places = if names_everyone { spare.places } else { spare.places / 2 }
   lacks_places = unplaced.size > places
   if lacks_places {
     unplaced.sort_by(claimant => @last_places[claimant.request.terminal])
@@ -143,14 +133,14 @@ internal fn Urgency.meet_claims(
 
   var sharers = placed + unplaced
   proof claims_add_up(requests)
-  prove if fit { slots_claimed(sharers) <= spare_slots / 2 }
+  prove if fit { slots_claimed(sharers) <= spare.slots / 2 }
   sharers.sort_by(claimant => @last_odd_slots[claimant.request.terminal])
   prove places_needed(sharers) <= places
   prove are_among(sharers, requests)
   wants = sharers.map(claimant => claimant.request.claimed)
-  shares = deal(List.filled(sharers.size, Had(0)), wants, spare_slots / 2, lot: 0)
+  shares = deal(List.filled(sharers.size, Had(0)), wants, spare.slots / 2, lot: 0)
   prove if fit { not lacks_places }
-  prove if fit { wants.sum() <= spare_slots / 2 }
+  prove if fit { wants.sum() <= spare.slots / 2 }
   proof none_falls_short(wants, shares)
 
   prove if fit {
@@ -170,10 +160,24 @@ internal fn Urgency.meet_claims(
 
   // One whose place came with no slot hasn't had its turn.
   for position, claimant in unplaced {
-    if lacks_places and requests[claimant.at].guaranteed > 0 {
+    if lacks_places and requests[claimant.at].urgent > 0 {
       @last_places[claimant.request.terminal] = LastTurn { frame, position }
     }
   }
+
+  rest_of(spare, requests)
+}
+
+fn rest_of(spare: Room, requests: [Request]) -> Room {
+  proved require requests.size <= 65_536
+  proved require urgent_slots(requests) <= spare.slots and urgent_places(requests) <= spare.places
+  claim never panics
+  claim result.slots == spare.slots - urgent_slots(requests)
+  claim result.places == spare.places - urgent_places(requests)
+
+  slots = requests.sum(request => Int(request.urgent))
+  places = requests.count(request => request.guaranteed == 0 and request.urgent > 0)
+  Room { slots: spare.slots - slots, places: spare.places - places }
 }
 
 // Returns the claimants that have a place by their guarantees, or else those that haven't.
@@ -204,27 +208,21 @@ fn claimants_among(requests: [Request], has_place: Bool) -> List<Claimant> {
 fn add_shares(edit requests: [Request], sharers: [Claimant], shares: [u16]) {
   proved require are_among(sharers, requests) and shares.size == sharers.size
   proved require every i, share in shares { share <= sharers[i].request.claimed }
-  proved require every request in requests {
-    request.guaranteed + request.claimed <= request.wanted
-  }
-
+  proved require every request in requests { request.urgent == 0 }
   claim never panics
   claim only_meets_claims(old requests, requests)
-  claim guaranteed_slots(requests) <= guaranteed_slots(old requests) + shares.sum()
-  claim guaranteed_places(requests) <= guaranteed_places(old requests) + places_needed(sharers)
+  claim urgent_slots(requests) <= shares.sum()
+  claim urgent_places(requests) <= places_needed(sharers)
   claim if every i, share in shares { share == sharers[i].request.claimed } {
-    every claimant in sharers {
-      requests[claimant.at].guaranteed == claimant.request.guaranteed + claimant.request.claimed
-    }
+    every claimant in sharers { requests[claimant.at].urgent == claimant.request.claimed }
   }
 
   for i, claimant in sharers {
     invariant only_meets_claims(old requests, requests)
-    invariant guaranteed_slots(requests) <= guaranteed_slots(old requests) + shares[..i].sum()
-    invariant guaranteed_places(requests)
-      <= guaranteed_places(old requests) + places_needed(sharers[..i])
+    invariant urgent_slots(requests) <= shares[..i].sum()
+    invariant urgent_places(requests) <= places_needed(sharers[..i])
 
-    requests[claimant.at].guaranteed = claimant.request.guaranteed + shares[i]
+    requests[claimant.at].urgent = shares[i]
   }
 }
 

@@ -32,14 +32,9 @@ fn turns_taken(
       }
     })
 
-    urgency.meet_claims(
-      edit requests,
-      spare_slots,
-      free_places,
-      names_everyone: false,
-      frame: 1 + at,
-    )
-    requests.map(request => Int(request.guaranteed) - Int(request.terminal < holders))
+    spare = Room { slots: spare_slots, places: free_places }
+    _ = urgency.meet_claims(edit requests, spare, names_everyone: false, frame: 1 + at)
+    requests.map(request => Int(request.urgent))
   })
 }
 
@@ -134,7 +129,8 @@ fn Model.meet(
   met
 }
 
-// Returns what the scheduler should grant next. The last step is told nothing of urgency.
+// Returns what the scheduler should grant next. The rest has to be shared as if the slots that met
+// claims were guaranteed, so the last step is told that they are, and nothing of urgency.
 fn Model.next_grants(edit self, scheduler: Scheduler) -> List<Grant> {
   ids = List.filled_by(villages, id => u16(id))
   frame = scheduler.next_frame()
@@ -150,14 +146,20 @@ fn Model.next_grants(edit self, scheduler: Scheduler) -> List<Grant> {
   met = @meet(claims, guaranteed, names_everyone)
   var requests = waiting.map(id => Request {
     terminal: id,
-    wanted: wanted[id],
+    wanted: u16(wanted[id]),
     guaranteed: u16(guaranteed[id] + met[id]),
   })
 
   slots = @network.total_slots() - requests.sum(request => request.granted())
   places = Plan.max_grants(@network) - requests.count(request => request.granted() > 0)
-  @first_turn =
-    share_spare(edit requests, edit @leads, slots, places, names_everyone, @first_turn, frame)
+  @first_turn = share_spare(
+    edit requests,
+    edit @leads,
+    Room { slots, places },
+    names_everyone,
+    @first_turn,
+    frame,
+  )
   requests
     .filter(request => request.granted() > 0)
     .map(request => Grant { terminal: request.terminal, slots: request.granted() })
