@@ -5,7 +5,7 @@
 
 part proofs/steps
 
-import ./network { TerminalId }
+import ./network { SlotCount, TerminalId }
 
 // Every step reads all the requests, so they're kept small.
 type Wanted = u16 where it >= 1
@@ -35,6 +35,9 @@ internal fn Request.reserved(self) -> Int { Int(@guaranteed) + @urgent }
 
 // Whether it's only in the plan if sharing the rest gives it a place.
 internal fn Request.needs_place(self) -> Bool { @reserved() == 0 }
+
+// Whether its uncovered backlog would fill a carrier for a frame.
+internal fn Request.is_busy(self, carrier_slots: SlotCount) -> Bool { @wanted == carrier_slots }
 
 internal fn Request.extra_wanted(self) -> Int { @wanted - @reserved() }
 

@@ -26,7 +26,7 @@ pub type Scheduler {
 }
   claim @guarantees.network == @ledger.network
   claim @urgency.allowances.size == @ledger.network.terminals
-  claim @leads.carrier == @ledger.network.slots_per_frame
+  claim @leads.carrier_slots == @ledger.network.slots_per_frame
   claim @leads.by_terminal.size == @ledger.network.terminals
   claim fits_budget(@ledger.network, @max_grants)
   claim @first_turn < @ledger.network.terminals

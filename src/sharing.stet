@@ -74,7 +74,8 @@ internal fn share_spare(
   }
 
   claim never panics
-  claim leads.carrier == old leads.carrier and leads.by_terminal.size == old leads.by_terminal.size
+  claim leads.carrier_slots == old leads.carrier_slots
+    and leads.by_terminal.size == old leads.by_terminal.size
   claim only_adds_wanted_slots(old requests, requests)
   claim extra_slots(requests) <= room.slots and extra_places(requests) <= room.places
   claim result == first_turn or any request in requests { request.terminal == result }
@@ -244,7 +245,7 @@ fn places_by_need(
   if slots == 0 or places == 0 { return 0 }
 
   // Among equals, turns alone never put anybody two turns' worth ahead.
-  fair_lead = 2 * min(slots.ceil_div(places), leads.carrier)
+  fair_lead = 2 * min(slots.ceil_div(places), leads.carrier_slots)
   var wanted = 0, deserved = 0
   for at in sharers {
     wanted += requests[at].extra_wanted()
@@ -257,7 +258,7 @@ fn places_by_need(
 
   // Then the least served need enough places to take all the slots instead. A busy terminal counts
   // even if it has a turn, since those places come out of the turns.
-  enough = min(slots.ceil_div(leads.carrier), min(slots, places) - 1)
+  enough = min(slots.ceil_div(leads.carrier_slots), min(slots, places) - 1)
   to_even_out = if are_turns_unfair {
     count_busy(requests, leads, line, up_to: enough)
   } else {
@@ -277,7 +278,7 @@ fn count_busy(requests: [Request], leads: Leads, line: [Size], up_to: Size) -> S
   var busy = 0
   for at in line {
     if busy == up_to { break }
-    busy += Int(requests[at].needs_place() and leads.is_busy(requests[at]))
+    busy += Int(requests[at].needs_place() and requests[at].is_busy(leads.carrier_slots))
   }
 
   busy
@@ -305,7 +306,7 @@ fn neediest(
     request = requests[at]
 
     // A lead takes 20 bits of the rank, and the lot takes the lowest 22.
-    need = ((leads.carrier - request.wanted) << 42) + (Int(leads.of(request)) << 22)
+    need = ((leads.carrier_slots - request.wanted) << 42) + (Int(leads.of(request)) << 22)
     if need >= cutoff or not request.needs_place() { continue }
     rank = need + Int(lots.next() >> 42)
     if rank >= cutoff { continue }
