@@ -49,6 +49,13 @@ internal spec fn are_in_order(requests: [Request]) -> Bool {
   }
 }
 
+// Whether these are all positions of requests that want extra slots.
+internal spec fn want_more(requests: [Request], positions: [Size]) -> Bool {
+  every at in positions {
+    at < requests.size and requests[at].reserved() < requests[at].wanted
+  }
+}
+
 // The slots that each step has given, and the places that it has added to the plan.
 internal spec fn slots_by_guarantee(requests: [Request]) -> Int {
   requests.sum(request => Int(request.guaranteed))

@@ -5,7 +5,7 @@
 //
 // While places are short, that isn't enough: a turn is worth more beside small demands, and a
 // terminal with a guarantee has a place without one. So then the shares are evened out over time,
-// by the counts in leads.stet.
+// by the counts in leads.stet, and need.stet gives some of the places out of turn.
 //
 // The turn can fall into step with regular traffic, so anything else that went by it would favor
 // the same terminals in frame after frame. Odd slots go by the leads, and ties are drawn by lot.
@@ -13,15 +13,9 @@
 import random { Rng }
 import ./leads { Leads }
 import ./leveling { Had, deal, deal_equally }
+import ./need { neediest, places_by_need }
 import ./network { Frame, TerminalId }
-import ./request { Request, Room, are_in_order, extra_places, extra_slots }
-
-// Whether these are all positions of requests that want extra slots.
-spec fn want_more(requests: [Request], positions: [Size]) -> Bool {
-  every at in positions {
-    at < requests.size and requests[at].reserved() < requests[at].wanted
-  }
-}
+import ./request { Request, Room, are_in_order, extra_places, extra_slots, want_more }
 
 // Whether only the extra slots have changed, and nobody has more than they want.
 internal spec fn only_adds_wanted_slots(before: [Request], after: [Request]) -> Bool {
@@ -101,7 +95,7 @@ internal fn share_spare(
       edit lots,
     )
   } else {
-    share_over_time(edit requests, leads, line, room.slots, room.places, edit lots)
+    share_over_time(edit requests, leads, line, room, edit lots)
   }
 
   leads.record(requests)
@@ -117,20 +111,20 @@ fn share_over_time(
   edit requests: [Request],
   leads: Leads,
   line: [Size],
-  slots: Size,
-  places: Size,
+  room: Room,
   edit lots: Rng,
 ) {
-  proved require want_more(requests, line) and line.size <= 65_536 and places <= 65_536
+  proved require want_more(requests, line) and line.size <= 65_536 and room.places <= 65_536
   proved require leads.covers(requests) and every request in requests { request.extra == 0 }
   claim never panics
   claim only_adds_wanted_slots(old requests, requests)
-  claim extra_slots(requests) <= slots and extra_places(requests) <= places
-  claim if slots > 0 and places > 0 and line.size > 0 { requests[line[0]].extra > 0 }
+  claim extra_slots(requests) <= room.slots and extra_places(requests) <= room.places
+  claim if room.slots > 0 and room.places > 0 and line.size > 0 { requests[line[0]].extra > 0 }
 
+  Room { slots, places } = room
   var turns = count_turns(requests, line, slots, places)
   var sharers = with_places(requests, line, turns)
-  by_need = places_by_need(requests, leads, sharers, line, slots, places)
+  by_need = places_by_need(requests, leads, sharers, line, room)
   if by_need > 0 {
     turns = count_turns(requests, line[..turns], slots - by_need, places - by_need)
     sharers = with_places(requests, sharers, turns)
@@ -223,112 +217,6 @@ fn with_places(requests: [Request], line: [Size], turns: Size) -> List<Size> {
   }
 
   line[..turns] + line[turns..].filter(at => not requests[at].needs_place())
-}
-
-// Returns how many places should go by need, if turns alone would share the slots among `sharers`.
-// It's never all of them, so that small demands are still served.
-fn places_by_need(
-  requests: [Request],
-  leads: Leads,
-  sharers: [Size],
-  line: [Size],
-  slots: Size,
-  places: Size,
-) -> Size {
-  proved require want_more(requests, sharers)
-    and want_more(requests, line)
-    and leads.covers(requests)
-  proved require sharers.size <= 65_536
-  claim never panics
-  claim result == 0 or (result < places and result < slots)
-
-  if slots == 0 or places == 0 { return 0 }
-
-  // Among equals, turns alone never put anybody two turns' worth ahead.
-  fair_lead = 2 * min(slots.ceil_div(places), leads.carrier_slots)
-  var wanted = 0, deserved = 0
-  for at in sharers {
-    wanted += requests[at].extra_wanted()
-    deserved += (fair_lead - leads.of(requests[at])).clamp(0, requests[at].extra_wanted())
-  }
-
-  // Even a turn's one slot is too much for a terminal at the limit, as it would never be made up.
-  are_turns_unfair = deserved < min(wanted, slots)
-    or sharers.any(at => requests[at].needs_place() and leads.is_at_limit(requests[at]))
-
-  // Then the least served need enough places to take all the slots instead. A busy terminal counts
-  // even if it has a turn, since those places come out of the turns.
-  enough = min(slots.ceil_div(leads.carrier_slots), min(slots, places) - 1)
-  to_even_out = if are_turns_unfair {
-    count_busy(requests, leads, line, up_to: enough)
-  } else {
-    min(leads.count_behind(), enough)
-  }
-
-  // If the plan fills up with small demands, slots go idle while large ones wait.
-  max(to_even_out, if wanted < slots { min(slots, places) / 2 } else { 0 })
-}
-
-// Counts the busy terminals in the line that need a place.
-fn count_busy(requests: [Request], leads: Leads, line: [Size], up_to: Size) -> Size {
-  proved require want_more(requests, line)
-  claim never panics
-  claim result <= up_to
-
-  var busy = 0
-  for at in line {
-    if busy == up_to { break }
-    busy += Int(requests[at].needs_place() and requests[at].is_busy(leads.carrier_slots))
-  }
-
-  busy
-}
-
-// A request's position, and how it ranks for a place. The lowest rank is the best.
-type Candidate { at: Size, rank: Int }
-
-// Chooses among those in the line that need a place: the largest demands first, then the smallest
-// leads, and then by lot. Sorting a long line would take more time than all the rest of planning.
-fn neediest(
-  requests: [Request],
-  leads: Leads,
-  line: [Size],
-  places: Size,
-  edit lots: Rng,
-) -> List<Size> {
-  proved require want_more(requests, line) and leads.covers(requests) and 0 < places <= 65_536
-  claim never panics
-  claim want_more(requests, result) and result.size <= places
-
-  var best = List<Candidate>(), cutoff = Int.max_value()
-  best.reserve(2 * places)
-  for at in line {
-    request = requests[at]
-
-    // A lead takes 20 bits of the rank, and the lot takes the lowest 22.
-    need = ((leads.carrier_slots - request.wanted) << 42) + (Int(leads.of(request)) << 22)
-    if need >= cutoff or not request.needs_place() { continue }
-    rank = need + Int(lots.next() >> 42)
-    if rank >= cutoff { continue }
-    best.push(Candidate { at, rank })
-    if best.size == 2 * places {
-      keep_best(edit best, places)
-      cutoff = best[places - 1].rank
-    }
-  }
-
-  if best.size > places { keep_best(edit best, places) }
-  best.map(candidate => candidate.at)
-}
-
-// The worst of those that are kept comes last.
-fn keep_best(edit candidates: List<Candidate>, count: Size) {
-  proved require 0 < count <= candidates.size
-  claim candidates.size == count
-    and every candidate in candidates { (old candidates).has(candidate) }
-
-  candidates.sort_by_int(candidate => candidate.rank)
-  candidates.truncate(count)
 }
 
 fn give_one_each(edit requests: [Request], positions: [Size]) {

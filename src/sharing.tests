@@ -1,28 +1,4 @@
-import ./network { Network }
-
-const six_terminals = Network {
-  carriers: 8,
-  slots_per_frame: 12,
-  slot_bytes: 12,
-  terminals: 6,
-  max_plan_bytes: 24,
-}
-
-// Each pair is what a terminal wants, and how much of that is guaranteed.
-fn requests_for(demands: [(Int, Int)]) -> List<Request> {
-  List.filled_by(demands.size, i => {
-    Request { terminal: u16(i), wanted: u16(demands[i].0), guaranteed: u16(demands[i].1) }
-  })
-}
-
-// One frame leaves each terminal with its lead, since one more is busy and gets nothing.
-fn leads_of(ahead: [Int]) -> Leads {
-  var leads = Leads.new(Network { ..six_terminals, terminals: ahead.size + 1 })
-  var earlier = requests_for(List.filled(ahead.size + 1, (12, 0)))
-  for at, lead in ahead { earlier[at].extra = u16(lead) }
-  leads.record(earlier)
-  leads
-}
+import ./fixtures { Few, leads_of, requests_for }
 
 fn shared_out(
   demands: [(Int, Int)],
@@ -61,8 +37,6 @@ test shared_out {
   [(4, 0), (4, 0), (2, 0), (9, 0)], 8, 2, 0    => ([4, 4, 0, 0], 2)
   [], 6, 1, 7                                  => ([], 7)
 }
-
-type Few = Int where 0 <= it <= 9
 
 fn demands_of(pairs: [(Few, Few)]) -> List<(Int, Int)> {
   pairs.map(((more, guaranteed)) => (max(more + guaranteed / 3, 1), guaranteed / 3))
@@ -109,22 +83,4 @@ test "however tight the frame, a waiting terminal is served within one round" (
   }
 
   expect served > 0
-}
-
-test "places by need go to the largest demands, and then to the smallest leads" (
-  crowd: List<(Few, Few, Bool)>,
-  few: Few,
-  seed: u32,
-) {
-  if crowd.is_empty() { return }
-
-  leads = leads_of(crowd.map(((_, lead, _)) => Int(lead)))
-  requests = requests_for(crowd.map(((more, _, has_place)) => (2 + more, Int(has_place))))
-  line = List.filled_by(crowd.size, at => Size(at))
-  var lots = random.new(seed)
-  chosen = neediest(requests, leads, line, 1 + few, edit lots)
-  needs = crowd.map(((more, lead, _)) => (-more, lead))
-  expected = line.filter(at => not crowd[at].2).map(at => needs[at]).sorted()
-  expect chosen.map(at => needs[at]).sorted() == expected.first_items(1 + few)
-  expect Set.of(chosen).size == chosen.size and chosen.all(at => not crowd[at].2)
 }
