@@ -6,7 +6,7 @@ import ./ledger {
   Ledger, ReportError, TakeBackError, always_asks_just_enough, is_just_enough, room_needed,
   total_overflows,
 }
-import ./network { Frame, Network, TerminalId, max_frame }
+import ./network { Frame, Network, SlotCount, TerminalId, max_frame }
 import ./plan { Grant, Plan, fits_budget, places_in, slots_of }
 import ./report { Report }
 import ./request {
@@ -511,25 +511,21 @@ fn Scheduler.requests(self) -> List<Request> {
     wanted = min(@ledger.uncovered_slots(terminal), @ledger.network.slots_per_frame)
     if wanted > 0 {
       guaranteed = min(wanted, @guarantees.slots_in(terminal, @next_frame()))
-      allowance = @urgency.allowances[terminal]
-      urgent = if allowance == 0 {
-        0
-      } else {
-        min(wanted, @ledger.uncovered_urgent_slots(terminal))
-      }
-
-      claimed = (urgent - guaranteed).clamp(0, allowance)
-      requests.push(Request {
-        terminal,
-        wanted: u16(wanted),
-        guaranteed: u16(guaranteed),
-        claimed: u16(claimed),
-      })
+      claimed = @slots_claimed(terminal, wanted, guaranteed)
+      requests.push(Request { terminal, wanted: u16(wanted), guaranteed: u16(guaranteed), claimed })
     }
   }
 
   proof never_overbooked(@guarantees, @next_frame())
   requests
+}
+
+// Returns how many of the slots that a terminal wants are claimed as urgent, beyond its guarantee.
+fn Scheduler.slots_claimed(self, terminal: TerminalId, wanted: SlotCount, guaranteed: Size) -> u16 {
+  allowance = @urgency.allowances[terminal]
+  if allowance == 0 { return 0 }
+  urgent = min(wanted, @ledger.uncovered_urgent_slots(terminal))
+  u16((urgent - guaranteed).clamp(0, allowance))
 }
 
 // As much of a terminal's uncovered backlog as its guarantee for the next frame can carry.

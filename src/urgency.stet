@@ -68,21 +68,25 @@ internal spec fn only_meets_claims(before: [Request], after: [Request]) -> Bool 
   }
 }
 
-// A request that has a claim, as it was before any were met, and its position among the requests.
-type Claimant { at: Size, request: Request }
+// A request that has a claim: its position among the requests, and whether its guarantee gives it a
+// place. Claimants are sorted, so they carry no more of the request than they need.
+type Claimant { at: Size, terminal: TerminalId, claimed: u16, has_place: Bool }
 
 spec fn are_among(claimants: [Claimant], requests: [Request]) -> Bool {
   every claimant in claimants {
-    claimant.at < requests.size and claimant.request == requests[claimant.at]
+    claimant.at < requests.size
+      and claimant.terminal == requests[claimant.at].terminal
+      and claimant.claimed == requests[claimant.at].claimed
+      and claimant.has_place == (requests[claimant.at].guaranteed > 0)
   }
 }
 
 spec fn places_needed(claimants: [Claimant]) -> Int {
-  claimants.count(claimant => claimant.request.guaranteed == 0)
+  claimants.count(claimant => not claimant.has_place)
 }
 
 spec fn slots_claimed(claimants: [Claimant]) -> Int {
-  claimants.sum(claimant => Int(claimant.request.claimed))
+  claimants.sum(claimant => Int(claimant.claimed))
 }
 
 spec fn is_claimant(request: Request, has_place: Bool) -> Bool {
@@ -127,17 +131,17 @@ internal fn Urgency.meet_claims(
   places = if names_everyone { spare.places } else { spare.places / 2 }
   lacks_places = unplaced.size > places
   if lacks_places {
-    unplaced.sort_by(claimant => @last_places[claimant.request.terminal])
+    unplaced.sort_by(claimant => @last_places[claimant.terminal])
     unplaced.truncate(places)
   }
 
   var sharers = placed + unplaced
   proof claims_add_up(requests)
   prove if fit { slots_claimed(sharers) <= spare.slots / 2 }
-  sharers.sort_by(claimant => @last_odd_slots[claimant.request.terminal])
+  sharers.sort_by(claimant => @last_odd_slots[claimant.terminal])
   prove places_needed(sharers) <= places
   prove are_among(sharers, requests)
-  wants = sharers.map(claimant => claimant.request.claimed)
+  wants = sharers.map(claimant => claimant.claimed)
   shares = deal(List.filled(sharers.size, Had(0)), wants, spare.slots / 2, lot: 0)
   prove if fit { not lacks_places }
   prove if fit { wants.sum() <= spare.slots / 2 }
@@ -154,14 +158,14 @@ internal fn Urgency.meet_claims(
   level = even_share(wants, shares)
   for position, claimant in sharers {
     if shares[position] > level {
-      @last_odd_slots[claimant.request.terminal] = LastTurn { frame, position }
+      @last_odd_slots[claimant.terminal] = LastTurn { frame, position }
     }
   }
 
   // One whose place came with no slot hasn't had its turn.
   for position, claimant in unplaced {
     if lacks_places and requests[claimant.at].urgent > 0 {
-      @last_places[claimant.request.terminal] = LastTurn { frame, position }
+      @last_places[claimant.terminal] = LastTurn { frame, position }
     }
   }
 
@@ -184,7 +188,7 @@ fn rest_of(spare: Room, requests: [Request]) -> Room {
 fn claimants_among(requests: [Request], has_place: Bool) -> List<Claimant> {
   claim never panics
   claim result.size <= requests.size and are_among(result, requests)
-  claim every claimant in result { (claimant.request.guaranteed > 0) == has_place }
+  claim every claimant in result { claimant.has_place == has_place }
 
   claim every at, request in requests {
     if is_claimant(request, has_place) {
@@ -198,7 +202,12 @@ fn claimants_among(requests: [Request], has_place: Bool) -> List<Claimant> {
   var claimants = List<Claimant>()
   for at, request in requests {
     if request.claimed > 0 and (request.guaranteed > 0) == has_place {
-      claimants.push(Claimant { at, request })
+      claimants.push(Claimant {
+        at,
+        terminal: request.terminal,
+        claimed: request.claimed,
+        has_place,
+      })
     }
   }
 
@@ -207,14 +216,14 @@ fn claimants_among(requests: [Request], has_place: Bool) -> List<Claimant> {
 
 fn add_shares(edit requests: [Request], sharers: [Claimant], shares: [u16]) {
   proved require are_among(sharers, requests) and shares.size == sharers.size
-  proved require every i, share in shares { share <= sharers[i].request.claimed }
+  proved require every i, share in shares { share <= sharers[i].claimed }
   proved require every request in requests { request.urgent == 0 }
   claim never panics
   claim only_meets_claims(old requests, requests)
   claim urgent_slots(requests) <= shares.sum()
   claim urgent_places(requests) <= places_needed(sharers)
-  claim if every i, share in shares { share == sharers[i].request.claimed } {
-    every claimant in sharers { requests[claimant.at].urgent == claimant.request.claimed }
+  claim if every i, share in shares { share == sharers[i].claimed } {
+    every claimant in sharers { requests[claimant.at].urgent == claimant.claimed }
   }
 
   for i, claimant in sharers {
