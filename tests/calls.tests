@@ -3,14 +3,7 @@
 import satslots {
   Network, PacketClass, Reassembler, Report, Scheduler, Terminal, Transmission, framed_size,
 }
-
-const eight_villages = Network {
-  carriers: 3,
-  slots_per_frame: 24,
-  slot_bytes: 128,
-  terminals: 8,
-  max_plan_bytes: 32,
-}
+import ./helpers/networks { eight_villages }
 
 const delay = 10
 

@@ -1,12 +1,14 @@
 // Busy terminals' totals over every frame, beside neighbors that send at regular times.
 
 import random
-import satslots { Network, Plan, Report, Scheduler }
+import satslots { Network, Plan, Report }
+import ./helpers/networks { six_places }
+import ./helpers/planning { gateway }
 
 const payload = 126
 
 fn network_of(carriers: Int, slots_per_frame: Int, max_plan_bytes: Int) -> Network {
-  Network { carriers, slots_per_frame, slot_bytes: 128, terminals: 200, max_plan_bytes }
+  Network { ..six_places, carriers, slots_per_frame, max_plan_bytes }
 }
 
 // A regular sender gains this many slots' worth in each frame that's a multiple of its period.
@@ -22,8 +24,7 @@ data Served { sender: Sender, needed: Int = 0, granted: Int = 0 }
 
 // Before each plan, every sender reports for the frame before. Its id is its position in the crowd.
 fn serve(network: Network, crowd: [Sender], frames: Int) -> List<Served> {
-  var scheduler = Scheduler.new(network), everyone = crowd.map(sender => Served { sender })
-  _ = scheduler.next_plan()
+  var scheduler = gateway(network), everyone = crowd.map(sender => Served { sender })
   for frame in 1..=frames {
     for id in 0..crowd.size {
       edit one = everyone[id]

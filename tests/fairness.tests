@@ -2,25 +2,12 @@
 
 import random
 import satslots { Grant, Network, Plan, Report, Scheduler }
+import ./helpers/networks { six_places }
+import ./helpers/planning { gateway }
 
-// A plan has six places, and a slot carries 126 bytes.
-const four_carriers = Network {
-  carriers: 4,
-  slots_per_frame: 64,
-  slot_bytes: 128,
-  terminals: 200,
-  max_plan_bytes: 24,
-}
+const four_carriers = Network { ..six_places, carriers: 4 }
 
 const busy: u32 = 1_000_000_000
-
-// Returns a scheduler that has planned frame 0. The first few terminals are guaranteed one slot.
-fn gateway(network: Network, holders: Int) -> Scheduler {
-  var scheduler = Scheduler.new(network)
-  for id in 0..holders { scheduler.set_guarantee(u16(id), 126) }
-  _ = scheduler.next_plan()
-  scheduler
-}
 
 // Each terminal's slots beyond its guarantee, and the most frames in a row in which it had no slot.
 data Service { spare: List<Int>, longest_wait: List<Int>, idle_slots: Int = 0 }

@@ -5,6 +5,7 @@ import random
 import satslots {
   Network, PacketClass, Reassembler, Report, Scheduler, StalePlan, Terminal, Transmission,
 }
+import ./helpers/networks { small }
 
 // Each slot carries 30 bytes, and a plan has no room to name all the villages.
 const network = Network {
@@ -229,14 +230,6 @@ test "after a restart without first_frame, plans are refused until the count cat
 }
 
 test "a plan from a clock that's ahead locks a terminal out, until it's replaced" {
-  small = Network {
-    carriers: 1,
-    slots_per_frame: 8,
-    slot_bytes: 64,
-    terminals: 8,
-    max_plan_bytes: 48,
-  }
-
   var scheduler = Scheduler.new(small, first_frame: 1_000_000), terminal = Terminal.new(small, 3)
   terminal.enqueue("talofa")
   expect terminal.fill_bursts(scheduler.next_plan().encode()).is_empty()

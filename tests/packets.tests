@@ -4,14 +4,7 @@ import crc
 import fnv
 import satslots { Network, Reassembler, Scheduler, Terminal, TerminalId }
 import xxh
-
-const small = Network {
-  carriers: 1,
-  slots_per_frame: 8,
-  slot_bytes: 64,
-  terminals: 8,
-  max_plan_bytes: 24,
-}
+import ./helpers/networks { small }
 
 // Returns the slots in which a terminal sends these packets.
 fn slots_for(network: Network, id: TerminalId, packets: [List<u8>]) -> List<List<u8>> {

@@ -2,18 +2,13 @@
 
 import random
 import satslots { Network, Scheduler }
+import ./helpers/networks { small }
 
 // Each slot carries 64 bytes, so a rate of n bytes a frame is n slots in 64 frames.
-const small = Network {
-  carriers: 1,
-  slots_per_frame: 4,
-  slot_bytes: 66,
-  terminals: 8,
-  max_plan_bytes: 48,
-}
+const four_slots = Network { ..small, slots_per_frame: 4, slot_bytes: 66 }
 
 test "a rate that's raised for one frame and put back is still met in every 64" {
-  var scheduler = Scheduler.new(small)
+  var scheduler = Scheduler.new(four_slots)
   scheduler.set_guarantee(1, 1)
   scheduler.set_guarantee(0, 1)
   scheduler.set_guarantee(1, 0)
@@ -38,9 +33,9 @@ test "any 64 frames in a row carry the lowest rate in force, however often it ch
 ) {
   set_time_limit(120s)
   network = if is_crowded {
-    Network { ..small, carriers: 2, slots_per_frame: 8, terminals: 65_536, max_plan_bytes: 24 }
+    Network { ..four_slots, carriers: 2, slots_per_frame: 8, terminals: 65_536, max_plan_bytes: 24 }
   } else {
-    small
+    four_slots
   }
 
   holders = 5
@@ -77,7 +72,7 @@ test "any 64 frames in a row carry the lowest rate in force, however often it ch
 
 test "canceled guarantees can leave a calendar that refuses a rate, until all are set again" {
   var scheduler =
-    Scheduler.new(Network { ..small, slots_per_frame: 8, terminals: 64, max_plan_bytes: 200 })
+    Scheduler.new(Network { ..four_slots, slots_per_frame: 8, terminals: 64, max_plan_bytes: 200 })
   for id in 0..64 { scheduler.set_guarantee(u16(id), 8) }
   for id in 0..64 {
     if id % 8 != 0 { scheduler.set_guarantee(u16(id), 0) }

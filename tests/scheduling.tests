@@ -1,35 +1,12 @@
+// Reports, guarantees and turns.
+
 import random
 import satslots { Grant, Network, Plan, Report, Scheduler }
-
-// Each slot carries ten bytes.
-const small = Network {
-  carriers: 2,
-  slots_per_frame: 4,
-  slot_bytes: 12,
-  terminals: 6,
-  max_plan_bytes: 100,
-}
-
-// A plan of 24 bytes names only a few of so many terminals.
-const crowded = Network { ..small, carriers: 4, terminals: 4_000, max_plan_bytes: 24 }
-
-// Returns a scheduler that has planned frame 0, and heard these backlogs for it.
-fn with_backlogs(network: Network, backlogs: [Int]) -> Scheduler {
-  var scheduler = Scheduler.new(network)
-  _ = scheduler.next_plan()
-  for terminal, backlog in backlogs {
-    scheduler.receive(Report { terminal: u16(terminal), frame: 0, backlog: u32(backlog) })
-  }
-
-  scheduler
-}
-
-fn slots_of(plan: Plan, terminal: Int) -> Int {
-  plan.bursts.sum(burst => if burst.terminal == terminal { Int(burst.slots) } else { 0 })
-}
+import ./helpers/networks { Tight, crowded, six_places, six_villages, small }
+import ./helpers/planning { endless, gateway, slots_of }
 
 test "a backlog that's reported in every frame of the round trip is granted once" {
-  var scheduler = Scheduler.new(small), granted = 0
+  var scheduler = Scheduler.new(six_villages), granted = 0
   for frame in 0..30 {
     // Reports arrive ten frames late. Until the grant in frame 10, each has the same 25 bytes.
     if frame >= 10 {
@@ -44,7 +21,7 @@ test "a backlog that's reported in every frame of the round trip is granted once
 }
 
 test "a guarantee is met before the rest is shared" {
-  var scheduler = with_backlogs(small, [900, 900, 900, 900, 900, 900])
+  var scheduler = gateway(six_villages, [900, 900, 900, 900, 900, 900])
   scheduler.set_guarantee(5, 30)
   expect scheduler.next_plan().grants() == [
     Grant { terminal: 0, slots: 1 },
@@ -57,13 +34,13 @@ test "a guarantee is met before the rest is shared" {
 }
 
 test "a guarantee that isn't needed goes to the others" {
-  var scheduler = with_backlogs(small, [900, 900, 0])
+  var scheduler = gateway(six_villages, [900, 900, 0])
   scheduler.set_guarantee(2, 40)
   expect scheduler.next_plan().grants().map(grant => Int(grant.slots)) == [4, 4]
 }
 
 test "a rate of less than a slot is met over every 64 frames, in a crowd" {
-  var scheduler = with_backlogs(crowded, List.filled(300, 1_000_000))
+  var scheduler = gateway(crowded, List.filled(300, 1_000_000))
   for terminal in 295..300 { scheduler.set_guarantee(u16(terminal), 3) }
   plans = List.filled_by(100, _ => scheduler.next_plan())
   for start in 0..=36 {
@@ -74,7 +51,7 @@ test "a rate of less than a slot is met over every 64 frames, in a crowd" {
 }
 
 test "a terminal isn't left unserved for longer because its rate was raised" {
-  var scheduler = with_backlogs(Network { ..crowded, slot_bytes: 66 }, List.filled(1_000, 1 << 20))
+  var scheduler = gateway(Network { ..crowded, slot_bytes: 66 }, List.filled(1_000, 1 << 20))
 
   // Each of these rates is one slot in 64 frames. Two are given up, which frees their frames.
   for terminal in 997..1_000 { scheduler.set_guarantee(u16(terminal), 1) }
@@ -88,7 +65,7 @@ test "a terminal isn't left unserved for longer because its rate was raised" {
 }
 
 test "the last frame can be planned and reported on" {
-  var scheduler = Scheduler.new(small, 0xffff_ffff_ffff)
+  var scheduler = Scheduler.new(six_villages, 0xffff_ffff_ffff)
   expect scheduler.next_plan().frame == 0xffff_ffff_ffff
   expect scheduler.receive(Report { terminal: 0, frame: 0xffff_ffff_ffff, backlog: 0xffff_ffff })
 }
@@ -98,7 +75,7 @@ type Step = plan | report(Village, u8, u8) | guarantee(Village, u8)
 
 // The model keeps every plan and report, and works from the rules in NOTES.md.
 test "every plan keeps the rules" (is_crowded: Bool, backlogs: [u8; 6], steps: List<Step>) {
-  network = if is_crowded { crowded } else { small }
+  network = if is_crowded { crowded } else { six_villages }
   var scheduler = Scheduler.new(network), reports = List<Report>()
   var plans: List<Plan> = [scheduler.next_plan()]
   opening = List.filled_by(6, village => Step.report(village, 0, backlogs[village]))
@@ -140,14 +117,14 @@ fn slots_still_needed(village: Int, reports: [Report], plans: [Plan]) -> Int {
 
 test "a crowd of small demands doesn't keep the carriers idle" {
   network = Network { ..crowded, carriers: 2, slots_per_frame: 50 }
-  var scheduler = with_backlogs(network, List.filled(200, 10) + [1_000_000, 1_000_000])
+  var scheduler = gateway(network, List.filled(200, 10) + [1_000_000, 1_000_000])
   for _ in 0..20 { expect scheduler.next_plan().idle_slots() == 0 }
 }
 
 // Returns each terminal's slots beyond its guarantee, in 1,000 frames in which it always has this
 // backlog. The first few terminals are guaranteed a slot in each frame.
 fn spare_slots_given(network: Network, backlogs: [Int], holders: Int = 0) -> List<Int> {
-  var scheduler = with_backlogs(network, []), given = List.filled(backlogs.size, 0)
+  var scheduler = gateway(network), given = List.filled(backlogs.size, 0)
   for terminal in 0..holders { scheduler.set_guarantee(u16(terminal), 10) }
   for frame in 0..1_000 {
     for terminal, backlog in backlogs {
@@ -189,7 +166,7 @@ test "on any network, guarantees are met and plans are within budget" (
   villages: [(u16, u32, u32); 12],
 ) {
   set_time_limit(120s)
-  var scheduler = with_backlogs(network, [])
+  var scheduler = gateway(network)
   ids = villages.map(((id, _, _)) => u16(Int(id) % network.terminals))
   for i, (_, rate, backlog) in villages {
     scheduler.set_guarantee(ids[i], rate) catch e { expect e is not :unknown_terminal }
@@ -211,7 +188,7 @@ test "on any network, guarantees are met and plans are within budget" (
 }
 
 test "others still get turns when guarantees have booked all that they may of the plan" {
-  var scheduler = with_backlogs(crowded, List.filled(20, 1_000_000))
+  var scheduler = gateway(crowded, List.filled(20, 1_000_000))
   holders = Plan.max_grants(crowded) - 1
   for terminal in 0..holders { scheduler.set_guarantee(u16(terminal), 10) }
   expect scheduler.set_guarantee(u16(holders), 1) fails :plan_full
@@ -260,15 +237,8 @@ test "on any network, a crowd's accepted rates are all delivered in 64 busy fram
 
 test "when every terminal is busy, each plan is full and within its budget" {
   max_plan_bytes = each(24, 25, 26, 31, 40, 64)
-  network = Network {
-    carriers: 4,
-    slots_per_frame: 64,
-    slot_bytes: 128,
-    terminals: 200,
-    max_plan_bytes,
-  }
-
-  var scheduler = with_backlogs(network, List.filled(200, 100_000_000))
+  network = Network { ..six_places, carriers: 4, max_plan_bytes }
+  var scheduler = gateway(network, List.filled(200, 100_000_000))
   for terminal in 0..each(0, 3) { scheduler.set_guarantee(u16(7 * terminal), 200) }
   for _ in 0..100 {
     plan = scheduler.next_plan()
@@ -276,8 +246,6 @@ test "when every terminal is busy, each plan is full and within its budget" {
     expect plan.encode().size <= max_plan_bytes
   }
 }
-
-type Tight = Int where 1 <= it <= 12
 
 // Slots run out on the smallest of these networks, and places in the plan on the largest.
 test "however demands and guarantees change, a waiting terminal is served within one round" (
@@ -296,7 +264,7 @@ test "however demands and guarantees change, a waiting terminal is served within
   }
 
   ids = List.filled_by(villages, i => u16(i * (network.terminals / villages)))
-  var scheduler = with_backlogs(network, []), rng = random.new(seed)
+  var scheduler = gateway(network), rng = random.new(seed)
 
   // For each village, the frames with slots to spare that it has waited through.
   var waits = List.filled(villages, 0)
@@ -348,7 +316,7 @@ fn frames_unserved(max_report_age: Int) -> Int {
   for frame in 0..6_380 {
     for id in 0..64 {
       if id > 0 or frame % 16 == 0 {
-        scheduler.receive(Report { terminal: u16(id), frame, backlog: 1_000_000_000 })
+        scheduler.receive(Report { terminal: u16(id), frame, backlog: endless })
       }
     }
 
@@ -371,7 +339,7 @@ test "the advice on max_report_age keeps a guarantee, however unevenly reports c
   gaps: [Tight; 8],
 ) {
   max_report_age = round_trip + (gaps.max() else panic("there are some"))
-  var scheduler = Scheduler.new(Network { ..small, max_report_age })
+  var scheduler = Scheduler.new(Network { ..six_villages, max_report_age })
   scheduler.set_guarantee(0, 10)
   for _ in 0..round_trip { _ = scheduler.next_plan() }
   for gap in gaps {
@@ -382,15 +350,7 @@ test "the advice on max_report_age keeps a guarantee, however unevenly reports c
 }
 
 test "a terminal's first report is new, even if it's for frame 0 and has no backlog" {
-  network = Network {
-    carriers: 1,
-    slots_per_frame: 8,
-    slot_bytes: 64,
-    terminals: 8,
-    max_plan_bytes: 48,
-  }
-
-  var scheduler = with_backlogs(network, [])
+  var scheduler = gateway(small)
   empty = Report { terminal: 3, frame: 0, backlog: 0 }
   expect scheduler.receive(empty)
   expect not scheduler.receive(empty)

@@ -1,45 +1,28 @@
 // What the gateway counts and grants after the host takes back a plan that never went out.
 
 import satslots { Network, Reassembler, Report, Scheduler, Terminal, Transmission }
-
-// A slot carries 62 bytes.
-const small = Network {
-  carriers: 1,
-  slots_per_frame: 8,
-  slot_bytes: 64,
-  terminals: 8,
-  max_plan_bytes: 48,
-}
-
-// Returns a scheduler that has planned frame 0.
-fn gateway(network: Network) -> Scheduler {
-  var scheduler = Scheduler.new(network)
-  _ = scheduler.next_plan()
-  scheduler
-}
+import ./helpers/networks { eight_villages, six_places, small }
+import ./helpers/planning { endless, gateway, slots_of }
 
 // Plans a few frames, and returns the terminal's slots in each.
-fn next_slots(edit scheduler: Scheduler, terminal: u16, frames: Size) -> List<Int> {
-  List.filled_by(
-    frames,
-    _ => scheduler.next_plan().bursts_of(terminal).sum(each => Int(each.slots)),
-  )
+fn granted_to(edit scheduler: Scheduler, terminal: u16, frames: Size) -> List<Int> {
+  List.filled_by(frames, _ => slots_of(scheduler.next_plan(), terminal))
 }
 
 test "the backlog of a plan that's taken back is granted in the next, and only then" {
   var scheduler = gateway(small)
   scheduler.receive(Report { terminal: 3, frame: 0, backlog: 300 })
-  expect next_slots(edit scheduler, 3, frames: 1) == [5] and scheduler.uncovered_slots(3) == 0
+  expect granted_to(edit scheduler, 3, frames: 1) == [5] and scheduler.uncovered_slots(3) == 0
   scheduler.take_back_plan(1)
   expect scheduler.uncovered_slots(3) == 5
-  expect next_slots(edit scheduler, 3, frames: 2) == [5, 0]
+  expect granted_to(edit scheduler, 3, frames: 2) == [5, 0]
 }
 
 // Terminal 3 needs 17 slots, and frames 1 and 2 have granted 16 of them.
 fn two_plans_into_an_upload() -> Scheduler {
   var scheduler = gateway(small)
   scheduler.receive(Report { terminal: 3, frame: 0, backlog: 1_000 })
-  expect next_slots(edit scheduler, 3, frames: 2) == [8, 8]
+  expect granted_to(edit scheduler, 3, frames: 2) == [8, 8]
   scheduler
 }
 
@@ -47,7 +30,7 @@ test "the plans after one that's taken back stay outstanding" {
   var scheduler = two_plans_into_an_upload()
   scheduler.take_back_plan(1)
   expect scheduler.uncovered_slots(3) == 9
-  expect next_slots(edit scheduler, 3, frames: 3) == [8, 1, 0]
+  expect granted_to(edit scheduler, 3, frames: 3) == [8, 1, 0]
 }
 
 test "two plans can be taken back in either order" {
@@ -66,7 +49,7 @@ test "a plan that's taken back twice is freed once" {
 test "the backlog keeps its class" {
   var scheduler = gateway(small)
   scheduler.receive(Report { terminal: 0, frame: 0, backlog: 590, urgent_backlog: 63 })
-  expect next_slots(edit scheduler, 0, frames: 1) == [8]
+  expect granted_to(edit scheduler, 0, frames: 1) == [8]
   expect scheduler.uncovered_slots(0) == 4 and scheduler.uncovered_urgent_slots(0) == 0
   scheduler.take_back_plan(1)
   expect scheduler.uncovered_slots(0) == 12 and scheduler.uncovered_urgent_slots(0) == 2
@@ -75,7 +58,7 @@ test "the backlog keeps its class" {
 test "a later plan that went out carries the urgent bytes, so what's freed is ordinary" {
   var scheduler = gateway(small)
   scheduler.receive(Report { terminal: 0, frame: 0, backlog: 590, urgent_backlog: 63 })
-  expect next_slots(edit scheduler, 0, frames: 2) == [8, 4]
+  expect granted_to(edit scheduler, 0, frames: 2) == [8, 4]
   scheduler.take_back_plan(1)
   expect scheduler.uncovered_slots(0) == 8 and scheduler.uncovered_urgent_slots(0) == 0
 }
@@ -83,7 +66,7 @@ test "a later plan that went out carries the urgent bytes, so what's freed is or
 test "a report from before the plan that arrives afterward isn't covered by it" {
   var scheduler = gateway(small)
   scheduler.receive(Report { terminal: 0, frame: 0, backlog: 124 })
-  expect next_slots(edit scheduler, 0, frames: 1) == [2]
+  expect granted_to(edit scheduler, 0, frames: 1) == [2]
   scheduler.take_back_plan(1)
   expect scheduler.receive(Report { terminal: 0, frame: 0, backlog: 310 })
   expect scheduler.uncovered_slots(0) == 5
@@ -136,31 +119,19 @@ test "a report counts for no longer because its plans were taken back" {
   var scheduler = gateway(Network { ..small, max_report_age: 4 })
   scheduler.receive(Report { terminal: 0, frame: 0, backlog: 300 })
   for frame in 1..=4 {
-    expect next_slots(edit scheduler, 0, frames: 1) == [5]
+    expect granted_to(edit scheduler, 0, frames: 1) == [5]
     scheduler.take_back_plan(frame)
   }
 
-  expect scheduler.uncovered_slots(0) == 0 and next_slots(edit scheduler, 0, frames: 1) == [0]
+  expect scheduler.uncovered_slots(0) == 0 and granted_to(edit scheduler, 0, frames: 1) == [0]
 }
 
 test "turns and totals stand as if the plan had gone out, with or without urgent claims" {
-  var scheduler = gateway(Network {
-    carriers: 2,
-    slots_per_frame: 64,
-    slot_bytes: 128,
-    terminals: 200,
-    max_plan_bytes: 24,
-  })
-
-  urgent_backlog = u32(each(0, 1_000_000_000))
+  var scheduler = gateway(six_places)
+  urgent_backlog = u32(each(0, endless))
   for id in 0..60 {
     if urgent_backlog > 0 { scheduler.set_urgent_allowance(u16(id), 30) }
-    scheduler.receive(Report {
-      terminal: u16(id),
-      frame: 0,
-      backlog: 1_000_000_000,
-      urgent_backlog,
-    })
+    scheduler.receive(Report { terminal: u16(id), frame: 0, backlog: endless, urgent_backlog })
   }
 
   var untouched = copy scheduler
@@ -176,14 +147,7 @@ data Uplink { transmissions: List<Transmission> = [], reports: List<Report> = []
 // Returns the ticks at which a packet arrives that's queued at tick 50. The link takes ten ticks
 // each way, and the plan for frame 60 never goes out.
 fn arrivals(is_taken_back: Bool) -> List<Int> {
-  network = Network {
-    carriers: 3,
-    slots_per_frame: 24,
-    slot_bytes: 128,
-    terminals: 8,
-    max_plan_bytes: 32,
-  }
-
+  network = eight_villages
   var scheduler = Scheduler.new(network), reassembler = Reassembler.new(network)
   var terminals = List.filled_by(8, id => Terminal.new(network, u16(id)))
   var broadcasts = Map<Int, List<u8>>(), uplinks = List<Uplink>(), ticks = List<Int>()
@@ -226,7 +190,7 @@ test "a failed broadcast costs a packet one tick if it's taken back, and a round
 test "broadcasts that fail at regular times can cost the same terminals every turn" {
   var scheduler = gateway(Network { ..small, terminals: 32 }), granted = List.filled(32, 0)
   for id in 0..32 {
-    scheduler.receive(Report { terminal: u16(id), frame: 0, backlog: 1_000_000_000 })
+    scheduler.receive(Report { terminal: u16(id), frame: 0, backlog: endless })
   }
 
   for frame in 1..=100 {

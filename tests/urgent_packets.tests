@@ -1,15 +1,7 @@
 // Two classes of packet, from a terminal's queues to the gateway's reassembler.
 
 import satslots { Network, PacketClass, Reassembler, Report, Scheduler, Terminal }
-
-// A slot carries 62 bytes.
-const small = Network {
-  carriers: 1,
-  slots_per_frame: 8,
-  slot_bytes: 64,
-  terminals: 8,
-  max_plan_bytes: 48,
-}
+import ./helpers/networks { small }
 
 data Packet { class: PacketClass, bytes: List<u8> }
 

@@ -1,30 +1,9 @@
 // How the gateway counts urgent backlog, and what it grants for it.
 
 import random
-import satslots { Network, Plan, Report, Scheduler }
-
-// A slot carries 62 bytes.
-const small = Network {
-  carriers: 1,
-  slots_per_frame: 8,
-  slot_bytes: 64,
-  terminals: 8,
-  max_plan_bytes: 48,
-}
-
-// Returns a scheduler that has planned frame 0.
-fn gateway(network: Network) -> Scheduler {
-  var scheduler = Scheduler.new(network)
-  _ = scheduler.next_plan()
-  scheduler
-}
-
-// Plans a frame, and returns the slots of the first few terminals.
-fn next_grants(edit scheduler: Scheduler, terminals: Int) -> List<Int> {
-  var slots = List.filled(terminals, 0)
-  for grant in scheduler.next_plan().grants() { slots[grant.terminal] = grant.slots }
-  slots
-}
+import satslots { Network, Plan, Report }
+import ./helpers/networks { Tight, six_places, small }
+import ./helpers/planning { endless, gateway, hear, next_grants }
 
 test "outstanding grants cover the urgent slots first, even of a report that comes after them" {
   var scheduler = gateway(small)
@@ -41,14 +20,6 @@ test "outstanding grants cover the urgent slots first, even of a report that com
 }
 
 const wide = Network { ..small, slots_per_frame: 24 }
-
-// Each terminal reports these ordinary and urgent bytes for the last frame that was planned.
-fn hear(edit scheduler: Scheduler, backlogs: [(u32, u32)], first_id: Int = 0) {
-  frame = scheduler.next_frame() - 1
-  for i, (backlog, urgent_backlog) in backlogs {
-    scheduler.receive(Report { terminal: u16(first_id + i), frame, backlog, urgent_backlog })
-  }
-}
 
 test "guarantees come first, then claims up to the allowances, and then equal shares" {
   var scheduler = gateway(wide)
@@ -89,21 +60,13 @@ test "an allowance books nothing, so only an unknown terminal is refused" {
   expect scheduler.set_guarantee(0, 24 * 62) succeeds
 }
 
-const six_places = Network {
-  carriers: 2,
-  slots_per_frame: 64,
-  slot_bytes: 128,
-  terminals: 200,
-  max_plan_bytes: 24,
-}
-
 test "six callers take turns at half of a full plan's places, and the busy stay level" {
   expect Plan.max_grants(six_places) == 6
   var scheduler = gateway(six_places)
   for id in 100..106 { scheduler.set_urgent_allowance(u16(id), 2) }
   frames = List.filled_by(2_000, _ => {
     hear(edit scheduler, List.filled(6, (u32(0), u32(200))), first_id: 100)
-    hear(edit scheduler, List.filled(60, (u32(1_000_000_000), u32(0))))
+    hear(edit scheduler, List.filled(60, (endless, u32(0))))
     next_grants(edit scheduler, 106)
   })
 
@@ -119,7 +82,7 @@ test "a busy terminal's calls don't count against its share of the rest" {
   var scheduler = gateway(six_places), totals = List.filled(60, 0)
   scheduler.set_urgent_allowance(9, 2)
   for _ in 0..2_000 {
-    hear(edit scheduler, List.filled(60, (u32(1_000_000_000), u32(1_000))))
+    hear(edit scheduler, List.filled(60, (endless, u32(1_000))))
     for id, slots in next_grants(edit scheduler, 60) {
       totals[id] += slots - if id == 9 { 2 } else { 0 }
     }
@@ -128,8 +91,6 @@ test "a busy terminal's calls don't count against its share of the rest" {
   totals.sort()
   expect 10 * totals[0] >= 9 * totals[59]
 }
-
-type Tight = Int where 1 <= it <= 12
 
 // The first villages call everything urgent, and have any allowance. The others have none.
 test "no flood of urgent packets takes a guarantee, idles a slot or keeps anybody waiting a round" (
@@ -188,11 +149,10 @@ test "no flood of urgent packets takes a guarantee, idles a slot or keeps anybod
 // Returns the grants of 100 plans, in which terminal 199 calls beside 24 busy terminals. The first
 // few of those are guaranteed a slot in each frame.
 fn call_beside_guarantees(holders: Int, allowance: u32) -> List<List<Int>> {
-  var scheduler = gateway(six_places)
-  for id in 0..holders { scheduler.set_guarantee(u16(id), 126) }
+  var scheduler = gateway(six_places, holders: holders)
   scheduler.set_urgent_allowance(199, allowance)
-  hear(edit scheduler, List.filled(24, (u32(1_000_000_000), u32(0))))
-  hear(edit scheduler, [(0, 1_000_000_000)], first_id: 199)
+  hear(edit scheduler, List.filled(24, (endless, u32(0))))
+  hear(edit scheduler, [(0, endless)], first_id: 199)
   List.filled_by(100, _ => next_grants(edit scheduler, 200))
 }
 
@@ -209,7 +169,7 @@ fn flood_beside_small_claims(network: Network) -> List<Int> {
   var scheduler = gateway(network), granted = List.filled(9, 0)
   for id in 0..9 { scheduler.set_urgent_allowance(u16(id), 64) }
   for _ in 0..2_000 {
-    hear(edit scheduler, List.filled(7, (u32(0), u32(1_000_000_000))))
+    hear(edit scheduler, List.filled(7, (u32(0), endless)))
     hear(edit scheduler, [(0, 126), (0, 126)], first_id: 7)
     for id, slots in next_grants(edit scheduler, 9) { granted[id] += slots }
   }
