@@ -1,41 +1,14 @@
-// Packets that carry checksums for their own protocols, over a link that loses and damages slots.
+// Which packets arrive when slots are lost, damaged or repeated.
 
 import crc
 import fnv
-import satslots { Network, Reassembler, Scheduler, Terminal, TerminalId }
+import satslots { Network, TerminalId }
 import xxh
 import ./helpers/networks { small }
+import ./helpers/slots { Packet, delivered_from, ordinary, slots_for, with_bit_flipped }
 
-// Returns the slots in which a terminal sends these packets.
-fn slots_for(network: Network, id: TerminalId, packets: [List<u8>]) -> List<List<u8>> {
-  var scheduler = Scheduler.new(network), terminal = Terminal.new(network, id)
-  var slots = List<List<u8>>()
-  for packet in packets { terminal.enqueue(packet) }
-  while terminal.backlog() > 0 {
-    for sent in terminal.fill_bursts(scheduler.next_plan().encode()) {
-      for slot in sent.bytes.chunks(network.slot_bytes) { slots.push(slot) }
-    }
-
-    if terminal.report() is some(report) { scheduler.receive(report) }
-  }
-
-  slots
-}
-
-fn delivered_from(network: Network, id: TerminalId, slots: [u8]) -> List<List<u8>> {
-  var reassembler = Reassembler.new(network), delivered = List<List<u8>>()
-  reassembler.receive(id, slots, packet => delivered.push(packet))
-  delivered
-}
-
-fn with_bit_flipped(bytes: [u8], bit: Size) -> List<u8> {
-  var damaged = copy bytes
-  damaged[bit / 8] ^= u8(1) << (bit % 8)
-  damaged
-}
-
-fn with_checked_head(head: Str, body: Str) -> List<u8> {
-  concat([head, crc.crc32c(0, head).le_bytes(), body])
+fn with_checked_head(head: Str, body: Str) -> Packet {
+  ordinary(concat([head, crc.crc32c(0, head).le_bytes(), body]))
 }
 
 test "one packet's head doesn't arrive on another's body, though both heads end in a CRC-32C" {
@@ -44,17 +17,17 @@ test "one packet's head doesn't arrive on another's body, though both heads end 
     with_checked_head("B".repeat(57), "b".repeat(58)),
   ]
 
-  slots = slots_for(small, 3, packets)
+  slots = slots_for(packets)
   expect slots.size == 4
-  expect delivered_from(small, 3, slots.join([])) == packets
-  expect delivered_from(small, 3, slots[0] + slots[3]) == []
+  expect delivered_from(slots) == packets
+  expect delivered_from([slots[0], slots[3]]) == []
 }
 
 test "a flipped bit doesn't cut off the CRC-32C that a packet ends in" {
-  packet = concat(["pay $100", crc.crc32c(0, "pay $100").be_bytes()])
-  [slot] = slots_for(small, 0, [packet]) else { panic("it takes one slot") }
+  packet = ordinary(concat(["pay $100", crc.crc32c(0, "pay $100").be_bytes()]))
+  [slot] = slots_for([packet], id: 0) else { panic("it takes one slot") }
   for bit in 0..8 * slot.size {
-    delivered = delivered_from(small, 0, with_bit_flipped(slot, bit))
+    delivered = delivered_from(with_bit_flipped([slot], 0, bit), id: 0)
     expect delivered == [] or delivered == [packet]
   }
 }
@@ -93,55 +66,57 @@ test "whatever checksums packets carry, no loss or damage delivers one that wasn
   network = Network { ..small, slot_bytes: 2 + payload }
   packets = ["A", "B"].map(letter => {
     head = protocol.with_checksum(id, letter.repeat(head_size))
-    protocol.with_checksum(id, concat([head, letter.lower_ascii().repeat(body_size)]))
+    ordinary(protocol.with_checksum(id, concat([head, letter.lower_ascii().repeat(body_size)])))
   })
 
-  slots = slots_for(network, id, packets)
-  sent = slots.join([])
-  expect delivered_from(network, id, sent) == packets
+  slots = slots_for(packets, network, id)
+  expect delivered_from(slots, network, id) == packets
 
   // Any set of slots may be lost, any bit flipped, and the first packet's size changed to any
   // other.
   with_losses = List.filled_by(1 << slots.size, lost => {
-    List
-      .filled_by(slots.size, at => at)
-      .filter(at => (lost >> at) & 1 == 0)
-      .flat_map(at => slots[at])
+    List.filled_by(slots.size, at => at).filter(at => (lost >> at) & 1 == 0).map(at => slots[at])
   })
 
-  with_flips = List.filled_by(8 * sent.size, bit => with_bit_flipped(sent, bit))
-  with_sizes = List.filled_by(256, size => concat([sent[..2], [u8(size)], sent[3..]]))
+  bits = 8 * network.slot_bytes
+  with_flips = List.filled_by(bits * slots.size, n => with_bit_flipped(slots, n / bits, n % bits))
+  with_sizes = List.filled_by(256, size => {
+    var damaged = copy slots
+    damaged[0][2] = u8(size)
+    damaged
+  })
+
   for received in with_losses + with_flips + with_sizes {
-    for packet in delivered_from(network, id, received) { expect packets.has(packet) }
+    for packet in delivered_from(received, network, id) { expect packets.has(packet) }
   }
 }
 
 test "a packet that's over the reassembler's own max_packet_bytes is dropped, and no call fails" {
-  packets = [List.filled(1_500, u8(1)), List.filled(1_501, u8(2)), List.filled(10, u8(3))]
-  slots = slots_for(small, 3, packets)
+  packets = [1_500, 1_501, 10].map(size => ordinary(List.filled(size, u8(1))))
+  slots = slots_for(packets)
   expect slots.size == 49
-  expect delivered_from(small, 3, slots.join([])) == packets
+  expect delivered_from(slots) == packets
 
   stricter = Network { ..small, max_packet_bytes: 1_500 }
-  expect delivered_from(stricter, 3, slots.join([])) == [packets[0], packets[2]]
+  expect delivered_from(slots, stricter) == [packets[0], packets[2]]
 }
 
 test "a slot that's passed twice delivers its whole packets twice" {
-  packet = copy "hi".bytes
-  [slot] = slots_for(small, 3, [packet]) else { panic("it takes one slot") }
-  expect delivered_from(small, 3, slot + slot) == [packet, packet]
+  packet = ordinary("hi")
+  [slot] = slots_for([packet]) else { panic("it takes one slot") }
+  expect delivered_from([slot, slot]) == [packet, packet]
 }
 
 test "a slot that's passed twice loses the packet that it's in the middle of" {
-  [first, middle, last] = slots_for(small, 3, [List.filled(150, u8(1))]) else {
+  [first, middle, last] = slots_for([ordinary(List.filled(150, u8(1)))]) else {
     panic("it takes three slots")
   }
 
-  expect delivered_from(small, 3, first + middle + middle + last) == []
+  expect delivered_from([first, middle, middle, last]) == []
 }
 
 test "a damaged packet costs those that begin after it in the same slot" {
-  packets = ["one", "two", "six"].map(word => copy word.bytes)
-  [slot] = slots_for(small, 3, packets) else { panic("they take one slot") }
-  expect delivered_from(small, 3, slot.replace("two", "Two")) == packets[..1]
+  packets = ["one", "two", "six"].map(word => ordinary(word))
+  [slot] = slots_for(packets) else { panic("they take one slot") }
+  expect delivered_from([slot.replace("two", "Two")]) == packets[..1]
 }

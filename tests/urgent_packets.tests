@@ -2,52 +2,24 @@
 
 import satslots { Network, PacketClass, Reassembler, Report, Scheduler, Terminal }
 import ./helpers/networks { small }
-
-data Packet { class: PacketClass, bytes: List<u8> }
+import ./helpers/slots { Packet, delivered_from, fill_frame, send_report, with_bit_flipped }
 
 const upload = Packet { class: :ordinary, bytes: List.filled_by(1_000, i => u8(i % 251)) }
 const call = Packet { class: :urgent, bytes: List.filled_by(80, i => u8(255 - i)) }
 
-// Plans a frame, and returns the slots that the terminal fills in it.
-fn next_slots(
-  edit scheduler: Scheduler,
-  edit terminal: Terminal,
-  network: Network = small,
-) -> List<List<u8>> {
-  bytes = terminal.fill_bursts(scheduler.next_plan().encode()).flat_map(sent => sent.bytes)
-  bytes.chunks(network.slot_bytes).map(slot => copy slot)
-}
-
-fn send_report(terminal: Terminal, edit scheduler: Scheduler) {
-  report = terminal.report() else panic("it has used a plan")
-  scheduler.receive(Report.decode(report.encode()))
-}
-
-fn delivered_from(slots: [List<u8>], network: Network = small) -> List<Packet> {
-  var reassembler = Reassembler.new(network), delivered = List<Packet>()
-  for slot in slots {
-    reassembler.receive_with_class(3, slot, (bytes, class) => delivered.push(Packet {
-      class,
-      bytes,
-    }))
-  }
-
-  delivered
-}
-
 // Returns terminal 3's slots in frames 1 to 3. Its call comes after frame 1, and isn't reported.
 fn interrupted_upload() -> List<List<u8>> {
   var scheduler = Scheduler.new(small), terminal = Terminal.new(small, 3)
-  expect next_slots(edit scheduler, edit terminal).is_empty()
+  expect fill_frame(edit scheduler, edit terminal).is_empty()
   terminal.enqueue(upload.bytes)
   send_report(terminal, edit scheduler)
-  first = next_slots(edit scheduler, edit terminal)
+  first = fill_frame(edit scheduler, edit terminal)
 
   terminal.enqueue(call.bytes, :urgent)
-  second = next_slots(edit scheduler, edit terminal)
+  second = fill_frame(edit scheduler, edit terminal)
   expect terminal.report() == Report { terminal: 3, frame: 2, backlog: 138, urgent_backlog: 0 }
   send_report(terminal, edit scheduler)
-  third = next_slots(edit scheduler, edit terminal)
+  third = fill_frame(edit scheduler, edit terminal)
   expect (first.size, second.size, third.size) == (8, 8, 3)
   first + second + third
 }
@@ -90,19 +62,19 @@ const note = Packet { class: :ordinary, bytes: List.filled(100, u8(9)) }
 // with the alert, or else after frame 1.
 fn interrupted_alert(is_note_late: Bool) -> (List<List<u8>>, Report?) {
   var scheduler = Scheduler.new(small), terminal = Terminal.new(small, 3)
-  expect next_slots(edit scheduler, edit terminal).is_empty()
+  expect fill_frame(edit scheduler, edit terminal).is_empty()
   terminal.enqueue(alert.bytes, :urgent)
   if not is_note_late { terminal.enqueue(note.bytes) }
   send_report(terminal, edit scheduler)
-  first = next_slots(edit scheduler, edit terminal)
+  first = fill_frame(edit scheduler, edit terminal)
   if is_note_late {
     terminal.enqueue(note.bytes)
     send_report(terminal, edit scheduler)
   }
 
-  second = next_slots(edit scheduler, edit terminal)
+  second = fill_frame(edit scheduler, edit terminal)
   report = terminal.report()
-  third = next_slots(edit scheduler, edit terminal)
+  third = fill_frame(edit scheduler, edit terminal)
   expect (first.size, second.size, third.size) == (8, 8, 3)
   (first + second + third, report)
 }
@@ -131,12 +103,6 @@ test "urgent slots only count toward the eight while ordinary bytes are waiting"
   expect delivered_from(slots) == [alert, note]
 }
 
-fn with_bit_flipped(slots: [List<u8>], at: Size, bit: Size) -> List<List<u8>> {
-  var damaged = copy slots
-  damaged[at][bit / 8] ^= u8(1) << (bit % 8)
-  damaged
-}
-
 test "no flipped bit delivers another packet, or one in the wrong class" {
   slots = interrupted_upload()
   for at in 0..19 {
@@ -149,10 +115,10 @@ test "no flipped bit delivers another packet, or one in the wrong class" {
 
 test "a packet that fits in one slot doesn't change class when the slot's header does" {
   var scheduler = Scheduler.new(small), terminal = Terminal.new(small, 3)
-  _ = next_slots(edit scheduler, edit terminal)
+  _ = fill_frame(edit scheduler, edit terminal)
   terminal.enqueue("talofa", each(PacketClass.all))
   send_report(terminal, edit scheduler)
-  slots = next_slots(edit scheduler, edit terminal)
+  slots = fill_frame(edit scheduler, edit terminal)
   expect delivered_from(slots).size == 1
   expect delivered_from(with_bit_flipped(slots, 0, 7)) == []
 }
@@ -164,10 +130,10 @@ type Payload = Int where 1 <= it <= 24
 type Pause = Int where 0 <= it <= 3
 
 // Queues each packet and then fills a few slots, and at the end fills all that are needed. Which
-// packets a slot should hold is worked out from the rules in NOTES.md, a byte at a time.
+// packets a slot should hold is worked out from the rules in README.md, a byte at a time.
 fn send_all(network: Network, steps: [(PacketClass, u8, Pause)]) -> (List<Sent>, List<List<u8>>) {
   var scheduler = Scheduler.new(network), terminal = Terminal.new(network, 3)
-  var sent = List<Sent>(), slots = next_slots(edit scheduler, edit terminal, network)
+  var sent = List<Sent>(), slots = fill_frame(edit scheduler, edit terminal)
   var urgent_bytes = Deque<Int>(), ordinary_bytes = Deque<Int>(), count = 0
   for number, (class, size, pause) in steps {
     packet = Packet { class, bytes: List.filled(1 + size % 30, u8(1 + number)) }
@@ -191,7 +157,7 @@ fn send_all(network: Network, steps: [(PacketClass, u8, Pause)]) -> (List<Sent>,
       }
 
       send_report(terminal, edit scheduler)
-      slots.append(next_slots(edit scheduler, edit terminal, network))
+      slots.append(fill_frame(edit scheduler, edit terminal))
     }
   }
 
