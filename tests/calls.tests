@@ -1,14 +1,8 @@
 // A call beside uploads, over a link with ten frames of delay each way.
 
-import satslots {
-  Network, PacketClass, Reassembler, Report, Scheduler, Terminal, Transmission, framed_size,
-}
+import satslots { Network, PacketClass, framed_size }
+import ./helpers/delayed_link { DelayedLink, delay }
 import ./helpers/networks { eight_villages }
-
-const delay = 10
-
-// What leaves the terminals at one tick.
-data Uplink { transmissions: List<Transmission> = [], reports: List<Report> = [] }
 
 type Period = Int where 1 <= it <= 20
 type CallSize = Int where 4 <= it <= 600
@@ -36,57 +30,35 @@ data Outcome {
 }
 
 fn run(network: Network, traffic: Traffic, ticks: Int, callers_guarantee: u32 = 0) -> Outcome {
-  var scheduler = Scheduler.new(network), reassembler = Reassembler.new(network)
-  var terminals = List.filled_by(network.terminals, id => Terminal.new(network, u16(id)))
-  var broadcasts = List<List<u8>>(), uplinks = List<Uplink>()
+  var link = DelayedLink.new(network)
   var outcome = Outcome { uploads: List.filled(traffic.uploaders, List<Int>()) }
   upload = List.filled(traffic.packet_size, u8(7))
-  scheduler.set_urgent_allowance(0, 2)
-  scheduler.set_guarantee(0, callers_guarantee)
+  link.scheduler.set_urgent_allowance(0, 2)
+  link.scheduler.set_guarantee(0, callers_guarantee)
   for tick in 0..ticks {
     if tick < traffic.call_ends and tick % traffic.call_period == 0 {
-      terminals[0].enqueue(traffic.call_packet(tick), traffic.call_class)
+      link.terminals[0].enqueue(traffic.call_packet(tick), traffic.call_class)
     }
 
     if tick == traffic.upload_starts {
       for id in 0..traffic.uploaders {
-        for _ in 0..traffic.packets { terminals[id].enqueue(upload) }
+        for _ in 0..traffic.packets { link.terminals[id].enqueue(upload) }
       }
     }
 
-    if uplinks.get(tick - delay) is some(arrived) {
-      for report in arrived.reports { scheduler.receive(report) }
-      for sent in arrived.transmissions {
-        reassembler.receive_with_class(sent.burst.terminal, sent.bytes, (packet, class) => {
-          if packet == upload {
-            expect class == :ordinary
-            outcome.uploads[sent.burst.terminal].push(tick)
-          } else {
-            queued_at = outcome.call_waits.size * traffic.call_period
-            expect class == traffic.call_class and packet == traffic.call_packet(queued_at)
-            outcome.call_waits.push(tick - queued_at)
-          }
-        })
+    for (id, packet) in link.tick() {
+      if packet.bytes == upload {
+        expect packet.class == :ordinary
+        outcome.uploads[id].push(tick)
+      } else {
+        queued_at = outcome.call_waits.size * traffic.call_period
+        expect packet.class == traffic.call_class and packet.bytes == traffic.call_packet(queued_at)
+        outcome.call_waits.push(tick - queued_at)
       }
     }
-
-    broadcasts.push(scheduler.next_plan().encode())
-    var uplink = Uplink {}
-    if broadcasts.get(tick - delay) is some(broadcast) {
-      for edit terminal in terminals {
-        uplink.transmissions.append(terminal.fill_bursts(broadcast))
-        uplink.reports.push(terminal.report() else panic("it has used a plan"))
-      }
-    }
-
-    for sent in uplink.transmissions {
-      for slot in sent.bytes.chunks(128) { outcome.empty_slots += Int(slot.all(byte => byte == 0)) }
-    }
-
-    uplinks.push(uplink)
   }
 
-  outcome
+  Outcome { ..outcome, empty_slots: link.empty_slots }
 }
 
 fn Traffic.call_packet(self, tick: Int) -> List<u8> {

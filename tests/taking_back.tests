@@ -1,6 +1,7 @@
 // What the gateway counts and grants after the host takes back a plan that never went out.
 
-import satslots { Network, Reassembler, Report, Scheduler, Terminal, Transmission }
+import satslots { Network, Report, Scheduler }
+import ./helpers/delayed_link { DelayedLink }
 import ./helpers/networks { eight_villages, six_places, small }
 import ./helpers/planning { endless, gateway, slots_of }
 
@@ -141,42 +142,14 @@ test "turns and totals stand as if the plan had gone out, with or without urgent
   }
 }
 
-// What leaves the terminals at one tick.
-data Uplink { transmissions: List<Transmission> = [], reports: List<Report> = [] }
-
-// Returns the ticks at which a packet arrives that's queued at tick 50. The link takes ten ticks
-// each way, and the plan for frame 60 never goes out.
+// Returns the ticks at which a packet arrives that's queued at tick 50, if the plan for frame 60
+// never goes out.
 fn arrivals(is_taken_back: Bool) -> List<Int> {
-  network = eight_villages
-  var scheduler = Scheduler.new(network), reassembler = Reassembler.new(network)
-  var terminals = List.filled_by(8, id => Terminal.new(network, u16(id)))
-  var broadcasts = Map<Int, List<u8>>(), uplinks = List<Uplink>(), ticks = List<Int>()
+  var link = DelayedLink.new(eight_villages), ticks = List<Int>()
   for tick in 0..150 {
-    if tick == 50 { terminals[0].enqueue(List.filled(80, u8(1))) }
-    if uplinks.get(tick - 10) is some(arrived) {
-      for report in arrived.reports { scheduler.receive(report) }
-      for sent in arrived.transmissions {
-        reassembler.receive(sent.burst.terminal, sent.bytes, _ => ticks.push(tick))
-      }
-    }
-
-    plan = scheduler.next_plan()
-    if plan.frame != 60 {
-      broadcasts[tick] = plan.encode()
-    } else if is_taken_back {
-      scheduler.take_back_plan(60)
-    }
-
-    var uplink = Uplink {}
-    for edit terminal in terminals {
-      if broadcasts.get(tick - 10) is some(broadcast) {
-        uplink.transmissions.append(terminal.fill_bursts(broadcast))
-      }
-
-      if terminal.report() is some(report) { uplink.reports.push(report) }
-    }
-
-    uplinks.push(uplink)
+    if tick == 50 { link.terminals[0].enqueue(List.filled(80, u8(1))) }
+    for _ in link.tick(plan_goes_out: tick != 60) { ticks.push(tick) }
+    if tick == 60 and is_taken_back { link.scheduler.take_back_plan(60) }
   }
 
   ticks
