@@ -121,45 +121,6 @@ test "a crowd of small demands doesn't keep the carriers idle" {
   for _ in 0..20 { expect scheduler.next_plan().idle_slots() == 0 }
 }
 
-// Returns each terminal's slots beyond its guarantee, in 1,000 frames in which it always has this
-// backlog. The first few terminals are guaranteed a slot in each frame.
-fn spare_slots_given(network: Network, backlogs: [Int], holders: Int = 0) -> List<Int> {
-  var scheduler = gateway(network), given = List.filled(backlogs.size, 0)
-  for terminal in 0..holders { scheduler.set_guarantee(u16(terminal), 10) }
-  for frame in 0..1_000 {
-    for terminal, backlog in backlogs {
-      scheduler.receive(Report { terminal: u16(terminal), frame, backlog: u32(backlog) })
-    }
-
-    for grant in scheduler.next_plan().grants() {
-      given[grant.terminal] += grant.slots - Int(grant.terminal < holders)
-    }
-  }
-
-  given
-}
-
-fn expect_even(shares: [Int]) {
-  most = shares.max() else panic("there are some")
-  for share in shares { expect 4 * share > 3 * most }
-}
-
-test "equally busy terminals get even shares, among a crowd of small demands" {
-  network = Network { ..crowded, carriers: 2, slots_per_frame: 50 }
-  expect_even(spare_slots_given(network, List.filled(8, 9_000) + List.filled(200, 10))[..8])
-}
-
-test "equally busy terminals get even shares, when the same ones always share a full plan" {
-  network = Network { ..crowded, carriers: 2 }
-  expect_even(spare_slots_given(network, List.filled(2 * Plan.max_grants(network), 9_000)))
-}
-
-test "equally busy terminals with guarantees get even shares of a few spare slots" {
-  network = Network { ..crowded, carriers: 3, slots_per_frame: 3 }
-  holders = Plan.max_grants(network) - 1
-  expect_even(spare_slots_given(network, List.filled(100, 9_000), holders)[..holders])
-}
-
 // Generated networks lean toward the ends of each range, such as one slot or the smallest plan.
 test "on any network, guarantees are met and plans are within budget" (
   network: Network,

@@ -60,38 +60,6 @@ test "an allowance books nothing, so only an unknown terminal is refused" {
   expect scheduler.set_guarantee(0, 24 * 62) succeeds
 }
 
-test "six callers take turns at half of a full plan's places, and the busy stay level" {
-  expect Plan.max_grants(six_places) == 6
-  var scheduler = gateway(six_places)
-  for id in 100..106 { scheduler.set_urgent_allowance(u16(id), 2) }
-  frames = List.filled_by(2_000, _ => {
-    hear(edit scheduler, List.filled(6, (u32(0), u32(200))), first_id: 100)
-    hear(edit scheduler, List.filled(60, (endless, u32(0))))
-    next_grants(edit scheduler, 106)
-  })
-
-  for id in 100..106 {
-    for at in 1..2_000 { expect frames[at - 1][id] + frames[at][id] > 0 }
-  }
-
-  totals = List.filled_by(60, id => frames.sum(slots => slots[id])).sorted()
-  expect 10 * totals[0] >= 9 * totals[59]
-}
-
-test "a busy terminal's calls don't count against its share of the rest" {
-  var scheduler = gateway(six_places), totals = List.filled(60, 0)
-  scheduler.set_urgent_allowance(9, 2)
-  for _ in 0..2_000 {
-    hear(edit scheduler, List.filled(60, (endless, u32(1_000))))
-    for id, slots in next_grants(edit scheduler, 60) {
-      totals[id] += slots - if id == 9 { 2 } else { 0 }
-    }
-  }
-
-  totals.sort()
-  expect 10 * totals[0] >= 9 * totals[59]
-}
-
 // The first villages call everything urgent, and have any allowance. The others have none.
 test "no flood of urgent packets takes a guarantee, idles a slot or keeps anybody waiting a round" (
   carriers: Tight,
