@@ -247,7 +247,7 @@ test "whichever run of slots is lost, packets that look like records deceive nob
   }
 }
 
-test "a header that counts a record's middle bytes, as an older terminal's does, ends it" {
+test "a record is dropped if a slot's header says that it ends before it does" {
   network = network_with(12)
   packets = packets_of([40, 3])
   var slots = slots_for(network, packets)
@@ -256,7 +256,7 @@ test "a header that counts a record's middle bytes, as an older terminal's does,
   expect reassembler.packets_in(slots.join([])) == packets[1..]
 }
 
-test "a record that ends in a CRC-32C, as an older terminal's does, is dropped" {
+test "a record that ends in a CRC-32C, and not in the link's own checksum, is dropped" {
   slot = concat([[u8(0), 0, 6], "talofa", crc.crc32c(1, "talofa").be_bytes()])
   var reassembler = Reassembler.new(network_with(slot.size))
   expect reassembler.packets_in(slot) == []

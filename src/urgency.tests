@@ -88,7 +88,7 @@ test "equal claimants are served in rounds, and get equal totals" {
 
 const villages = 12
 
-// Works from the rules in NOTES.md, a slot at a time. Each line has every village, the next first.
+// Works from the written rules, a slot at a time. Each line has every village, the next first.
 type Model {
   network: Network,
   allowances: [Int; villages] = [0; villages],

@@ -79,7 +79,7 @@ test "an urgent call's packets arrive within 32 ticks, and no slot goes empty" {
   expect outcome.call_waits[10..].all(wait => wait <= 32)
 }
 
-test "a call that isn't marked urgent waits behind its village's upload, as it always has" {
+test "a call that isn't marked urgent waits behind its village's upload" {
   traffic = Traffic { ..beside_every_upload, call_class: :ordinary }
   expect run(eight_villages, traffic, ticks: 600).call_waits.max() == 277
 }

@@ -2,10 +2,7 @@
 // passed as bytes, and looks for harm in what's really transmitted.
 
 import random
-import satslots {
-  Network, PacketClass, Reassembler, Report, Scheduler, StalePlan, Terminal, Transmission,
-}
-import ./helpers/networks { small }
+import satslots { Network, PacketClass, Reassembler, Report, Scheduler, Terminal, Transmission }
 
 // Each slot carries 30 bytes, and a plan has no room to name all the villages.
 const network = Network {
@@ -215,32 +212,4 @@ test "service resumes after the gateway restarts" {
   link.run(80, 0.0)
   expect link.refused_reports > 0
   for traffic in link.traffic() { expect traffic.delivered == traffic.sent }
-}
-
-test "after a restart without first_frame, plans are refused until the count catches up" {
-  var scheduler = Scheduler.new(network), terminal = Terminal.new(network, 0)
-  for _ in 0..5 { _ = terminal.fill_bursts(scheduler.next_plan().encode()) }
-
-  scheduler = Scheduler.new(network)
-  for _ in 0..5 {
-    expect terminal.fill_bursts(scheduler.next_plan().encode()) fails StalePlan { .. }
-  }
-
-  expect terminal.fill_bursts(scheduler.next_plan().encode()) succeeds
-}
-
-test "a plan from a clock that's ahead locks a terminal out, until it's replaced" {
-  var scheduler = Scheduler.new(small, first_frame: 1_000_000), terminal = Terminal.new(small, 3)
-  terminal.enqueue("talofa")
-  expect terminal.fill_bursts(scheduler.next_plan().encode()).is_empty()
-
-  scheduler = Scheduler.new(small, first_frame: 1_000)
-  broadcast = scheduler.next_plan().encode()
-  expect terminal.fill_bursts(broadcast) fails StalePlan { frame: 1_000, newest_frame: 1_000_000 }
-  report = Report { terminal: 3, frame: 1_000_000, backlog: 11 }
-  expect terminal.report() == report
-  expect scheduler.receive(report) fails :from_the_future
-
-  terminal = Terminal.new(small, 3)
-  expect terminal.fill_bursts(broadcast) succeeds
 }

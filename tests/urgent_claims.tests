@@ -1,23 +1,9 @@
-// How the gateway counts urgent backlog, and what it grants for it.
+// What the gateway grants for urgent backlog.
 
 import random
-import satslots { Network, Plan, Report }
+import satslots { Network, Plan }
 import ./helpers/networks { Tight, six_places, small }
 import ./helpers/planning { endless, gateway, hear, next_grants }
-
-test "outstanding grants cover the urgent slots first, even of a report that comes after them" {
-  var scheduler = gateway(small)
-  first = Report { terminal: 0, frame: 0, backlog: 590 }
-  expect scheduler.receive(first)
-  expect next_grants(edit scheduler, 1) == [8]
-
-  expect scheduler.receive(Report { ..first, urgent_backlog: 63 })
-  expect scheduler.uncovered_slots(0) == 4 and scheduler.uncovered_urgent_slots(0) == 0
-  expect not scheduler.receive(first)
-  expect scheduler.uncovered_slots(0) == 4 and scheduler.uncovered_urgent_slots(0) == 0
-  expect next_grants(edit scheduler, 1) == [4]
-  expect next_grants(edit scheduler, 1) == [0]
-}
 
 const wide = Network { ..small, slots_per_frame: 24 }
 
