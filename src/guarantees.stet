@@ -95,7 +95,7 @@ internal spec fn Guarantees.places_before(self, terminals: Int, frame: Int) -> I
 
 // Whether `slots` are the fewest that carry a rate for 64 frames.
 internal spec fn carries_rate(slots: Int, bytes_per_frame: Int, network: Network) -> Bool {
-  (slots - 1) * (network.slot_bytes - 2) < 64 * bytes_per_frame <= slots * (network.slot_bytes - 2)
+  (slots - 1) * network.slot_payload() < 64 * bytes_per_frame <= slots * network.slot_payload()
 }
 
 internal fn Guarantees.new(network: Network) -> Guarantees {

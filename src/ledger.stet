@@ -91,7 +91,7 @@ internal type Ledger {
       or (account.frame < @next_frame
         and account.is_measured_from(
           @history[account.frame - (@next_frame - @history.size)][terminal],
-          @network.slot_bytes - 2,
+          @network.slot_payload(),
         ))
   }
 
@@ -106,11 +106,28 @@ internal spec fn Ledger.remembers(self, frame: Int) -> Bool {
   @next_frame - @history.size <= frame < @next_frame
 }
 
-// The frame and the two backlogs of the newest report that was taken from a terminal.
-internal spec fn Ledger.newest_report(self, terminal: Int) -> (Int, Int, Int) {
-  if terminal < 0 or terminal >= @accounts.size { return (never_reported, 0, 0) }
-  account = @accounts[terminal]
-  (account.frame, account.backlog, account.urgent_backlog)
+// What a report says. The defaults are for a terminal that has never reported.
+internal spec data Reported { frame: Int = -1, backlog: Int = 0, urgent_backlog: Int = 0 }
+
+internal spec fn Reported.from(report: Report) -> Reported {
+  Reported { frame: report.frame, backlog: report.backlog, urgent_backlog: report.urgent_backlog }
+}
+
+internal spec fn Reported.is_older_than(self, report: Report) -> Bool {
+  (@frame, @backlog, @urgent_backlog) < (report.frame, report.backlog, report.urgent_backlog)
+}
+
+// A slot carries one class, so the urgent bytes take up whole slots, however few they are.
+spec fn Reported.room_needed(self, payload: Int) -> Int {
+  if payload <= 0 { return 0 }
+  @urgent_backlog.ceil_div(payload) * payload + @backlog
+}
+
+// The newest report that was taken from a terminal.
+internal spec fn Ledger.newest_report(self, terminal: Int) -> Reported {
+  if terminal < 0 or terminal >= @accounts.size { return Reported {} }
+  Account { frame, backlog, urgent_backlog, .. } = @accounts[terminal]
+  Reported { frame, backlog, urgent_backlog }
 }
 
 // The slots that a terminal was granted after a frame, which its report for that frame can't know
@@ -127,30 +144,25 @@ internal spec fn Ledger.granted_in(self, terminal: Int, frame: Int) -> Int {
 }
 
 // Whether a terminal's uncovered slots, and the urgent ones, are the fewest that carry its newest
-// report beside the grants that are outstanding. There are none once that report is too old.
+// report beside the grants that are outstanding. Those cover the urgent backlog first. Nothing is
+// uncovered once that report is too old.
 internal spec fn Ledger.asks_just_enough(self, terminal: TerminalId) -> Bool {
   if terminal >= @network.terminals { return false }
-  (frame, backlog, urgent_backlog) = @newest_report(terminal)
-  if not @remembers(frame) { return @uncovered_slots(terminal) == 0 }
+  newest = @newest_report(terminal)
+  if not @remembers(newest.frame) { return @uncovered_slots(terminal) == 0 }
 
-  payload = @network.slot_bytes - 2
-  room = urgent_backlog.ceil_div(payload) * payload + backlog
-  outstanding = @outstanding(terminal, frame)
-  is_just_enough(@uncovered_slots(terminal), outstanding, room, payload)
-    and is_just_enough(@uncovered_urgent_slots(terminal), outstanding, urgent_backlog, payload)
+  payload = @network.slot_payload()
+  outstanding = @outstanding(terminal, newest.frame)
+  urgent_slots = @uncovered_urgent_slots(terminal)
+  is_just_enough(@uncovered_slots(terminal), outstanding, newest.room_needed(payload), payload)
+    and is_just_enough(urgent_slots, outstanding, newest.urgent_backlog, payload)
 }
 
 // Whether `slots` are the fewest that carry a backlog, beside those that are outstanding.
-internal spec fn is_just_enough(slots: Int, outstanding: Int, backlog: Int, payload: Int) -> Bool {
+spec fn is_just_enough(slots: Int, outstanding: Int, backlog: Int, payload: Int) -> Bool {
   slots >= 0
     and (outstanding + slots) * payload >= backlog
     and (slots == 0 or (outstanding + slots - 1) * payload < backlog)
-}
-
-// A slot carries one class, so the urgent bytes take up whole slots, however few they are.
-internal spec fn room_needed(report: Report, payload: Int) -> Int {
-  if payload <= 0 { return 0 }
-  Int(report.urgent_backlog).ceil_div(payload) * payload + report.backlog
 }
 
 internal fn Ledger.new(network: Network, first_frame: Frame) -> Ledger {
@@ -193,33 +205,15 @@ internal fn Ledger.uncovered_urgent_slots(self, terminal: TerminalId) -> Int {
 internal fn Ledger.record_report(edit self, report: Report) -> Bool fails ReportError {
   claim succeeds == (report.terminal < @network.terminals and (old self).remembers(report.frame))
   claim if succeeds {
-    result
-      == ((report.frame, report.backlog, report.urgent_backlog)
-        > (old self).newest_report(report.terminal))
+    result == (old self).newest_report(report.terminal).is_older_than(report)
   }
 
-  claim if fails or not result { identical(self, old self) }
+  claim if succeeds and result { @newest_report(report.terminal) == Reported.from(report) }
 
   // Backlog that an outstanding grant covers isn't counted as new, and all the rest is.
-  claim if succeeds and result {
-    is_just_enough(
-      @uncovered_slots(report.terminal),
-      @outstanding(report.terminal, report.frame),
-      room_needed(report, @network.slot_bytes - 2),
-      @network.slot_bytes - 2,
-    )
-  }
+  claim if succeeds and result { @asks_just_enough(report.terminal) }
 
-  // Those grants cover the urgent backlog first.
-  claim if succeeds and result {
-    is_just_enough(
-      @uncovered_urgent_slots(report.terminal),
-      @outstanding(report.terminal, report.frame),
-      report.urgent_backlog,
-      @network.slot_bytes - 2,
-    )
-  }
-
+  claim if fails or not result { identical(self, old self) }
   claim identical(self, Ledger { ..old self, accounts: @accounts })
   claim every other in 0..@network.terminals {
     other == report.terminal or @accounts[other] == (old @accounts)[other]

@@ -50,5 +50,8 @@ pub fn Network.total_slots(self) -> Int { @carriers * @slots_per_frame }
 // Returns how many bytes of a terminal's backlog fit in one slot.
 pub fn Network.payload_bytes(self) -> Int { @slot_bytes - slot_header_size }
 
+// The same number for claims, which mustn't depend on the code that they check.
+internal spec fn Network.slot_payload(self) -> Int { @slot_bytes - 2 }
+
 // Returns how many slots it takes to carry a backlog.
 pub fn Network.slots_for(self, bytes: u32) -> Int { Int(bytes).ceil_div(@payload_bytes()) }

@@ -36,7 +36,7 @@ internal fn Queue.push(edit self, flow: Flow, packet: [u8]) {
 
 // Adds one slot to `bytes`.
 internal fn Queue.fill_slot(edit self, edit bytes: List<u8>, class: PacketClass, network: Network) {
-  spec carried = min((old self).waiting().size, network.slot_bytes - 2)
+  spec carried = min((old self).waiting().size, network.slot_payload())
 
   claim @waiting() == (old self).waiting()[carried..]
   claim bytes.size == old bytes.size + network.slot_bytes

@@ -3,8 +3,7 @@
 import ./guarantees { GuaranteeError, Guarantees, carries_rate, never_overbooked }
 import ./leads { Leads }
 import ./ledger {
-  Ledger, ReportError, TakeBackError, always_asks_just_enough, is_just_enough, room_needed,
-  total_overflows,
+  Ledger, ReportError, Reported, TakeBackError, always_asks_just_enough, total_overflows,
 }
 import ./network { Frame, Network, SlotCount, TerminalId, max_frame }
 import ./plan { Grant, Plan, fits_budget, places_in, slots_of }
@@ -49,12 +48,11 @@ pub fn Scheduler.new(network: Network, first_frame: Frame = 0) -> Scheduler {
 
   // It can't know what was granted before it started, so no report from then counts.
   claim every frame: Int { not result.ledger.remembers(frame) }
-  claim every terminal: TerminalId { result.ledger.newest_report(terminal) == (-1, 0, 0) }
+  claim every terminal: TerminalId { result.ledger.newest_report(terminal) == Reported {} }
 
   // Whatever a terminal's first report says, it's newer than what's known.
   claim every report: Report {
-    (report.frame, report.backlog, report.urgent_backlog)
-      > result.ledger.newest_report(report.terminal)
+    result.ledger.newest_report(report.terminal).is_older_than(report)
   }
 
   Scheduler {
@@ -122,6 +120,7 @@ pub fn Scheduler.guaranteed_slots(self, terminal: TerminalId, frame: Size) -> In
 // yet.
 pub fn Scheduler.uncovered_slots(self, terminal: TerminalId) -> Int {
   require terminal < @ledger.network.terminals
+  claim result == @ledger.uncovered_slots(terminal)
 
   @ledger.uncovered_slots(terminal)
 }
@@ -129,6 +128,7 @@ pub fn Scheduler.uncovered_slots(self, terminal: TerminalId) -> Int {
 // Returns how many of those slots are urgent. Outstanding grants cover the urgent ones first.
 pub fn Scheduler.uncovered_urgent_slots(self, terminal: TerminalId) -> Int {
   require terminal < @ledger.network.terminals
+  claim result == @ledger.uncovered_urgent_slots(terminal)
 
   @ledger.uncovered_urgent_slots(terminal)
 }
@@ -142,31 +142,15 @@ pub fn Scheduler.receive(edit self, report: Report) -> ignorable Bool fails Repo
   claim succeeds
     == (report.terminal < @ledger.network.terminals and (old @ledger).remembers(report.frame))
   claim if succeeds {
-    result
-      == ((report.frame, report.backlog, report.urgent_backlog)
-        > (old @ledger).newest_report(report.terminal))
+    result == (old @ledger).newest_report(report.terminal).is_older_than(report)
+  }
+
+  claim if succeeds and result {
+    @ledger.newest_report(report.terminal) == Reported.from(report)
   }
 
   // Backlog that an outstanding grant covers isn't counted as new, and all the rest is.
-  claim if succeeds and result {
-    @ledger.newest_report(report.terminal) == (report.frame, report.backlog, report.urgent_backlog)
-      and is_just_enough(
-        @uncovered_slots(report.terminal),
-        (old @ledger).outstanding(report.terminal, report.frame),
-        room_needed(report, @ledger.network.slot_bytes - 2),
-        @ledger.network.slot_bytes - 2,
-      )
-  }
-
-  // Those grants cover the urgent backlog first.
-  claim if succeeds and result {
-    is_just_enough(
-      @uncovered_urgent_slots(report.terminal),
-      (old @ledger).outstanding(report.terminal, report.frame),
-      report.urgent_backlog,
-      @ledger.network.slot_bytes - 2,
-    )
-  }
+  claim if succeeds and result { @ledger.asks_just_enough(report.terminal) }
 
   // Nothing else changes: no other terminal's backlog, no outstanding grant, and nobody's turn.
   claim if fails or not result { identical(self, old self) }
@@ -251,7 +235,7 @@ pub fn Scheduler.next_plan(edit self) -> Plan {
   // What isn't granted is still asked for, until its report is too old.
   claim every terminal: TerminalId {
     if terminal < result.network.terminals
-        and @ledger.remembers(@ledger.newest_report(terminal).0) {
+        and @ledger.remembers(@ledger.newest_report(terminal).frame) {
       @uncovered_slots(terminal)
         == (old self).uncovered_slots(terminal) - slots_of(result.bursts, terminal)
     }
@@ -260,7 +244,7 @@ pub fn Scheduler.next_plan(edit self) -> Plan {
   // A grant covers the urgent slots first, so they can't be claimed again.
   claim every terminal: TerminalId {
     if terminal < result.network.terminals
-        and @ledger.remembers(@ledger.newest_report(terminal).0) {
+        and @ledger.remembers(@ledger.newest_report(terminal).frame) {
       @uncovered_urgent_slots(terminal)
         == max((old self).uncovered_urgent_slots(terminal) - slots_of(result.bursts, terminal), 0)
     }
@@ -367,7 +351,7 @@ pub fn Scheduler.take_back_plan(edit self, frame: Int) fails TakeBackError {
     if succeeds and terminal < @ledger.network.terminals {
       0
         <= @uncovered_slots(terminal) - (old self).uncovered_slots(terminal)
-        <= if @ledger.newest_report(terminal).0 < frame {
+        <= if @ledger.newest_report(terminal).frame < frame {
           (old @ledger).granted_in(terminal, frame)
         } else {
           0

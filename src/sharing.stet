@@ -40,11 +40,17 @@ internal spec fn turns_before(terminal: Int, first_turn: Int, ids: Int) -> Int {
   if terminal >= first_turn { terminal - first_turn } else { terminal - first_turn + ids }
 }
 
+// Ranks terminals by turn, as if every id that a TerminalId can hold were in use. That gives the
+// same order as any network's own count of terminals, so the claims here needn't be told it.
+spec fn turn_rank(terminal: Int, first_turn: Int) -> Int {
+  turns_before(terminal, first_turn, ids: 65_536)
+}
+
 spec fn is_in_turn_order(requests: [Request], line: [Size], first_turn: Int) -> Bool {
   want_more(requests, line) and every j in 0..line.size {
     every i in 0..j {
-      turns_before(requests[line[i]].terminal, first_turn, 65_536)
-        < turns_before(requests[line[j]].terminal, first_turn, 65_536)
+      turn_rank(requests[line[i]].terminal, first_turn)
+        < turn_rank(requests[line[j]].terminal, first_turn)
     }
   }
 }
@@ -78,8 +84,8 @@ internal fn share_spare(
   // share.
   claim every request in requests {
     if request.granted() == 0 {
-      turns_before(request.terminal, result, 65_536) + Int(room.slots > 0 and room.places > 0)
-        <= turns_before(request.terminal, first_turn, 65_536)
+      turn_rank(request.terminal, result) + Int(room.slots > 0 and room.places > 0)
+        <= turn_rank(request.terminal, first_turn)
     }
   }
 
@@ -146,8 +152,8 @@ fn next_turn(requests: [Request], line: [Size], first_turn: TerminalId) -> Termi
   claim result == first_turn or any request in requests { request.terminal == result }
   claim every at in line {
     if requests[at].extra == 0 {
-      turns_before(requests[at].terminal, result, 65_536) + Int(requests[line[0]].extra > 0)
-        <= turns_before(requests[at].terminal, first_turn, 65_536)
+      turn_rank(requests[at].terminal, result) + Int(requests[line[0]].extra > 0)
+        <= turn_rank(requests[at].terminal, first_turn)
     }
   }
 

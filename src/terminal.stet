@@ -36,7 +36,7 @@ spec fn Terminal.waiting(self, class: PacketClass) -> [u8] {
 }
 
 spec fn Terminal.slots_needed(self, class: PacketClass) -> Int {
-  @waiting(class).size.ceil_div(@network.slot_bytes - 2)
+  @waiting(class).size.ceil_div(@network.slot_payload())
 }
 
 // How many of the next few slots are ordinary: every ninth, counting from the start of the urgent
@@ -48,7 +48,7 @@ spec fn Terminal.ordinary_among(self, slots: Int) -> Int {
 // Whether it's `earlier` after this many slots. Each takes exactly its payload off the front of one
 // backlog, while there is any.
 spec fn Terminal.has_sent(self, slots: Int, earlier: Terminal) -> Bool {
-  payload = @network.slot_bytes - 2
+  payload = @network.slot_payload()
   ordinary_slots = earlier.ordinary_among(slots)
   run = max(earlier.urgent_run + slots - 9 * ordinary_slots, 0)
   @waiting(:urgent) == without_first(earlier.waiting(:urgent), (slots - ordinary_slots) * payload)
@@ -58,7 +58,7 @@ spec fn Terminal.has_sent(self, slots: Int, earlier: Terminal) -> Bool {
 
 // Whether a class has filled at least this many slots since `earlier`, or has nothing left.
 spec fn Terminal.has_served(self, class: PacketClass, slots: Int, earlier: Terminal) -> Bool {
-  @waiting(class).size <= max(earlier.waiting(class).size - slots * (@network.slot_bytes - 2), 0)
+  @waiting(class).size <= max(earlier.waiting(class).size - slots * @network.slot_payload(), 0)
 }
 
 // Whether nothing has changed but the queues, the urgent run and the frame.
@@ -229,7 +229,7 @@ fn Terminal.fill_slots(edit self, slots: SlotCount) -> List<u8> {
 
 fn Terminal.fill_slot(edit self, edit bytes: List<u8>) {
   spec class = if (old self).ordinary_among(1) == 0 { PacketClass.urgent } else { :ordinary }
-  spec carried = min((old self).waiting(class).size, (old @network).slot_bytes - 2)
+  spec carried = min((old self).waiting(class).size, (old @network).slot_payload())
 
   claim @is_set_up_as(old self) and @frame == old @frame
   claim @has_sent(1, old self) and bytes.size == old bytes.size + @network.slot_bytes

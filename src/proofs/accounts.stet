@@ -7,7 +7,7 @@ internal proof fn always_asks_just_enough(ledger: Ledger, terminal: TerminalId) 
 
   if terminal < ledger.network.terminals {
     spec account = ledger.accounts[terminal]
-    spec payload = ledger.network.slot_bytes - 2
+    spec payload = ledger.network.slot_payload()
     spec outstanding = ledger.outstanding(terminal, account.frame)
     spec urgent_slots = Int(account.urgent_backlog).ceil_div(payload)
     if ledger.remembers(account.frame) {

@@ -16,8 +16,8 @@ proof fn slots_add_up(
   spec ordinary_slots = first.ordinary_among(some_slots)
   spec urgent_slots = some_slots - ordinary_slots
   prove 0 <= ordinary_slots <= some_slots and 0 <= second.ordinary_among(more) <= more
-  whole_slots_come_off(first.waiting(:urgent).size, urgent_slots, first.network.slot_bytes - 2)
-  whole_slots_come_off(first.waiting(:ordinary).size, ordinary_slots, first.network.slot_bytes - 2)
+  whole_slots_come_off(first.waiting(:urgent).size, urgent_slots, first.network.slot_payload())
+  whole_slots_come_off(first.waiting(:ordinary).size, ordinary_slots, first.network.slot_payload())
   prove second.slots_needed(:urgent) == max(first.slots_needed(:urgent) - urgent_slots, 0)
   prove second.slots_needed(:ordinary) == max(first.slots_needed(:ordinary) - ordinary_slots, 0)
   prove first.ordinary_among(some_slots + more) == ordinary_slots + second.ordinary_among(more)
