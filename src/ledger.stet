@@ -106,6 +106,16 @@ internal spec fn Ledger.remembers(self, frame: Int) -> Bool {
   @next_frame - @history.size <= frame < @next_frame
 }
 
+// Whether it counts reports for the frame that `earlier` was to plan next, and for those that
+// `earlier` counted, until they're max_report_age frames old.
+internal spec fn Ledger.has_aged_a_frame(self, earlier: Ledger) -> Bool {
+  every frame: Frame {
+    @remembers(frame)
+      == ((earlier.remembers(frame) or frame == earlier.next_frame)
+        and earlier.next_frame - frame < @network.max_report_age)
+  }
+}
+
 // What a report says. The defaults are for a terminal that has never reported.
 internal spec data Reported { frame: Int = -1, backlog: Int = 0, urgent_backlog: Int = 0 }
 
@@ -130,6 +140,10 @@ internal spec fn Ledger.newest_report(self, terminal: Int) -> Reported {
   Reported { frame, backlog, urgent_backlog }
 }
 
+internal spec fn Ledger.has_same_reports(self, earlier: Ledger) -> Bool {
+  every terminal: TerminalId { @newest_report(terminal) == earlier.newest_report(terminal) }
+}
+
 // The slots that a terminal was granted after a frame, which its report for that frame can't know
 // of. The claims on record_plan say that this is what the plans add up to.
 internal spec fn Ledger.outstanding(self, terminal: Int, frame: Int) -> Int {
@@ -141,6 +155,18 @@ internal spec fn Ledger.outstanding(self, terminal: Int, frame: Int) -> Int {
 internal spec fn Ledger.granted_in(self, terminal: Int, frame: Int) -> Int {
   if not @remembers(frame - 1) { return 0 }
   @outstanding(terminal, frame - 1) - @outstanding(terminal, frame)
+}
+
+// Whether the slots that `earlier` had granted in a frame are no longer outstanding for any report,
+// and all the others still are.
+internal spec fn Ledger.has_freed(self, frame: Int, earlier: Ledger) -> Bool {
+  every terminal in 0..@network.terminals {
+    every reported: Int {
+      was_outstanding = @remembers(reported) and reported < frame
+      freed = if was_outstanding { earlier.granted_in(terminal, frame) } else { 0 }
+      @outstanding(terminal, reported) == earlier.outstanding(terminal, reported) - freed
+    }
+  }
 }
 
 // Whether a terminal's uncovered slots, and the urgent ones, are the fewest that carry its newest
@@ -295,24 +321,8 @@ internal fn Ledger.take_back_plan(edit self, frame: Int) fails TakeBackError {
   claim if fails { identical(self, old self) }
   claim @network == old @network and @next_frame == old @next_frame
   claim @history.size == old @history.size
-  claim every terminal: TerminalId {
-    @newest_report(terminal) == (old self).newest_report(terminal)
-  }
-
-  // That frame's slots are no longer outstanding for any report, and all the others still are.
-  claim if succeeds {
-    every terminal in 0..@network.terminals {
-      every reported: Int {
-        @outstanding(terminal, reported)
-          == (old self).outstanding(terminal, reported)
-            - if @remembers(reported) and reported < frame {
-              (old self).granted_in(terminal, frame)
-            } else {
-              0
-            }
-      }
-    }
-  }
+  claim @has_same_reports(old self)
+  claim if succeeds { @has_freed(frame, old self) }
 
   if frame >= @next_frame { fail :not_planned_yet }
   if frame < @oldest_frame() { fail :too_old }

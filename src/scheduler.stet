@@ -152,23 +152,12 @@ pub fn Scheduler.receive(edit self, report: Report) -> ignorable Bool fails Repo
   // Backlog that an outstanding grant covers isn't counted as new, and all the rest is.
   claim if succeeds and result { @ledger.asks_just_enough(report.terminal) }
 
-  // Nothing else changes: no other terminal's backlog, no outstanding grant, and nobody's turn.
+  // Nothing else changes, not even another terminal's backlog or an outstanding grant.
   claim if fails or not result { identical(self, old self) }
-  claim identical(self, Scheduler { ..old self, ledger: @ledger })
-  claim @ledger.network == old @ledger.network and @next_frame() == (old self).next_frame()
-  claim every frame: Int { @ledger.remembers(frame) == (old @ledger).remembers(frame) }
-  claim every other: TerminalId {
-    other == report.terminal or @ledger.newest_report(other) == (old @ledger).newest_report(other)
-  }
-
+  claim @differs_only_in_backlogs(old self)
   claim every terminal: TerminalId {
-    if terminal < @ledger.network.terminals {
-      (terminal == report.terminal
-          or (@uncovered_slots(terminal) == (old self).uncovered_slots(terminal)
-            and @uncovered_urgent_slots(terminal) == (old self).uncovered_urgent_slots(terminal)))
-        and every frame: Frame {
-          @ledger.outstanding(terminal, frame) == (old @ledger).outstanding(terminal, frame)
-        }
+    (terminal == report.terminal or @has_same_backlog(terminal, old self)) and every frame: Frame {
+      @ledger.outstanding(terminal, frame) == (old @ledger).outstanding(terminal, frame)
     }
   }
 
@@ -186,97 +175,24 @@ pub fn Scheduler.next_plan(edit self) -> Plan {
   claim result.network == @ledger.network
   claim result.encode().size <= result.network.max_plan_bytes
 
-  // Whatever anybody else asks for, each terminal's guaranteed demand is met in full.
+  // Each terminal has its guaranteed demand whatever anybody else asks for, is never granted the
+  // same backlog twice, and doesn't wait for ever.
   claim every terminal: TerminalId {
     if terminal < result.network.terminals {
-      slots_of(result.bursts, terminal) >= (old self).guaranteed_demand(terminal)
+      slots = slots_of(result.bursts, terminal)
+      slots >= (old self).guaranteed_demand(terminal)
+        and @has_covered(terminal, slots, old self)
+        and @counts_as_outstanding(terminal, slots, old self)
+        and (slots > 0 or @nears_its_turn(terminal, old self))
     }
   }
 
-  // Only uncovered backlog is granted, and what's granted can't be granted again.
-  claim every terminal: TerminalId {
-    if terminal < result.network.terminals {
-      slots_of(result.bursts, terminal) + @uncovered_slots(terminal)
-        <= (old self).uncovered_slots(terminal)
-    }
-  }
+  // Reports are a frame older, and otherwise as they were.
+  claim @ledger.has_same_reports(old @ledger) and @ledger.has_aged_a_frame(old @ledger)
 
-  // This very plan is outstanding for every earlier report.
-  claim every terminal: TerminalId {
-    if terminal < result.network.terminals {
-      @ledger.outstanding(terminal, result.frame) == 0 and every frame: Frame {
-        if @ledger.remembers(frame) and frame < result.frame {
-          @ledger.outstanding(terminal, frame)
-            == (old @ledger).outstanding(terminal, frame) + slots_of(result.bursts, terminal)
-        }
-      }
-    }
-  }
-
-  // And those are the slots that taking it back would free.
-  claim every terminal in 0..result.network.terminals {
-    if @ledger.remembers(result.frame - 1) {
-      @ledger.granted_in(terminal, result.frame) == slots_of(result.bursts, terminal)
-    }
-  }
-
-  // A report for this frame will count for max_report_age frames.
-  claim every frame: Frame {
-    @ledger.remembers(frame)
-      == (((old @ledger).remembers(frame) or frame == result.frame)
-        and result.frame - frame < result.network.max_report_age)
-  }
-
-  // Planning doesn't change which reports are newer than the last.
-  claim every terminal: TerminalId {
-    @ledger.newest_report(terminal) == (old @ledger).newest_report(terminal)
-  }
-
-  // What isn't granted is still asked for, until its report is too old.
-  claim every terminal: TerminalId {
-    if terminal < result.network.terminals
-        and @ledger.remembers(@ledger.newest_report(terminal).frame) {
-      @uncovered_slots(terminal)
-        == (old self).uncovered_slots(terminal) - slots_of(result.bursts, terminal)
-    }
-  }
-
-  // A grant covers the urgent slots first, so they can't be claimed again.
-  claim every terminal: TerminalId {
-    if terminal < result.network.terminals
-        and @ledger.remembers(@ledger.newest_report(terminal).frame) {
-      @uncovered_urgent_slots(terminal)
-        == max((old self).uncovered_urgent_slots(terminal) - slots_of(result.bursts, terminal), 0)
-    }
-  }
-
-  // When the rest is shared, nobody has had more beyond its guarantee than its claim, which is
-  // within its allowance.
-  claim before share_spare(requests: met) {
-    every request in met {
-      request.reserved()
-        <= (old self).guaranteed_demand(request.terminal)
-          + (old self).urgent_claim(request.terminal)
-    }
-  }
-
-  // And at least half of the spare slots are still there to share.
-  claim before share_spare(room: left) {
-    2 * left.slots
-      >= (old @ledger.network).total_slots()
-        - (old self).guaranteed_demands(old @ledger.network.terminals)
-  }
-
-  // A terminal that's left waiting never moves back in the line, and moves up if any slot was
-  // spare. So it's served within as many such frames as there are terminals.
-  claim every terminal: TerminalId {
-    if terminal < result.network.terminals
-        and (old self).uncovered_slots(terminal) > 0
-        and slots_of(result.bursts, terminal) == 0 {
-      @place_in_line(terminal)
-        <= (old self).place_in_line(terminal) - Int((old self).has_spare_slots())
-    }
-  }
+  // When the rest is shared, urgent claims have had no more than they may.
+  claim before share_spare(requests: met) { (old self).are_within_allowances(met) }
+  claim before share_spare(room: left) { 2 * left.slots >= (old self).spare_slots() }
 
   frame = @next_frame()
   var requests = @requests()
@@ -285,7 +201,7 @@ pub fn Scheduler.next_plan(edit self) -> Plan {
   rest = @urgency.meet_claims(edit requests, spare, names_everyone, frame)
   proof the_others_need_places(requests)
   prove places_by_guarantee(requests) == @max_grants - spare.places
-  prove (rest.slots > 0) == @has_spare_slots()
+  prove (rest.slots > 0) == (@spare_slots() > 0)
   prove every request in requests { not request.needs_place() or rest.places > 0 }
 
   @first_turn = share_spare(edit requests, edit @leads, rest, names_everyone, @first_turn, frame)
@@ -319,19 +235,7 @@ pub fn Scheduler.take_back_plan(edit self, frame: Int) fails TakeBackError {
   }
 
   // That frame's slots are no longer outstanding for any report, and all the others still are.
-  claim if succeeds {
-    every terminal in 0..@ledger.network.terminals {
-      every reported: Int {
-        @ledger.outstanding(terminal, reported)
-          == (old @ledger).outstanding(terminal, reported)
-            - if @ledger.remembers(reported) and reported < frame {
-              (old @ledger).granted_in(terminal, frame)
-            } else {
-              0
-            }
-      }
-    }
-  }
+  claim if succeeds { @ledger.has_freed(frame, old @ledger) }
 
   // None of them is left to be freed again.
   claim if succeeds {
@@ -359,14 +263,9 @@ pub fn Scheduler.take_back_plan(edit self, frame: Int) fails TakeBackError {
     }
   }
 
-  // Nothing else changes: no guarantee, allowance, turn or share, and no frame or report's age.
+  // Nothing else changes.
   claim if fails { identical(self, old self) }
-  claim identical(self, Scheduler { ..old self, ledger: @ledger })
-  claim @ledger.network == old @ledger.network and @next_frame() == (old self).next_frame()
-  claim every other: Int { @ledger.remembers(other) == (old @ledger).remembers(other) }
-  claim every terminal: TerminalId {
-    @ledger.newest_report(terminal) == (old @ledger).newest_report(terminal)
-  }
+  claim @differs_only_in_backlogs(old self) and @ledger.has_same_reports(old @ledger)
 
   @ledger.take_back_plan(frame)
 }
@@ -512,6 +411,72 @@ fn Scheduler.slots_claimed(self, terminal: TerminalId, wanted: SlotCount, guaran
   u16((urgent - guaranteed).clamp(0, allowance))
 }
 
+// Whether it has the same guarantees, allowances, turns, leads and frame as `earlier`, and counts
+// reports for the same frames. That leaves what was reported, and the grants that cover it.
+spec fn Scheduler.differs_only_in_backlogs(self, earlier: Scheduler) -> Bool {
+  @ledger.network == earlier.ledger.network
+    and identical(self, Scheduler { ..earlier, ledger: @ledger })
+    and @next_frame() == earlier.next_frame()
+    and every frame: Int { @ledger.remembers(frame) == earlier.ledger.remembers(frame) }
+}
+
+spec fn Scheduler.has_same_backlog(self, terminal: TerminalId, earlier: Scheduler) -> Bool {
+  if @ledger.network != earlier.ledger.network { return false }
+  if @ledger.newest_report(terminal) != earlier.ledger.newest_report(terminal) { return false }
+  terminal >= @ledger.network.terminals
+    or (@uncovered_slots(terminal) == earlier.uncovered_slots(terminal)
+      and @uncovered_urgent_slots(terminal) == earlier.uncovered_urgent_slots(terminal))
+}
+
+// Whether these slots were uncovered `earlier` and now aren't, with the urgent ones covered first.
+// The rest are still asked for, until their report is too old.
+spec fn Scheduler.has_covered(self, terminal: TerminalId, slots: Int, earlier: Scheduler) -> Bool {
+  if @ledger.network != earlier.ledger.network or terminal >= @ledger.network.terminals {
+    return false
+  }
+
+  rest = earlier.uncovered_slots(terminal) - slots
+  urgent_rest = max(earlier.uncovered_urgent_slots(terminal) - slots, 0)
+  if @ledger.remembers(@ledger.newest_report(terminal).frame) {
+    @uncovered_slots(terminal) == rest and @uncovered_urgent_slots(terminal) == urgent_rest
+  } else {
+    @uncovered_slots(terminal) <= rest
+  }
+}
+
+// Whether these slots, in the frame that `earlier` was to plan next, are outstanding for every
+// report from before it, and are those that taking the plan back would free.
+spec fn Scheduler.counts_as_outstanding(
+  self,
+  terminal: Int,
+  slots: Int,
+  earlier: Scheduler,
+) -> Bool {
+  planned = earlier.next_frame()
+  @ledger.outstanding(terminal, planned) == 0
+    and (not @ledger.remembers(planned - 1) or @ledger.granted_in(terminal, planned) == slots)
+    and every frame: Frame {
+      if @ledger.remembers(frame) and frame < planned {
+        @ledger.outstanding(terminal, frame) == earlier.ledger.outstanding(terminal, frame) + slots
+      }
+    }
+}
+
+// Whether a terminal that was waiting hasn't moved back in the line, and has moved up if any slot
+// was spare. So it's served within as many such frames as there are terminals.
+spec fn Scheduler.nears_its_turn(self, terminal: TerminalId, earlier: Scheduler) -> Bool {
+  if terminal >= earlier.ledger.network.terminals { return false }
+  earlier.uncovered_slots(terminal) == 0
+    or @place_in_line(terminal) <= earlier.place_in_line(terminal) - Int(earlier.spare_slots() > 0)
+}
+
+// Whether nobody has had more beyond its guarantee than its claim, which is within its allowance.
+spec fn Scheduler.are_within_allowances(self, requests: [Request]) -> Bool {
+  every request in requests {
+    request.reserved() <= @guaranteed_demand(request.terminal) + @urgent_claim(request.terminal)
+  }
+}
+
 // As much of a terminal's uncovered backlog as its guarantee for the next frame can carry.
 spec fn Scheduler.guaranteed_demand(self, terminal: TerminalId) -> Int {
   if terminal >= @ledger.network.terminals { return 0 }
@@ -531,10 +496,10 @@ spec fn Scheduler.guaranteed_demands(self, terminals: Int) -> Int {
   @guaranteed_demands(terminals - 1) + @guaranteed_demand(u16(terminals - 1))
 }
 
-// Whether the next frame has any slots beyond the guaranteed demand.
-spec fn Scheduler.has_spare_slots(self) -> Bool {
-  @guaranteed_demands(@ledger.network.terminals)
-    < @ledger.network.carriers * @ledger.network.slots_per_frame
+// The next frame's slots beyond the guaranteed demand.
+spec fn Scheduler.spare_slots(self) -> Int {
+  @ledger.network.carriers * @ledger.network.slots_per_frame
+    - @guaranteed_demands(@ledger.network.terminals)
 }
 
 // How many terminals have their turns first, which is never negative and is fewer than there are.
