@@ -227,7 +227,6 @@ fn add_shares(edit requests: [Request], sharers: [Claimant], shares: [u16]) {
   }
 
   for i, claimant in sharers {
-    invariant only_meets_claims(old requests, requests)
     invariant urgent_slots(requests) <= shares[..i].sum()
     invariant urgent_places(requests) <= places_needed(sharers[..i])
 

@@ -28,6 +28,7 @@ proof fn each_class_has_its_share(earlier: Terminal, later: Terminal, slots: Int
   claim later.has_served(:ordinary, slots / 9, earlier)
   claim later.has_served(:urgent, 8 * slots / 9, earlier)
 
+  // Each class has its share of the slots, or all that it needs.
   prove earlier.ordinary_among(slots) >= min(slots / 9, earlier.slots_needed(:ordinary))
   prove slots - earlier.ordinary_among(slots) >= min(8 * slots / 9, earlier.slots_needed(:urgent))
 }
