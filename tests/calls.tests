@@ -72,6 +72,11 @@ const beside_every_upload = Traffic {
   packets: 200,
 }
 
+test "a call that's alone takes 30 ticks, once its terminal has heard a plan" {
+  outcome = run(eight_villages, Traffic { call_ends: 500, packets: 0 }, ticks: 600)
+  expect outcome.call_waits[0] == 40 and outcome.call_waits[10..].max() == 30
+}
+
 test "an urgent call's packets arrive within 32 ticks, and no slot goes empty" {
   outcome = run(eight_villages, beside_every_upload, ticks: 600)
   expect outcome.call_waits.size == 500 and outcome.uploads.all(ticks => ticks.size == 200)
@@ -95,13 +100,26 @@ test "on an idle network, a village's ordinary packets get through while its cal
 
 test "on a busy network, a caller's upload keeps moving, and a guarantee puts the call on top" {
   set_time_limit(120s)
-  (callers_guarantee, callers_packets) = each((0, 10), (126, 85))
+  (callers_guarantee, callers_packets, longest_wait) = each((0, 10, 33), (126, 85, 32))
   network = Network { ..eight_villages, terminals: 120, max_plan_bytes: 200 }
   traffic = Traffic { call_ends: 2_000, uploaders: 120, packets: 120 }
   outcome = run(network, traffic, ticks: 2_000, callers_guarantee: u32(callers_guarantee))
   expect outcome.uploads[0].size >= callers_packets
   expect outcome.uploads[1..].all(ticks => ticks.size >= 85)
-  expect outcome.call_waits.size >= 2_000 - 40 and outcome.call_waits[10..].all(wait => wait <= 40)
+  expect outcome.call_waits.size >= 2_000 - 40 and outcome.call_waits[10..].max() == longest_wait
+}
+
+test "beside a sparse call, an ordinary packet can wait several round trips on an idle network" {
+  traffic = Traffic {
+    call_ends: 300,
+    call_period: 20,
+    call_size: 20,
+    upload_starts: 61,
+    packets: 1,
+    packet_size: 100,
+  }
+
+  expect run(eight_villages, traffic, ticks: 300).uploads[0] == [61 + 189]
 }
 
 test "no steady call holds an ordinary packet for more than nine round trips for each slot" (
