@@ -40,7 +40,8 @@ pub data Network {
   // the gateway keeps eight bytes for each terminal.
   max_report_age: ReportAge = 128,
 
-  // The gateway may hold an unfinished packet of this size for each terminal and class.
+  // The gateway may hold an unfinished packet of this size for each terminal and class. It silently
+  // drops a larger one, so a terminal needs the same limit.
   max_packet_bytes: PacketBytes = 65_535,
 }
 
