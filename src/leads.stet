@@ -1,6 +1,6 @@
-// Counts how far each terminal's spare slots are ahead of the least served busy terminal's.
+// Counts how far each terminal's extra slots are ahead of the least served busy terminal's.
 //
-// That's its lead, and every frame counts toward it. When a plan can't name everyone, spare slots
+// That's its lead, and every frame counts toward it. When a plan can't name everyone, extra slots
 // go first to the smallest leads, and when it can, the odd ones do. So terminals that stay busy
 // stay level with each other.
 

@@ -10,7 +10,7 @@ import ./plan { Grant, Plan, fits_budget, places_in, slots_of }
 import ./report { Report }
 import ./request {
   Request, Room, are_in_order, places_by_guarantee, slots_by_guarantee, steps_add_up,
-  the_others_need_places,
+  the_others_need_places, urgent_places,
 }
 import ./sharing { share_spare, turns_before }
 import ./urgency { AllowanceError, Urgency }
@@ -198,8 +198,14 @@ pub fn Scheduler.next_plan(edit self) -> Plan {
   var requests = @requests()
   names_everyone = requests.size <= @max_grants
   spare = @spare_beside(requests)
-  rest = @urgency.meet_claims(edit requests, spare, names_everyone, frame)
+  rest = if requests.any(request => request.claimed > 0) {
+    @urgency.meet_claims(edit requests, spare, names_everyone, frame)
+  } else {
+    spare
+  }
+
   proof the_others_need_places(requests)
+  prove urgent_places(requests) == spare.places - rest.places
   prove places_by_guarantee(requests) == @max_grants - spare.places
   prove (rest.slots > 0) == (@spare_slots() > 0)
   prove every request in requests { not request.needs_place() or rest.places > 0 }
@@ -212,6 +218,9 @@ pub fn Scheduler.next_plan(edit self) -> Plan {
   }
 
   proof steps_add_up(requests)
+  prove places_by_guarantee(requests) == @max_grants - spare.places
+  prove urgent_places(requests) == spare.places - rest.places
+  prove requests.count(request => request.granted() > 0) <= @max_grants
   plan = pack(@ledger.network, frame, requests)
   @ledger.record_plan(plan)
   plan
@@ -394,7 +403,7 @@ fn Scheduler.requests(self) -> List<Request> {
     wanted = min(@ledger.uncovered_slots(terminal), @ledger.network.slots_per_frame)
     if wanted > 0 {
       guaranteed = min(wanted, @guarantees.slots_in(terminal, @next_frame()))
-      claimed = @slots_claimed(terminal, wanted, guaranteed)
+      claimed = @claim_of(terminal, wanted, guaranteed)
       requests.push(Request { terminal, wanted: u16(wanted), guaranteed: u16(guaranteed), claimed })
     }
   }
@@ -404,7 +413,7 @@ fn Scheduler.requests(self) -> List<Request> {
 }
 
 // Returns how many of the slots that a terminal wants are claimed as urgent, beyond its guarantee.
-fn Scheduler.slots_claimed(self, terminal: TerminalId, wanted: SlotCount, guaranteed: Size) -> u16 {
+fn Scheduler.claim_of(self, terminal: TerminalId, wanted: SlotCount, guaranteed: Size) -> u16 {
   allowance = @urgency.allowances[terminal]
   if allowance == 0 { return 0 }
   urgent = min(wanted, @ledger.uncovered_urgent_slots(terminal))

@@ -124,8 +124,6 @@ internal fn Urgency.meet_claims(
     every request in requests { request.urgent == request.claimed }
   }
 
-  if not requests.any(request => request.claimed > 0) { return spare }
-
   placed = claimants_among(requests, has_place: true)
   var unplaced = claimants_among(requests, has_place: false)
   places = if names_everyone { spare.places } else { spare.places / 2 }
