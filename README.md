@@ -141,7 +141,8 @@ guaranteed in every frame. An allowance costs nothing while it's unused, and isn
 
 ### Guarantees and calls
 - **Canceled guarantees can leave a calendar that refuses a rate,** even if it's nearly empty, since
-  bookings never move. To repack it, set every rate to 0 and then set them again.
+  bookings never move. To repack it, set every rate to 0, plan a frame, and set them again. The
+  64 frames around that one may then fall short of the rates.
 - **An allowance alone does nothing once guarantees leave one free place,** in a plan that can't
   name everyone, or leave one spare slot. So leave two free places for each caller, unless its own
   guarantee gives it a place, and keep the allowances in use within half of the spare slots.

@@ -152,19 +152,39 @@ test "any 64 frames in a row carry the lowest rate in force, however often it ch
   }
 }
 
-test "canceled guarantees can leave a calendar that refuses a rate, until all are set again" {
-  var scheduler =
-    Scheduler.new(Network { ..four_slots, slots_per_frame: 8, terminals: 64, max_plan_bytes: 200 })
+// Returns a scheduler in which 64 slow rates filled the carrier, and all but every eighth were then
+// canceled.
+fn with_most_rates_canceled() -> Scheduler {
+  network = Network { ..small, slot_bytes: 66, terminals: 64, max_plan_bytes: 200 }
+  var scheduler = Scheduler.new(network)
   for id in 0..64 { scheduler.set_guarantee(u16(id), 8) }
   for id in 0..64 {
     if id % 8 != 0 { scheduler.set_guarantee(u16(id), 0) }
   }
 
+  scheduler
+}
+
+test "canceled guarantees can leave a calendar that refuses a rate, until all are set again" {
+  var scheduler = with_most_rates_canceled()
   expect scheduler.set_guarantee(1, 57) fails :carriers_full
   expect scheduler.set_guarantee(1, 56) succeeds
 
   for id in 0..64 { scheduler.set_guarantee(u16(id), 0) }
   for id in 0..64 by 8 { scheduler.set_guarantee(u16(id), 8) }
   expect scheduler.set_guarantee(1, 449) fails :carriers_full
+  expect scheduler.set_guarantee(1, 448) succeeds
+}
+
+test "rates that are in use are only repacked if a frame is planned without them" {
+  var scheduler = with_most_rates_canceled()
+  _ = scheduler.next_plan()
+  for id in 0..64 { scheduler.set_guarantee(u16(id), 0) }
+  for id in 0..64 by 8 { scheduler.set_guarantee(u16(id), 8) }
+  expect scheduler.set_guarantee(1, 57) fails :carriers_full
+
+  for id in 0..64 { scheduler.set_guarantee(u16(id), 0) }
+  _ = scheduler.next_plan()
+  for id in 0..64 by 8 { scheduler.set_guarantee(u16(id), 8) }
   expect scheduler.set_guarantee(1, 448) succeeds
 }
