@@ -222,6 +222,14 @@ pub fn Scheduler.next_plan(edit self) -> Plan {
   prove urgent_places(requests) == spare.places - rest.places
   prove requests.count(request => request.granted() > 0) <= @max_grants
   plan = pack(@ledger.network, frame, requests)
+
+  // No step gives a terminal more than it wants, so only uncovered backlog is granted.
+  prove every request in requests { request.granted() <= request.wanted }
+  prove every terminal: TerminalId {
+    terminal >= plan.network.terminals
+      or slots_of(plan.bursts, terminal) <= @uncovered_slots(terminal)
+  }
+
   @ledger.record_plan(plan)
   plan
 }
